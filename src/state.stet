@@ -1,0 +1,31 @@
+// The stored data, and the rules that every change to it follows.
+import server/saved_state { Tx }
+import server/store
+
+// The name of a course, an assignment, a group or a test. It can go in a URL as it is.
+pub type Name = Text
+  where 1 <= it.size <= 64 and it.bytes.all(c => c is 'a'..='z' | '0'..='9' | '-' | '_'),
+    "must be 1 to 64 lower-case letters, digits, hyphens or underscores"
+
+pub type Title = Text where not it.is_blank() and it.size <= 200, "must be 1 to 200 bytes"
+
+pub data Course { title: Title }
+
+pub type State { pub courses: store.Table<Text, Course> = store.Table() }
+pub State is store.Tables
+
+pub const database = saved_state.Database<State>.new()
+
+pub const admin_role = 1
+
+pub State is saved_state.Stored {
+  keeps_members = true
+
+  fn rules(before: State, after: State, edit tx: Tx) {
+    // A new table won't compile until it's listed here. Give it a rule, or write `name: _`.
+    State { courses } = after
+
+    by_admin = courses.all_changes(before.courses, (_, _, _) => tx.role >= admin_role)
+    tx.guard_rule("only the admin opens a course", by_admin)
+  }
+}
