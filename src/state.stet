@@ -11,8 +11,27 @@ pub type Title = Text where not it.is_blank() and it.size <= 200, "must be 1 to 
 
 pub data Course { title: Title }
 
-pub type State { pub courses: store.Table<Text, Course> = store.Table() }
+pub type Role = student | instructor
+
+// An account's name never changes, so the roster keeps a copy.
+pub data Person { name: Text, role: Role }
+
+pub data PersonIndexes { account: store.Index<Text> }
+
+pub PersonIndexes is store.Indexes<(Text, Text), Person> {
+  fn add_keys(edit self, key: (Text, Text), _person: Person) { @account.add(key.1) }
+}
+
+pub type State {
+  pub courses: store.Table<Text, Course> = store.Table(),
+
+  // By course and account id.
+  pub people: store.Table<(Text, Text), Person, store.InMemory, PersonIndexes> = store.Table(),
+}
+
 pub State is store.Tables
+
+pub fn State.role(self, course: Str, account: Str) -> Role? { @people.get((course, account))?.role }
 
 pub const database = saved_state.Database<State>.new()
 
@@ -23,9 +42,15 @@ pub State is saved_state.Stored {
 
   fn rules(before: State, after: State, edit tx: Tx) {
     // A new table won't compile until it's listed here. Give it a rule, or write `name: _`.
-    State { courses } = after
+    State { courses, people } = after
 
     by_admin = courses.all_changes(before.courses, (_, _, _) => tx.role >= admin_role)
     tx.guard_rule("only the admin opens a course", by_admin)
+
+    by_instructor = people.all_changes(before.people, ((course, _), _, _) => {
+      before.role(course, tx.user_id) == :instructor or tx.role >= admin_role
+    })
+
+    tx.guard_rule("only an instructor or the admin changes a roster", by_instructor)
   }
 }

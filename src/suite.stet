@@ -1,0 +1,78 @@
+// An assignment's tests, and how a correction gives them new versions.
+
+pub type Points = Decimal(2)
+pub type GroupPoints = Points where 0 <= it <= 1_000_000
+
+// `version` is the suite's revision when the test last changed in a way that voids its results.
+// The script itself is large, so it's stored apart.
+pub data Test { name: Text, script_hash: Text, is_hidden: Bool, version: Int = 0 }
+
+// `requires` has the positions of the group's prerequisites.
+pub data Group { name: Text, points: GroupPoints, requires: List<Size>, tests: List<Test> }
+
+// Prerequisites come first, so there are no cycles.
+pub type Groups = List<Group>
+  where it.size <= max_groups and every at in 0..it.size { it[at].requires.all(need => need < at) }
+
+pub const max_groups = 100
+
+// Revision 0 has no tests, and each correction adds 1.
+pub data Suite { revision: Int = 0, groups: Groups = [] }
+
+pub fn Suite.tests(self) -> List<Test> { @groups.flat_map(group => group.tests) }
+
+// A test's name is unique in its suite, so it keeps its results if it moves to another group.
+pub fn Suite.test(self, name: Str) -> Test? {
+  claim if result is some(found) {
+    found.name == name and @groups.any(group => group.tests.has(found))
+  } else {
+    @groups.all(group => group.tests.all(each => each.name != name))
+  }
+
+  for group in @groups {
+    if group.tests.first_where(each => each.name == name) is some(found) { return found }
+  }
+
+  none
+}
+
+// Returns the next revision, which has these groups. The versions in `wanted` are ignored.
+pub fn Suite.revised(self, wanted: Groups) -> Suite {
+  claim result.revision == @revision + 1 and result.groups.size == wanted.size
+  claim every at in 0..wanted.size {
+    result.groups[at].tests.size == wanted[at].tests.size
+      and every place in 0..wanted[at].tests.size {
+        result.groups[at].tests[place] == @versioned(wanted[at].tests[place])
+      }
+  }
+
+  Suite {
+    revision: @revision + 1,
+    groups: wanted.map(group => Group {
+      ..group,
+      tests: group.tests.map(each => @versioned(each)),
+    }),
+  }
+}
+
+// A test that's made visible is run again, though its script is the same. It last ran beside hidden
+// tests, which its output may quote, and whether it ran at all depended on their results.
+fn Suite.versioned(self, wanted: Test) -> Test {
+  claim result == Test { ..wanted, version: result.version }
+  claim if @test(wanted.name) is some(current)
+      and current.script_hash == wanted.script_hash
+      and (wanted.is_hidden or not current.is_hidden) {
+    result.version == current.version
+  } else {
+    result.version == @revision + 1
+  }
+
+  if @test(wanted.name) is some(current) {
+    is_revealed = current.is_hidden and not wanted.is_hidden
+    if current.script_hash == wanted.script_hash and not is_revealed {
+      return Test { ..wanted, version: current.version }
+    }
+  }
+
+  Test { ..wanted, version: @revision + 1 }
+}
