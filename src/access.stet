@@ -1,6 +1,6 @@
 // Who may do what. Handlers start by getting one of these checks, and take the course from it.
 import error
-import ./state { Role, State }
+import ./state { Assignment, AssignmentId, Role, State }
 
 // Someone who is on a course's roster.
 pub check Viewer { pub readonly course: Text, pub readonly account: Text, pub readonly role: Role }
@@ -26,4 +26,10 @@ pub fn instructor(state: State, account: Str, course: Str) -> Viewer {
   }
 
   found
+}
+
+// Finds one of the assignments in the viewer's course.
+pub fn Viewer.assignment(self, state: State, name: Str) -> (AssignmentId, Assignment) {
+  id = AssignmentId { course: @course, name }
+  (id, error.found(state.assignments.get(id)))
 }

@@ -33,3 +33,28 @@ pub fn Class.add(self, name: Str, role: Str = "student") -> TestClient {
   expect @instructor.put("{@path}/people/{name}", body).status() == 200
   client
 }
+
+// "style" stands alone, and "speed" needs "basics". Two of the tests are hidden.
+pub const usual_groups = """
+  [\{"name": "basics", "points": 10, "tests": [
+     \{"name": "adds", "script": "run adds", "hidden": false},
+     \{"name": "secret-edge", "script": "run edge", "hidden": true}]},
+   \{"name": "speed", "points": 20.5, "requires": ["basics"], "tests": [
+     \{"name": "small", "script": "run small", "hidden": false},
+     \{"name": "secret-large", "script": "run large", "hidden": true}]},
+   \{"name": "style", "points": 0.25, "tests": [
+     \{"name": "lint", "script": "run lint", "hidden": false}]}]
+  """
+
+// A scene starts just after 09:00, so this is due in about an hour.
+pub fn assignment_body(name: Str, groups: Str = usual_groups) -> Text {
+  """
+    \{"name": "{name}", "title": "{name}", "deadline": "2027-03-01T10:00:00Z", "groups": {groups}}
+    """
+}
+
+// Returns the path that the assignment's routes are under.
+pub fn Class.assign(self, name: Str = "hw", groups: Str = usual_groups) -> Text {
+  expect @instructor.post("{@path}/assignments", assignment_body(name, groups)).status() == 201
+  "{@path}/assignments/{name}"
+}

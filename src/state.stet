@@ -1,6 +1,7 @@
 // The stored data, and the rules that every change to it follows.
 import server/saved_state { Tx }
 import server/store
+import ./suite { Suite }
 
 // The name of a course, an assignment, a group or a test. It can go in a URL as it is.
 pub type Name = Text
@@ -22,16 +23,39 @@ pub PersonIndexes is store.Indexes<(Text, Text), Person> {
   fn add_keys(edit self, key: (Text, Text), _person: Person) { @account.add(key.1) }
 }
 
+pub data AssignmentId is Ordered { course: Text, name: Text }
+pub data Assignment { title: Title, deadline: Moment, suite: Suite }
+
+pub data AssignmentIndexes { course: store.Index<Text> }
+
+pub AssignmentIndexes is store.Indexes<AssignmentId, Assignment> {
+  fn add_keys(edit self, id: AssignmentId, _assignment: Assignment) { @course.add(id.course) }
+}
+
 pub type State {
   pub courses: store.Table<Text, Course> = store.Table(),
 
   // By course and account id.
   pub people: store.Table<(Text, Text), Person, store.InMemory, PersonIndexes> = store.Table(),
+  pub assignments: store.Table<AssignmentId, Assignment, store.InMemory, AssignmentIndexes> =
+    store.Table(),
+
+  // Every version of every test, by assignment, name and version.
+  pub scripts: store.Table<(AssignmentId, Text, Int), Text, store.OnDisk> = store.Table(),
 }
 
 pub State is store.Tables
 
 pub fn State.role(self, course: Str, account: Str) -> Role? { @people.get((course, account))?.role }
+
+// For an id that came from a stored row, or that has just been checked.
+pub fn State.assignment(self, id: AssignmentId) -> Assignment {
+  @assignments.get(id) else panic("an assignment is never removed")
+}
+
+pub fn State.script(self, id: AssignmentId, name: Str, version: Int) -> Text {
+  @scripts.get((id, name, version)) else panic("a script is saved with its version")
+}
 
 pub const database = saved_state.Database<State>.new()
 
@@ -42,7 +66,7 @@ pub State is saved_state.Stored {
 
   fn rules(before: State, after: State, edit tx: Tx) {
     // A new table won't compile until it's listed here. Give it a rule, or write `name: _`.
-    State { courses, people } = after
+    State { courses, people, assignments, scripts } = after
 
     by_admin = courses.all_changes(before.courses, (_, _, _) => tx.role >= admin_role)
     tx.guard_rule("only the admin opens a course", by_admin)
@@ -52,5 +76,14 @@ pub State is saved_state.Stored {
     })
 
     tx.guard_rule("only an instructor or the admin changes a roster", by_instructor)
+
+    own_assignments = assignments.all_changes(before.assignments, (id, _, _) => {
+      before.role(id.course, tx.user_id) == :instructor
+    })
+
+    tx.guard_rule("only an instructor changes an assignment", own_assignments)
+
+    scripts_stay = scripts.all_old_rows(before.scripts, _ => false)
+    tx.guard_rule("a version of a test never changes", scripts_stay)
   }
 }

@@ -1,0 +1,114 @@
+// The routes that set up an assignment and describe it.
+import error
+import format
+import json { Json }
+import server/http { Created, Reply, Request, Response, SignedIn }
+import server/verbs { Verbs }
+import ./access
+import ./drafts { GroupDraft }
+import ./state { Assignment, AssignmentId, database, Name, State, Title }
+import ./suite { Group, Points, Suite }
+
+// For the routes that carry every script of a suite.
+pub const whole_suite = http.Options { max_body: 40_000_000, cpu: 2s }
+
+pub fn add_routes(edit router: http.Router<Text>) {
+  router.with(whole_suite, group => group.write("POST /courses/:course/assignments", create))
+  router.read("GET /courses/:course/assignments", list)
+  router.read("GET /courses/:course/assignments/:assignment", show)
+  router.write("PUT /courses/:course/assignments/:assignment/deadline", move_deadline)
+}
+
+data Summary is Json { name: Text, title: Text, deadline: Moment, revision: Int }
+
+fn summary(id: AssignmentId, assignment: Assignment) -> Summary {
+  Assignment { title, deadline, suite } = assignment
+  Summary { name: id.name, title, deadline, revision: suite.revision }
+}
+
+data NewAssignment is Json { name: Name, title: Title, deadline: Moment, groups: List<GroupDraft> }
+
+// The body can be large, so it isn't parsed until the caller is known to be an instructor.
+fn create(
+  caller: SignedIn<Text>,
+  request: Request,
+  course: Str,
+  body: http.Later<NewAssignment>,
+) -> Response {
+  _ = access.instructor(database.state(), caller.id, course)
+  new = body.read()
+  first = Suite {}.revised(drafts.to_groups(new.groups))
+  database.write(request, caller, (state, tx) => {
+    id = AssignmentId {
+      course: access.instructor(state, tx.user_id, course).course,
+      name: new.name,
+    }
+
+    if state.assignments.has(id) { fail error.conflict("That name is in use.", code: "taken") }
+    assignment = Assignment { title: new.title, deadline: new.deadline, suite: first }
+    state.assignments.insert(id, assignment)
+    save_scripts(edit state, id, first, new.groups)
+    Created(summary(id, assignment)).respond()
+  })
+}
+
+// Saves the scripts of the tests whose versions are new in `revised`, which was made from `groups`.
+pub fn save_scripts(edit state: State, id: AssignmentId, revised: Suite, groups: [GroupDraft]) {
+  for at, group in revised.groups {
+    for place, each in group.tests {
+      if each.version == revised.revision {
+        state.scripts.insert((id, each.name, each.version), groups[at].tests[place].script)
+      }
+    }
+  }
+}
+
+data Summaries is Json { assignments: List<Summary> }
+
+fn list(caller: SignedIn<Text>, request: Request, course: Str) -> Summaries {
+  database.read(request, state => {
+    viewer = access.viewer(state, caller.id, course)
+    rows = state.assignments.all_with_key(it => it.course, viewer.course)
+    Summaries { assignments: rows.map(row => summary(row.key(), row.value())) }
+  })
+}
+
+data GroupOutline { name: Text, points: Points, requires: List<Text>, visible_tests: List<Text> }
+data Outline is Json { summary: format.Flat<Summary>, groups: List<GroupOutline> }
+
+// Students read this, so it has no scripts and doesn't name the hidden tests.
+fn show(caller: SignedIn<Text>, request: Request, course: Str, assignment: Str) -> Outline {
+  database.read(request, state => {
+    (id, found) = access.viewer(state, caller.id, course).assignment(state, assignment)
+    Outline {
+      summary: format.Flat(summary(id, found)),
+      groups: found.suite.groups.map(group => outline(found.suite, group)),
+    }
+  })
+}
+
+fn outline(within_suite: Suite, group: Group) -> GroupOutline {
+  GroupOutline {
+    name: group.name,
+    points: group.points,
+    requires: group.requires.map(need => within_suite.groups[need].name),
+    visible_tests: group.tests.filter(each => not each.is_hidden).map(each => each.name),
+  }
+}
+
+data NewDeadline is Json { deadline: Moment }
+
+fn move_deadline(
+  caller: SignedIn<Text>,
+  request: Request,
+  course: Str,
+  assignment: Str,
+  new: NewDeadline,
+) -> Response {
+  database.write(request, caller, (state, tx) => {
+    (id, found) = access.instructor(state, tx.user_id, course).assignment(state, assignment)
+    moved = Assignment { ..found, deadline: new.deadline }
+    state.assignments.put(id, moved)
+    http.json_of(200, summary(id, moved))
+  })
+}
