@@ -65,6 +65,12 @@ spec fn has_no_failure(groups: Groups, results: Results) -> Bool {
   }
 }
 
+pub spec fn agree_on_visible(groups: Groups, one: Results, other: Results) -> Bool {
+  every group in groups {
+    every each in group.tests { each.is_hidden or one.get(each.name) == other.get(each.name) }
+  }
+}
+
 // ## What must never happen
 
 // Until a runner reports that a test's current version failed, the only mark that a student can get
@@ -135,5 +141,35 @@ proof fn is_decided(groups: Groups, results: Results, at: Size) {
       and if is_earned(groups, results, :all, need) { is_earned(groups, results, :visible, need) }
   } by {
     is_decided(groups, results, need)
+  }
+}
+
+// Hidden results don't change what a student is told about a group, or which visible tests run.
+pub proof fn same_visible_outcomes(groups: Groups, one: Results, other: Results) {
+  require agree_on_visible(groups, one, other)
+
+  claim outcomes(groups, one, :visible) == outcomes(groups, other, :visible)
+  claim every each in tests_to_run(groups, one, :visible) {
+    tests_to_run(groups, other, :visible).has(each)
+  }
+
+  prove every at in 0..groups.size { stands_alike(groups, one, other, at) } by {
+    same_standing(groups, one, other, at)
+  }
+}
+
+spec fn stands_alike(groups: Groups, one: Results, other: Results, at: Int) -> Bool {
+  is_earned(groups, one, :visible, at) == is_earned(groups, other, :visible, at)
+    and is_lost(groups, one, :visible, at) == is_lost(groups, other, :visible, at)
+}
+
+proof fn same_standing(groups: Groups, one: Results, other: Results, at: Size) {
+  require at < groups.size and agree_on_visible(groups, one, other)
+  decreases at
+
+  claim stands_alike(groups, one, other, at)
+
+  prove every need in groups[at].requires { stands_alike(groups, one, other, need) } by {
+    same_standing(groups, one, other, need)
   }
 }
