@@ -1,5 +1,6 @@
 // Who may do what. Handlers start by getting one of these checks, and take the course from it.
 import error
+import ./grading { Scope }
 import ./state { Assignment, AssignmentId, Role, State }
 
 // Someone who is on a course's roster.
@@ -28,8 +29,31 @@ pub fn instructor(state: State, account: Str, course: Str) -> Viewer {
   found
 }
 
+pub fn student(state: State, account: Str, course: Str) -> Viewer {
+  claim succeeds == (state.role(course, account) == :student)
+
+  found = viewer(state, account, course)
+  if found.role != :student {
+    fail error.forbidden("Only a student can do that.", code: "not_student")
+  }
+
+  found
+}
+
 // Finds one of the assignments in the viewer's course.
 pub fn Viewer.assignment(self, state: State, name: Str) -> (AssignmentId, Assignment) {
   id = AssignmentId { course: @course, name }
   (id, error.found(state.assignments.get(id)))
+}
+
+// A classmate's work gets 404, whether or not there is any.
+pub fn Viewer.check_may_read_work(self, of_student: Str) {
+  claim succeeds == (@role == :instructor or of_student == @account)
+
+  if @role == :student and of_student != @account { fail error.not_found() }
+}
+
+// Which tests' results the viewer may see.
+pub fn Viewer.scope(self) -> Scope {
+  if @role == :instructor { :all } else { :visible }
 }

@@ -14,11 +14,13 @@ import ./accounts
 import ./assignments
 import ./courses
 import ./state { admin_role, database }
+import ./submissions
 
 fn add_routes(edit router: http.Router<Text>) {
   accounts.add_routes(edit router)
   courses.add_routes(edit router)
   assignments.add_routes(edit router)
+  submissions.add_routes(edit router)
   router.health("/healthz", () => true)
 }
 

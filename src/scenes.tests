@@ -58,3 +58,10 @@ pub fn Class.assign(self, name: Str = "hw", groups: Str = usual_groups) -> Text 
   expect @instructor.post("{@path}/assignments", assignment_body(name, groups)).status() == 201
   "{@path}/assignments/{name}"
 }
+
+// Submits a program that says whose it is, and returns the path of its results.
+pub fn hand_in(student: TestClient, homework: Str) -> Text {
+  body = json.object().put("source", "by {student.name}").finish()
+  number = student.post("{homework}/submissions", body).int_at("number")
+  "{homework}/submissions/{student.name}/{number}"
+}

@@ -1,6 +1,7 @@
 // The stored data, and the rules that every change to it follows.
 import server/saved_state { Tx }
 import server/store
+import ./grading { Results }
 import ./suite { Suite }
 
 // The name of a course, an assignment, a group or a test. It can go in a URL as it is.
@@ -32,6 +33,14 @@ pub AssignmentIndexes is store.Indexes<AssignmentId, Assignment> {
   fn add_keys(edit self, id: AssignmentId, _assignment: Assignment) { @course.add(id.course) }
 }
 
+// A student's submissions to an assignment are numbered from 1. `student` is an account id.
+pub data SubmissionId is Ordered { assignment: AssignmentId, student: Text, number: Int }
+
+pub data Submission { sent_at: Moment, results: Results = Map() }
+
+// Where a student stands in an assignment. Their `latest` submission is the one that counts.
+pub data Standing { latest: Int }
+
 pub type State {
   pub courses: store.Table<Text, Course> = store.Table(),
 
@@ -42,6 +51,11 @@ pub type State {
 
   // Every version of every test, by assignment, name and version.
   pub scripts: store.Table<(AssignmentId, Text, Int), Text, store.OnDisk> = store.Table(),
+
+  // By assignment and student.
+  pub standings: store.Table<(AssignmentId, Text), Standing> = store.Table(),
+  pub submissions: store.Table<SubmissionId, Submission> = store.Table(),
+  pub sources: store.Table<SubmissionId, Text, store.OnDisk> = store.Table(),
 }
 
 pub State is store.Tables
@@ -57,6 +71,18 @@ pub fn State.script(self, id: AssignmentId, name: Str, version: Int) -> Text {
   @scripts.get((id, name, version)) else panic("a script is saved with its version")
 }
 
+pub fn State.submission(self, id: SubmissionId) -> Submission {
+  @submissions.get(id) else panic("a submission is never removed")
+}
+
+pub fn State.source(self, id: SubmissionId) -> Text {
+  @sources.get(id) else panic("a source is saved with its submission")
+}
+
+pub fn State.counts(self, id: SubmissionId) -> Bool {
+  @standings.get((id.assignment, id.student))?.latest == id.number
+}
+
 pub const database = saved_state.Database<State>.new()
 
 pub const admin_role = 1
@@ -66,7 +92,7 @@ pub State is saved_state.Stored {
 
   fn rules(before: State, after: State, edit tx: Tx) {
     // A new table won't compile until it's listed here. Give it a rule, or write `name: _`.
-    State { courses, people, assignments, scripts } = after
+    State { courses, people, assignments, scripts, standings: _, submissions, sources } = after
 
     by_admin = courses.all_changes(before.courses, (_, _, _) => tx.role >= admin_role)
     tx.guard_rule("only the admin opens a course", by_admin)
@@ -85,5 +111,18 @@ pub State is saved_state.Stored {
 
     scripts_stay = scripts.all_old_rows(before.scripts, _ => false)
     tx.guard_rule("a version of a test never changes", scripts_stay)
+
+    sent_in_time = submissions.all_changes(before.submissions, (id, earlier, _) => {
+      earlier is not none
+        or (id.student == tx.user_id
+          and before.assignments.get(id.assignment) is some(assignment)
+          and tx.now <= assignment.deadline)
+    })
+
+    tx.guard_rule("a submission comes from its student, by the deadline", sent_in_time)
+
+    work_stays = submissions.all_changes(before.submissions, (_, _, later) => later is not none)
+      and sources.all_old_rows(before.sources, _ => false)
+    tx.guard_rule("a submission is never removed or rewritten", work_stays)
   }
 }
