@@ -1,0 +1,108 @@
+// The work that's left to do, and whose turn is next. Each course has a line of students for each
+// lane. Its tables are private, so that the lines always match the tasks.
+import server/store
+import ./state { SubmissionId }
+
+// Lanes are served in this order. Hidden tests come last, so their results never decide which
+// visible tests go next.
+pub type Lane = feedback | regrade | hidden
+
+// A submission has a task for its visible tests, and another for its hidden ones.
+pub data TaskId is Ordered { submission: SubmissionId, is_hidden: Bool }
+
+// Some tests that have been handed to a runner. `versions` has the version of each, by name.
+pub data Job { id: Text, runner: Text, versions: Map<Text, Int>, expires_at: Moment }
+
+pub type Stage = waiting(Lane) | running(Job)
+
+pub data Task { sent_at: Moment, stage: Stage }
+
+// A course, a lane's name and a student.
+type Seat = (Text, Text, Text)
+
+fn seat(id: TaskId, lane: Lane) -> Seat {
+  (id.submission.assignment.course, lane.name, id.submission.student)
+}
+
+data TaskIndexes {
+  waiting: store.Index<(Text, Text, Text, Moment)>,  // by seat, and then by age
+  job: store.Index<Text>,
+}
+
+TaskIndexes is store.Indexes<TaskId, Task> {
+  fn add_keys(edit self, id: TaskId, task: Task) {
+    match task.stage {
+      :waiting(lane) => {
+        (course, lane_name, student) = seat(id, lane)
+        @waiting.add((course, lane_name, student, task.sent_at))
+      }
+      :running(job) => @job.add_unique(job.id)
+    }
+  }
+}
+
+data PlaceIndexes { line: store.Index<(Text, Text, Int)> }
+
+PlaceIndexes is store.Indexes<Seat, Int> {
+  fn add_keys(edit self, key: Seat, place: Int) { @line.add_unique((key.0, key.1, place)) }
+}
+
+pub type Queue {
+  tasks: store.Table<TaskId, Task, store.InMemory, TaskIndexes> = store.Table(),
+
+  // A student has one place in a lane's line for as long as they have tasks waiting there.
+  places: store.Table<Seat, Int, store.InMemory, PlaceIndexes> = store.Table(),
+}
+
+pub Queue is store.Tables
+
+pub fn Queue.new() -> Queue { Queue {} }
+
+pub fn Queue.get(self, id: TaskId) -> Task? { @tasks.get(id) }
+
+pub fn Queue.find_job(self, job_id: Str) -> (TaskId, Task)? { @tasks.find(it => it.job, job_id) }
+
+// The first student in the first lane that has any goes next, with their newest submission.
+pub fn Queue.next(self, course: Str) -> (TaskId, Task)? {
+  for lane in Lane.all {
+    line = @places.all_by(it => it.line).under((course, lane.name))
+    if line.limit(1).keys() is [first] {
+      return @newest_task(first) else panic("a student in line has a task")
+    }
+  }
+
+  none
+}
+
+// Starting a task uses up its student's turn. Any other change keeps their place.
+pub fn Queue.put(edit self, id: TaskId, task: Task) {
+  earlier = @tasks.get(id)
+  if earlier == task { return }
+
+  @tasks.put(id, task)
+  if earlier?.stage is some(:waiting(lane)) {
+    if task.stage is :running(_) { @places.remove(seat(id, lane)) }
+    @update_place(seat(id, lane))
+  }
+
+  if task.stage is :waiting(lane) { @update_place(seat(id, lane)) }
+}
+
+pub fn Queue.remove(edit self, id: TaskId) {
+  earlier = @tasks.get(id) else return
+  @tasks.remove(id)
+  if earlier.stage is :waiting(lane) { @update_place(seat(id, lane)) }
+}
+
+fn Queue.update_place(edit self, key: Seat) {
+  if @newest_task(key) is none {
+    @places.remove(key)
+  } else if not @places.has(key) {
+    last = @places.all_by(it => it.line).under((key.0, key.1)).reversed().limit(1).values()
+    @places.insert(key, if last is [place] { place + 1 } else { 1 })
+  }
+}
+
+fn Queue.newest_task(self, key: Seat) -> (TaskId, Task)? {
+  @tasks.all_by(it => it.waiting).under(key).reversed().limit(1).to_list().first()
+}
