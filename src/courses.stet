@@ -5,6 +5,7 @@ import server/http { Created, Reply, Request, Response, SignedIn, Staff }
 import server/saved_state { Tx }
 import server/verbs { Verbs }
 import ./access
+import ./runners
 import ./state { Course, database, Name, Person, Role, State, Title }
 
 // A correction visits every student in one change, which other writers wait for.
@@ -102,5 +103,6 @@ fn step_down(state: State, edit tx: Tx, course: Str, account: Str) {
     fail error.conflict("A course needs an instructor.", code: "last_instructor")
   }
 
+  runners.revoke_keys_made_by(edit tx, course, account)
   tx.withhold_stored_responses(account)
 }

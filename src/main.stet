@@ -13,6 +13,7 @@ import server/saved_state_disk
 import ./accounts
 import ./assignments
 import ./courses
+import ./runners
 import ./state { admin_role, database }
 import ./submissions
 
@@ -21,6 +22,7 @@ fn add_routes(edit router: http.Router<Text>) {
   courses.add_routes(edit router)
   assignments.add_routes(edit router)
   submissions.add_routes(edit router)
+  runners.add_routes(edit router)
   router.health("/healthz", () => true)
 }
 
