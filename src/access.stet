@@ -1,7 +1,12 @@
 // Who may do what. Handlers start by getting one of these checks, and take the course from it.
 import error
+import server/api_keys
+import server/http
+import server/members
 import ./grading { Scope }
+import ./queue { Job, Task, TaskId }
 import ./state { Assignment, AssignmentId, Role, State }
+import ./suite { Test }
 
 // Someone who is on a course's roster.
 pub check Viewer { pub readonly course: Text, pub readonly account: Text, pub readonly role: Role }
@@ -56,4 +61,32 @@ pub fn Viewer.check_may_read_work(self, of_student: Str) {
 // Which tests' results the viewer may see.
 pub fn Viewer.scope(self) -> Scope {
   if @role == :instructor { :all } else { :visible }
+}
+
+// A runner's key belongs to one course.
+pub fn course_of_runner(all: members.Members, caller: http.SignedIn<Text>) -> Text {
+  api_keys.team_of(all, caller) else fail error.forbidden("Only a runner can do that.")
+}
+
+// A job, in the hands of the runner that claimed it.
+pub check HeldJob { pub readonly task_id: TaskId, pub readonly task: Task, pub readonly job: Job }
+
+// Another runner's job gets 404, and so does one that's over.
+pub fn held_job(state: State, runner: Str, job_id: Str) -> HeldJob {
+  claim if succeeds { result.job.runner == runner }
+
+  if state.queue.find_job(job_id) is some((task_id, task))
+      and task.stage is :running(job)
+      and job.runner == runner {
+    return HeldJob { task_id, task, job }
+  }
+
+  fail error.not_found()
+}
+
+// The job's tests, without any that have been corrected, hidden or removed since it began.
+pub fn HeldJob.current_tests(self, state: State) -> List<Test> {
+  state.assignment(@task_id.submission.assignment).suite.tests().filter(each => {
+    @job.versions.get(each.name) == each.version and each.is_hidden == @task_id.is_hidden
+  })
 }

@@ -13,6 +13,7 @@ import server/saved_state_disk
 import ./accounts
 import ./assignments
 import ./courses
+import ./jobs
 import ./runners
 import ./state { admin_role, database }
 import ./submissions
@@ -23,6 +24,7 @@ fn add_routes(edit router: http.Router<Text>) {
   assignments.add_routes(edit router)
   submissions.add_routes(edit router)
   runners.add_routes(edit router)
+  jobs.add_routes(edit router)
   router.health("/healthz", () => true)
 }
 

@@ -1,6 +1,7 @@
 // The work that's left to do, and whose turn is next. Each course has a line of students for each
 // lane. Its tables are private, so that the lines always match the tasks.
 import server/store
+import ./grading { Part }
 import ./state { SubmissionId }
 
 // Lanes are served in this order. Hidden tests come last, so their results never decide which
@@ -9,6 +10,14 @@ pub type Lane = feedback | regrade | hidden
 
 // A submission has a task for its visible tests, and another for its hidden ones.
 pub data TaskId is Ordered { submission: SubmissionId, is_hidden: Bool }
+
+pub fn TaskId.new(submission: SubmissionId, part: Part) -> TaskId {
+  TaskId { submission, is_hidden: part == :hidden }
+}
+
+pub fn TaskId.part(self) -> Part {
+  if @is_hidden { :hidden } else { :visible }
+}
 
 // Some tests that have been handed to a runner. `versions` has the version of each, by name.
 pub data Job { id: Text, runner: Text, versions: Map<Text, Int>, expires_at: Moment }

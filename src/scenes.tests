@@ -65,3 +65,27 @@ pub fn hand_in(student: TestClient, homework: Str) -> Text {
   number = student.post("{homework}/submissions", body).int_at("number")
   "{homework}/submissions/{student.name}/{number}"
 }
+
+pub fn Class.add_runner(self, label: Str = "runner") -> TestClient {
+  body = json.object().put("label", label).put("password", "{@instructor.name} password")
+  key = @instructor.post("{@path}/runners", body.finish()).text_at("key")
+  as_user(label).with_header("authorization", "Bearer {key}")
+}
+
+// A job that a runner has claimed.
+pub data Claimed { path: Text, source: Text, tests: List<Text> }
+
+pub fn Claimed.summary(self) -> Text { "{@source}: {@tests.join(" ")}" }
+
+// Returns none if there's no work.
+pub fn try_claim(runner: TestClient) -> Claimed? {
+  lease = runner.post("/jobs", "")
+  if lease.status() == 204 { return none }
+
+  path = "/jobs/{lease.text_at("id")}"
+  job = runner.get(path)
+  tests = List.filled_by(job.int_at("tests.size"), i => job.text_at("tests.{i}.name"))
+  Claimed { path, source: job.text_at("source"), tests }
+}
+
+pub fn claim_job(runner: TestClient) -> Claimed { try_claim(runner) else panic("there's a job") }

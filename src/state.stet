@@ -2,6 +2,7 @@
 import server/saved_state { Tx }
 import server/store
 import ./grading { Results }
+import ./queue { Queue }
 import ./suite { Suite }
 
 // The name of a course, an assignment, a group or a test. It can go in a URL as it is.
@@ -36,7 +37,8 @@ pub AssignmentIndexes is store.Indexes<AssignmentId, Assignment> {
 // A student's submissions to an assignment are numbered from 1. `student` is an account id.
 pub data SubmissionId is Ordered { assignment: AssignmentId, student: Text, number: Int }
 
-pub data Submission { sent_at: Moment, results: Results = Map() }
+// `awaits_feedback` ends when its visible tests have all been run or skipped for the first time.
+pub data Submission { sent_at: Moment, results: Results = Map(), awaits_feedback: Bool = true }
 
 // Where a student stands in an assignment. Their `latest` submission is the one that counts.
 pub data Standing { latest: Int }
@@ -56,6 +58,7 @@ pub type State {
   pub standings: store.Table<(AssignmentId, Text), Standing> = store.Table(),
   pub submissions: store.Table<SubmissionId, Submission> = store.Table(),
   pub sources: store.Table<SubmissionId, Text, store.OnDisk> = store.Table(),
+  pub queue: Queue = Queue(),
 }
 
 pub State is store.Tables
@@ -79,8 +82,13 @@ pub fn State.source(self, id: SubmissionId) -> Text {
   @sources.get(id) else panic("a source is saved with its submission")
 }
 
+// How many times a student has submitted.
+pub fn State.submitted(self, assignment: AssignmentId, student: Str) -> Int {
+  @standings.get((assignment, student))?.latest else 0
+}
+
 pub fn State.counts(self, id: SubmissionId) -> Bool {
-  @standings.get((id.assignment, id.student))?.latest == id.number
+  @submitted(id.assignment, id.student) == id.number
 }
 
 pub const database = saved_state.Database<State>.new()
@@ -92,7 +100,8 @@ pub State is saved_state.Stored {
 
   fn rules(before: State, after: State, edit tx: Tx) {
     // A new table won't compile until it's listed here. Give it a rule, or write `name: _`.
-    State { courses, people, assignments, scripts, standings: _, submissions, sources } = after
+    State { courses, people, assignments, scripts, standings: _, submissions, sources, queue: _ } =
+      after
 
     by_admin = courses.all_changes(before.courses, (_, _, _) => tx.role >= admin_role)
     tx.guard_rule("only the admin opens a course", by_admin)

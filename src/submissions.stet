@@ -4,9 +4,10 @@ import json { Json }
 import server/http { Created, Reply, Request, Response, SignedIn }
 import server/verbs { Verbs }
 import ./access { Viewer }
+import ./dispatch
 import ./grading { Outcome }
 import ./sheets
-import ./state { AssignmentId, database, Standing, State, Submission, SubmissionId }
+import ./state { AssignmentId, database, State, Submission, SubmissionId }
 import ./suite { Points }
 
 // A quota for each student and assignment.
@@ -45,22 +46,13 @@ fn submit(
       fail error.conflict("The deadline has passed.", code: "closed")
     }
 
-    number = submitted(state, assignment_id, tx.user_id) + 1
-    if number > max_submissions {
+    if state.submitted(assignment_id, tx.user_id) >= max_submissions {
       fail error.conflict("You can submit {max_submissions} times.", code: "too_many")
     }
 
-    id = SubmissionId { assignment: assignment_id, student: tx.user_id, number }
-    state.submissions.insert(id, Submission { sent_at: tx.now })
-    state.sources.insert(id, new.source)
-    state.standings.put((assignment_id, tx.user_id), Standing { latest: number })
-    Created(Receipt { number, sent_at: tx.now, counts: true }).respond()
+    id = dispatch.add_submission(edit state, assignment_id, tx.user_id, new.source, tx.now)
+    Created(Receipt { number: id.number, sent_at: tx.now, counts: true }).respond()
   })
-}
-
-// How many times a student has submitted.
-fn submitted(state: State, assignment: AssignmentId, student: Str) -> Int {
-  state.standings.get((assignment, student))?.latest else 0
 }
 
 // One student's submissions to one assignment, which `viewer` may read.
@@ -93,7 +85,7 @@ fn list(
   database.read(request, state => {
     work = find_work(state, caller.id, course, assignment, owner)
     var receipts = List<Receipt>()
-    for number in 1..=submitted(state, work.assignment, work.student) {
+    for number in 1..=state.submitted(work.assignment, work.student) {
       (id, submission) = work.submission(state, number)
       receipts.push(Receipt { number, sent_at: submission.sent_at, counts: state.counts(id) })
     }
@@ -104,7 +96,15 @@ fn list(
 
 data TestReply { name: Text, hidden: Bool, outcome: Outcome }
 data GroupReply { name: Text, outcome: Outcome, tests: List<TestReply> }
-type Progress = grading | done
+
+// `replaced` means that the pending tests won't be run, since a later submission counts.
+type Progress = grading | done | replaced
+
+table progress(is_complete: Bool, will_be_graded: Bool) -> Progress {
+  true  | _     => :done
+  false | true  => :grading
+  false | false => :replaced
+}
 
 data SubmissionReply is Json {
   number: Int,
@@ -143,7 +143,7 @@ fn show(
       number,
       sent_at: submission.sent_at,
       counts: state.counts(id),
-      progress: if sheet.is_complete() { :done } else { :grading },
+      progress: progress(sheet.is_complete(), state.counts(id) or submission.awaits_feedback),
       groups,
       mark: sheet.mark,
     }

@@ -1,0 +1,91 @@
+// Keeps the queue in step with submissions and their results, and hands its work to runners.
+import ./grading { Part, tests_to_run }
+import ./queue { Job, Lane, Queue, Task, TaskId }
+import ./state { AssignmentId, Standing, State, Submission, SubmissionId }
+import ./suite { Groups }
+
+// Only this many of a student's newest submissions wait for feedback. So a backlog never has to
+// refuse a submission, and a correction has few to look at.
+const feedback_window = 5
+
+const lease = 5m
+
+// Saves a student's next submission, which takes over from their last as the one that counts.
+pub fn add_submission(
+  edit state: State,
+  assignment: AssignmentId,
+  student: Str,
+  source: Str,
+  now: Moment,
+) -> SubmissionId {
+  id = SubmissionId { assignment, student, number: state.submitted(assignment, student) + 1 }
+  state.submissions.insert(id, Submission { sent_at: now })
+  state.sources.insert(id, source)
+  state.standings.put((assignment, student), Standing { latest: id.number })
+
+  // The new one is planned first, so that the student keeps their place in line.
+  groups = state.assignment(assignment).suite.groups
+  plan(edit state, id, groups)
+  if id.number > 1 {
+    plan(edit state, SubmissionId { ..id, number: id.number - 1 }, groups)
+  }
+
+  if id.number > feedback_window {
+    too_old = SubmissionId { ..id, number: id.number - feedback_window }
+    stop_feedback(edit state, too_old)
+    plan(edit state, too_old, groups)
+  }
+
+  id
+}
+
+// Brings a submission's tasks up to date. Call it after any change to what the submission needs.
+fn plan(edit state: State, id: SubmissionId, groups: Groups) {
+  Submission { sent_at, results, awaits_feedback } = state.submission(id)
+  counts = state.counts(id)
+  for part in Part.all {
+    var lane = lane_for(part, counts, awaits_feedback)
+    if lane is some(wanted) and tests_to_run(groups, results, part).is_empty() {
+      if wanted == :feedback { stop_feedback(edit state, id) }
+      lane = none
+    }
+
+    schedule(edit state.queue, TaskId(id, part), sent_at, lane)
+  }
+}
+
+// A replaced submission still gets its feedback, but can't affect a mark, so that's all it gets.
+table lane_for(part: Part, counts: Bool, awaits_feedback: Bool) -> Lane? {
+  :visible | _     | true  => :feedback
+  :visible | true  | false => :regrade
+  :hidden  | true  | _     => :hidden
+  _        | false | _     => none
+}
+
+fn stop_feedback(edit state: State, id: SubmissionId) {
+  _ = state.submissions.update(id, submission => { submission.awaits_feedback = false })
+}
+
+// `lane` is none if there's nothing to run.
+fn schedule(edit queue: Queue, id: TaskId, sent_at: Moment, lane: Lane?) {
+  task = queue.get(id)
+  if task?.stage is some(:running(_)) { return }  // It's planned again when its job ends.
+
+  match lane {
+    some(wanted) => queue.put(id, Task { sent_at, stage: :waiting(wanted) })
+    none => queue.remove(id)
+  }
+}
+
+// Gives `runner` all that the next task can run now. Returns none if nothing is waiting.
+pub fn start_job(edit state: State, course: Str, runner: Str, job_id: Str, now: Moment) -> Job? {
+  (id, task) = try state.queue.next(course)
+  groups = state.assignment(id.submission.assignment).suite.groups
+  due = tests_to_run(groups, state.submission(id.submission).results, id.part())
+  if due.is_empty() { panic("a task only waits while it has tests to run") }
+
+  versions = Map.of(due, each => (each.name, each.version))
+  job = Job { id: job_id, runner, versions, expires_at: now + lease }
+  state.queue.put(id, Task { ..task, stage: :running(job) })
+  job
+}

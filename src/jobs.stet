@@ -1,0 +1,47 @@
+// The routes by which runners claim jobs.
+import codec
+import json { Json }
+import server/http { Created, Reply, Request, Response, SignedIn }
+import server/verbs { Verbs }
+import ./access
+import ./dispatch
+import ./state { database }
+
+// A job can carry every script of a suite.
+const for_runners = http.Options { caller_kinds: ["team_key"], cpu: 2s }
+
+pub fn add_routes(edit router: http.Router<Text>) {
+  router.with(for_runners, group => {
+    group.write("POST /jobs", claim_next)
+    group.read("GET /jobs/:job", show)
+  })
+}
+
+data Lease is Json { id: Text, expires_at: Moment }
+
+// The reply is stored in case the request is repeated, so the large parts have their own route.
+fn claim_next(caller: SignedIn<Text>, request: Request) -> Response {
+  job_id = codec.hex(Random.bytes(16))
+  database.write(request, caller, (state, tx) => {
+    course = access.course_of_runner(tx.members, caller)
+    job = dispatch.start_job(edit state, course, tx.user_id, job_id, tx.now)
+      else return http.empty(204)
+    Created(Lease { id: job.id, expires_at: job.expires_at }).respond()
+  })
+}
+
+data TestToRun { name: Text, version: Int, script: Text }
+data JobReply is Json { assignment: Text, source: Text, tests: List<TestToRun> }
+
+fn show(caller: SignedIn<Text>, request: Request, job: Str) -> JobReply {
+  database.read(request, state => {
+    held = access.held_job(state, caller.id, job)
+    id = held.task_id.submission
+    tests = held.current_tests(state).map(each => {
+      script = state.script(id.assignment, each.name, each.version)
+      TestToRun { name: each.name, version: each.version, script }
+    })
+
+    JobReply { assignment: id.assignment.name, source: state.source(id), tests }
+  })
+}

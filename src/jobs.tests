@@ -1,0 +1,63 @@
+import tasks
+import server/scenarios { TestClient }
+import ./scenes { claim_job, hand_in, open_course, try_claim, with_server }
+
+with scenarios
+
+// Claims every job that's waiting.
+fn claim_all(runner: TestClient) -> List<Text> {
+  var claimed = List<Text>()
+  while try_claim(runner) is some(job) { claimed.push(job.summary()) }
+  claimed
+}
+
+test "students take turns, and hidden tests run last and only for what counts" {
+  with_server(() => {
+    class = open_course("cs1")
+    (ann, bo, homework) = (class.add("ann"), class.add("bo"), class.assign())
+    for student in [ann, ann, bo] { _ = hand_in(student, homework) }
+    expect claim_all(class.add_runner()) == [
+      "by ann: adds lint",
+      "by bo: adds lint",
+      "by ann: adds lint",
+      "by ann: secret-edge",
+      "by bo: secret-edge",
+    ]
+  })
+}
+
+test "only a student's five newest submissions wait for feedback" {
+  with_server(() => {
+    class = open_course("cs1")
+    (ann, homework) = (class.add("ann"), class.assign())
+    paths = List.filled_by(7, _ => hand_in(ann, homework))
+    expect ann.get(paths[1]).text_at("progress") == "replaced"
+    expect ann.get(paths[2]).text_at("progress") == "grading"
+    expect claim_all(class.add_runner()).count(job => job.contains("adds")) == 5
+  })
+}
+
+test "a job is only for the runner that claimed it, and a runner's key is only for jobs" {
+  with_server(() => {
+    class = open_course("cs1")
+    (ann, homework) = (class.add("ann"), class.assign())
+    (runner, results) = (class.add_runner(), hand_in(ann, homework))
+    expect try_claim(open_course("cs2").add_runner()) is none
+    expect ann.post("/jobs", "").status() == 401
+
+    job = claim_job(runner)
+    expect runner.get(job.path).text_at("tests.0.script") == "run adds"
+    expect class.add_runner("other").get(job.path).status() == 404
+    expect ann.get(job.path).status() == 401 and runner.get(results).status() == 401
+  })
+}
+
+test "runners that claim at the same time get different jobs" {
+  with_server(() => {
+    class = open_course("cs1")
+    _ = hand_in(class.add("ann"), class.assign())
+    runners = List.filled_by(3, i => class.add_runner("runner{i}"))
+    claimed = simulate(only: [], () => tasks.map_index(3, i => try_claim(runners[i])?.summary()))
+    expect claimed.filter_map(job => job).sorted() == ["by ann: adds lint", "by ann: secret-edge"]
+  })
+}
