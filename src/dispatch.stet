@@ -1,6 +1,8 @@
 // Keeps the queue in step with submissions and their results, and hands its work to runners.
+import ./access { HeldJob }
 import ./grading { Part, tests_to_run }
 import ./queue { Job, Lane, Queue, Task, TaskId }
+import ./reports { Reports }
 import ./state { AssignmentId, Standing, State, Submission, SubmissionId }
 import ./suite { Groups }
 
@@ -9,6 +11,9 @@ import ./suite { Groups }
 const feedback_window = 5
 
 const lease = 5m
+
+// A student's program decides how long its output is, so a long one is cut and not refused.
+const max_output_bytes = 4_096
 
 // Saves a student's next submission, which takes over from their last as the one that counts.
 pub fn add_submission(
@@ -88,4 +93,19 @@ pub fn start_job(edit state: State, course: Str, runner: Str, job_id: Str, now: 
   job = Job { id: job_id, runner, versions, expires_at: now + lease }
   state.queue.put(id, Task { ..task, stage: :running(job) })
   job
+}
+
+// Saves a job's verdicts, and queues whatever the submission needs next.
+pub fn finish_job(edit state: State, held: HeldJob, reported: Reports) {
+  id = held.task_id.submission
+  var submission = state.submission(id)
+  for each in held.current_tests(state) {
+    if reports.record(edit submission.results, each, reported) {
+      state.outputs.put((id, each.name), reported[each.name].output.first_bytes(max_output_bytes))
+    }
+  }
+
+  state.submissions.put(id, submission)
+  state.queue.remove(held.task_id)
+  plan(edit state, id, state.assignment(id.assignment).suite.groups)
 }

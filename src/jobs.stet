@@ -1,10 +1,12 @@
-// The routes by which runners claim jobs.
+// The routes by which runners claim jobs and report on them.
 import codec
+import error
 import json { Json }
 import server/http { Created, Reply, Request, Response, SignedIn }
 import server/verbs { Verbs }
 import ./access
 import ./dispatch
+import ./reports { Reports }
 import ./state { database }
 
 // A job can carry every script of a suite.
@@ -14,6 +16,10 @@ pub fn add_routes(edit router: http.Router<Text>) {
   router.with(for_runners, group => {
     group.write("POST /jobs", claim_next)
     group.read("GET /jobs/:job", show)
+    group.with(
+      http.Options { max_body: 16_000_000 },
+      large => large.write("POST /jobs/:job/report", report),
+    )
   })
 }
 
@@ -43,5 +49,20 @@ fn show(caller: SignedIn<Text>, request: Request, job: Str) -> JobReply {
     })
 
     JobReply { assignment: id.assignment.name, source: state.source(id), tests }
+  })
+}
+
+data JobReport is Json { results: Reports }
+
+fn report(caller: SignedIn<Text>, request: Request, job: Str, sent: JobReport) -> Response {
+  database.write(request, caller, (state, tx) => {
+    held = access.held_job(state, tx.user_id, job)
+    error.check(
+      sent.results.all((name, _) => held.job.versions.has(name)),
+      "A result names a test that isn't in this job.",
+    )
+
+    dispatch.finish_job(edit state, held, sent.results)
+    http.empty(204)
   })
 }

@@ -1,6 +1,6 @@
 import tasks
 import server/scenarios { TestClient }
-import ./scenes { claim_job, hand_in, open_course, try_claim, with_server }
+import ./scenes { claim_job, Claimed, hand_in, open_course, run_all, try_claim, with_server }
 
 with scenarios
 
@@ -59,5 +59,61 @@ test "runners that claim at the same time get different jobs" {
     runners = List.filled_by(3, i => class.add_runner("runner{i}"))
     claimed = simulate(only: [], () => tasks.map_index(3, i => try_claim(runners[i])?.summary()))
     expect claimed.filter_map(job => job).sorted() == ["by ann: adds lint", "by ann: secret-edge"]
+  })
+}
+
+test "a group is run once its prerequisites pass, and the mark is the sum of the groups" {
+  with_server(() => {
+    class = open_course("cs1")
+    ann = class.add("ann")
+    results = hand_in(ann, class.assign())
+    expect run_all(class.add_runner(), failing: ["lint"])
+      == ["by ann: adds lint", "by ann: small", "by ann: secret-edge", "by ann: secret-large"]
+    expect class.instructor.get(results).json_at("mark") == "30.50"
+
+    seen = ann.get(results)
+    expect seen.text_at("progress") == "done"
+      and seen.text_at("groups.2.tests.0.output") == "lint failed"
+    expect not seen.contains("secret") and not seen.body.contains("mark")
+  })
+}
+
+test "a group whose prerequisite failed is skipped" {
+  with_server(() => {
+    class = open_course("cs1")
+    ann = class.add("ann")
+    results = hand_in(ann, class.assign())
+    expect run_all(class.add_runner(), failing: ["adds"])
+      == ["by ann: adds lint", "by ann: secret-edge"]
+    expect ann.get(results).text_at("groups.1.outcome") == "skipped"
+    expect class.instructor.get(results).json_at("mark") == "0.25"
+  })
+}
+
+test "a job is reported once, by its runner, and only for its own tests" {
+  with_server(() => {
+    class = open_course("cs1")
+    (ann, runner) = (class.add("ann"), class.add_runner())
+    results = hand_in(ann, class.assign())
+    job = claim_job(runner)
+    expect job.report(class.add_runner("other")) == 404
+    expect Claimed { ..job, tests: ["adds", "small"] }.report(runner) == 400
+    expect job.report(runner) == 204
+    expect job.report(runner, failing: ["adds"]) == 404
+    expect ann.get(results).text_at("groups.0.outcome") == "passed"
+  })
+}
+
+test "a long output is cut short, and doesn't lose its verdict" {
+  with_server(() => {
+    class = open_course("cs1")
+    (ann, runner) = (class.add("ann"), class.add_runner())
+    results = hand_in(ann, class.assign())
+    body = `{"results":{"adds":{"verdict":"passed","output":"LONG"}}}`.replace(
+      "LONG",
+      "€".repeat(30_000),
+    )
+    expect runner.post("{claim_job(runner).path}/report", body).status() == 204
+    expect ann.get(results).text_at("groups.0.tests.0.output") == "€".repeat(1_365)
   })
 }

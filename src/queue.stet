@@ -26,6 +26,10 @@ pub type Stage = waiting(Lane) | running(Job)
 
 pub data Task { sent_at: Moment, stage: Stage }
 
+pub fn Task.job(self) -> Job? {
+  if @stage is :running(job) { job } else { none }
+}
+
 // A course, a lane's name and a student.
 type Seat = (Text, Text, Text)
 

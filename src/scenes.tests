@@ -89,3 +89,26 @@ pub fn try_claim(runner: TestClient) -> Claimed? {
 }
 
 pub fn claim_job(runner: TestClient) -> Claimed { try_claim(runner) else panic("there's a job") }
+
+// Reports that the tests in `failing` failed and the others passed, and returns the status.
+pub fn Claimed.report(self, runner: TestClient, failing: [Str] = []) -> Int {
+  var results = json.object()
+  for name in @tests {
+    verdict = if failing.has(name) { "failed" } else { "passed" }
+    results =
+      results.object(name, json.object().put("verdict", verdict).put("output", "{name} {verdict}"))
+  }
+
+  runner.post("{@path}/report", json.object().object("results", results).finish()).status()
+}
+
+// Does every job that there is, and returns their summaries.
+pub fn run_all(runner: TestClient, failing: [Str] = []) -> List<Text> {
+  var done = List<Text>()
+  while try_claim(runner) is some(job) {
+    expect job.report(runner, failing) == 204
+    done.push(job.summary())
+  }
+
+  done
+}

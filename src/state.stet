@@ -1,8 +1,8 @@
 // The stored data, and the rules that every change to it follows.
 import server/saved_state { Tx }
 import server/store
-import ./grading { Results }
-import ./queue { Queue }
+import ./grading { Part, Results }
+import ./queue { Queue, TaskId }
 import ./suite { Suite }
 
 // The name of a course, an assignment, a group or a test. It can go in a URL as it is.
@@ -58,6 +58,9 @@ pub type State {
   pub standings: store.Table<(AssignmentId, Text), Standing> = store.Table(),
   pub submissions: store.Table<SubmissionId, Submission> = store.Table(),
   pub sources: store.Table<SubmissionId, Text, store.OnDisk> = store.Table(),
+
+  // What was printed for each result, by submission and test.
+  pub outputs: store.Table<(SubmissionId, Text), Text, store.OnDisk> = store.Table(),
   pub queue: Queue = Queue(),
 }
 
@@ -91,6 +94,10 @@ pub fn State.counts(self, id: SubmissionId) -> Bool {
   @submitted(id.assignment, id.student) == id.number
 }
 
+pub fn State.output(self, id: SubmissionId, name: Str) -> Text {
+  @outputs.get((id, name)) else panic("an output is saved with its result")
+}
+
 pub const database = saved_state.Database<State>.new()
 
 pub const admin_role = 1
@@ -100,8 +107,17 @@ pub State is saved_state.Stored {
 
   fn rules(before: State, after: State, edit tx: Tx) {
     // A new table won't compile until it's listed here. Give it a rule, or write `name: _`.
-    State { courses, people, assignments, scripts, standings: _, submissions, sources, queue: _ } =
-      after
+    State {
+      courses,
+      people,
+      assignments,
+      scripts,
+      standings: _,
+      submissions,
+      sources,
+      outputs: _,
+      queue: _,
+    } = after
 
     by_admin = courses.all_changes(before.courses, (_, _, _) => tx.role >= admin_role)
     tx.guard_rule("only the admin opens a course", by_admin)
@@ -133,5 +149,33 @@ pub State is saved_state.Stored {
     work_stays = submissions.all_changes(before.submissions, (_, _, later) => later is not none)
       and sources.all_old_rows(before.sources, _ => false)
     tx.guard_rule("a submission is never removed or rewritten", work_stays)
+
+    from_runners = submissions.all_changes(before.submissions, (id, earlier, later) => {
+      results_are_from_jobs(
+        before.queue,
+        id,
+        earlier?.results else Map(),
+        later?.results else Map(),
+        tx,
+      )
+    })
+
+    tx.guard_rule("a result comes from the runner that was given its test", from_runners)
   }
+}
+
+// No result is removed, and each new one is for a version in a job that the caller holds.
+fn results_are_from_jobs(
+  queue: Queue,
+  id: SubmissionId,
+  earlier: Results,
+  later: Results,
+  tx: Tx,
+) -> Bool {
+  jobs = Part.all.filter_map(part => queue.get(TaskId(id, part))?.job())
+  earlier.all((name, _) => later.has(name)) and later.all((name, found) => {
+    earlier.get(name) == found
+      or (earlier.get(name)?.version != found.version
+        and jobs.any(job => job.runner == tx.user_id and job.versions.get(name) == found.version))
+  })
 }

@@ -6,7 +6,7 @@ import server/verbs { Verbs }
 import ./access { Viewer }
 import ./dispatch
 import ./grading { Outcome }
-import ./sheets
+import ./sheets { TestLine }
 import ./state { AssignmentId, database, State, Submission, SubmissionId }
 import ./suite { Points }
 
@@ -94,7 +94,7 @@ fn list(
   })
 }
 
-data TestReply { name: Text, hidden: Bool, outcome: Outcome }
+data TestReply { name: Text, hidden: Bool, outcome: Outcome, output: Text? }
 data GroupReply { name: Text, outcome: Outcome, tests: List<TestReply> }
 
 // `replaced` means that the pending tests won't be run, since a later submission counts.
@@ -132,10 +132,7 @@ fn show(
 
     // A group of hidden tests alone would look as if it had passed.
     groups = sheet.groups.filter(group => not group.tests.is_empty()).map(group => {
-      tests = group.tests.map(line => {
-        TestReply { name: line.name, hidden: line.is_hidden, outcome: line.outcome }
-      })
-
+      tests = group.tests.map(line => test_reply(state, id, line))
       GroupReply { name: group.name, outcome: group.outcome, tests }
     })
 
@@ -148,6 +145,11 @@ fn show(
       mark: sheet.mark,
     }
   })
+}
+
+fn test_reply(state: State, id: SubmissionId, line: TestLine) -> TestReply {
+  output: Text? = if line.outcome is :passed | :failed { state.output(id, line.name) } else { none }
+  TestReply { name: line.name, hidden: line.is_hidden, outcome: line.outcome, output }
 }
 
 data SourceReply is Json { source: Text }
