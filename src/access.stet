@@ -72,12 +72,13 @@ pub fn course_of_runner(all: members.Members, caller: http.SignedIn<Text>) -> Te
 pub check HeldJob { pub readonly task_id: TaskId, pub readonly task: Task, pub readonly job: Job }
 
 // Another runner's job gets 404, and so does one that's over.
-pub fn held_job(state: State, runner: Str, job_id: Str) -> HeldJob {
-  claim if succeeds { result.job.runner == runner }
+pub fn held_job(state: State, runner: Str, job_id: Str, now: Moment) -> HeldJob {
+  claim if succeeds { result.job.runner == runner and now < result.job.expires_at }
 
   if state.queue.find_job(job_id) is some((task_id, task))
       and task.stage is :running(job)
-      and job.runner == runner {
+      and job.runner == runner
+      and now < job.expires_at {
     return HeldJob { task_id, task, job }
   }
 

@@ -1,8 +1,8 @@
 // Keeps the queue in step with submissions and their results, and hands its work to runners.
 import ./access { HeldJob }
-import ./grading { Part, tests_to_run }
-import ./queue { Job, Lane, Queue, Task, TaskId }
-import ./reports { Reports }
+import ./grading { current_verdict, Part, tests_to_run }
+import ./queue { Breakdown, Job, Lane, Queue, Task, TaskId }
+import ./reports { Reports, TestReport }
 import ./state { AssignmentId, Standing, State, Submission, SubmissionId }
 import ./suite { Groups }
 
@@ -10,7 +10,12 @@ import ./suite { Groups }
 // refuse a submission, and a correction has few to look at.
 const feedback_window = 5
 
+// A runner that's silent for `lease` has broken down. So has one that renews for `longest_job`.
 const lease = 5m
+const longest_job = 1h
+
+// A broken runner fails faster than a good one works. Without this pause it would take every job.
+const runner_pause = 10s
 
 // A student's program decides how long its output is, so a long one is cut and not refused.
 const max_output_bytes = 4_096
@@ -77,35 +82,84 @@ fn schedule(edit queue: Queue, id: TaskId, sent_at: Moment, lane: Lane?) {
   if task?.stage is some(:running(_)) { return }  // It's planned again when its job ends.
 
   match lane {
-    some(wanted) => queue.put(id, Task { sent_at, stage: :waiting(wanted) })
+    some(wanted) =>
+      queue.put(id, Task { ..(task else Task { sent_at, lane: wanted }), lane: wanted })
     none => queue.remove(id)
   }
 }
 
 // Gives `runner` all that the next task can run now. Returns none if nothing is waiting.
 pub fn start_job(edit state: State, course: Str, runner: Str, job_id: Str, now: Moment) -> Job? {
+  if state.paused_runners.get(runner) is some(until) and now < until { return none }
+
   (id, task) = try state.queue.next(course)
   groups = state.assignment(id.submission.assignment).suite.groups
   due = tests_to_run(groups, state.submission(id.submission).results, id.part())
   if due.is_empty() { panic("a task only waits while it has tests to run") }
 
   versions = Map.of(due, each => (each.name, each.version))
-  job = Job { id: job_id, runner, versions, expires_at: now + lease }
+  job = Job { id: job_id, runner, versions, started_at: now, expires_at: now + lease }
   state.queue.put(id, Task { ..task, stage: :running(job) })
   job
 }
 
+pub fn renew_job(edit state: State, held: HeldJob, now: Moment) -> Job {
+  job = Job { ..held.job, expires_at: min(now + lease, held.job.started_at + longest_job) }
+  state.queue.put(held.task_id, Task { ..held.task, stage: :running(job) })
+  job
+}
+
 // Saves a job's verdicts, and queues whatever the submission needs next.
-pub fn finish_job(edit state: State, held: HeldJob, reported: Reports) {
+pub fn finish_job(edit state: State, held: HeldJob, reported: Reports, now: Moment) {
   id = held.task_id.submission
+  tests = held.current_tests(state)
   var submission = state.submission(id)
-  for each in held.current_tests(state) {
+  for each in tests {
     if reports.record(edit submission.results, each, reported) {
-      state.outputs.put((id, each.name), reported[each.name].output.first_bytes(max_output_bytes))
+      state.outputs.put((id, each.name), output_of(reported[each.name]))
     }
   }
 
   state.submissions.put(id, submission)
-  state.queue.remove(held.task_id)
+  if tests.first_where(each => current_verdict(submission.results, each) is none) is some(missed) {
+    detail = reported.get(missed.name).map(report => output_of(report)) else "no verdict"
+    rest(edit state.queue, held.task_id, "{missed.name}: {detail}", now)
+    state.paused_runners.put(held.job.runner, now + runner_pause)
+  } else {
+    state.queue.remove(held.task_id)
+  }
+
   plan(edit state, id, state.assignment(id.assignment).suite.groups)
+}
+
+fn output_of(report: TestReport) -> Text { report.output.first_bytes(max_output_bytes) }
+
+// Runs when a task's job expires or its rest is over.
+pub fn on_time_up(edit state: State, id: TaskId, now: Moment) {
+  task = state.queue.get(id) else panic("a task that's due is there")
+  if task.stage is :running(_) {
+    rest(edit state.queue, id, "the runner didn't report in time", now)
+  } else {
+    state.queue.put(id, Task { ..task, stage: :waiting })
+  }
+
+  plan(edit state, id.submission, state.assignment(id.submission.assignment).suite.groups)
+}
+
+// Ends a job that broke down. It's only given the queue, so it can't touch a student's results.
+fn rest(edit queue: Queue, id: TaskId, reason: Str, now: Moment) {
+  task = queue.get(id) else panic("a job has a task")
+  job = task.job() else panic("only a running task breaks down")
+  count = (task.breakdown?.count else 0) + 1
+  breakdown = Breakdown { count, runner: job.runner, reason }
+  queue.put(id, Task { ..task, stage: :resting(now + rest_after(count)), breakdown })
+}
+
+// A task is never given up. Its rests grow, so one that breaks every runner can't keep them busy.
+table rest_after(breakdowns: Int) -> Duration {
+  1     => 5s
+  2     => 20s
+  3     => 1m
+  4..=9 => 5m
+  else  => 30m
 }

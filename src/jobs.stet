@@ -3,6 +3,7 @@ import codec
 import error
 import json { Json }
 import server/http { Created, Reply, Request, Response, SignedIn }
+import server/jobs as timers
 import server/verbs { Verbs }
 import ./access
 import ./dispatch
@@ -16,9 +17,19 @@ pub fn add_routes(edit router: http.Router<Text>) {
   router.with(for_runners, group => {
     group.write("POST /jobs", claim_next)
     group.read("GET /jobs/:job", show)
+    group.write("POST /jobs/:job/renew", renew)
     group.with(
       http.Options { max_body: 16_000_000 },
       large => large.write("POST /jobs/:job/report", report),
+    )
+  })
+
+  router.read("GET /courses/:course/assignments/:assignment/breakdowns", list_breakdowns)
+  router.background(() => {
+    timers.when_due(
+      database,
+      state => state.queue.end_times(),
+      (state, tx, id) => dispatch.on_time_up(edit state, id, tx.now),
     )
   })
 }
@@ -40,8 +51,9 @@ data TestToRun { name: Text, version: Int, script: Text }
 data JobReply is Json { assignment: Text, source: Text, tests: List<TestToRun> }
 
 fn show(caller: SignedIn<Text>, request: Request, job: Str) -> JobReply {
+  now = Clock.now()
   database.read(request, state => {
-    held = access.held_job(state, caller.id, job)
+    held = access.held_job(state, caller.id, job, now)
     id = held.task_id.submission
     tests = held.current_tests(state).map(each => {
       script = state.script(id.assignment, each.name, each.version)
@@ -52,17 +64,62 @@ fn show(caller: SignedIn<Text>, request: Request, job: Str) -> JobReply {
   })
 }
 
+fn renew(caller: SignedIn<Text>, request: Request, job: Str) -> Response {
+  database.write(request, caller, (state, tx) => {
+    held = access.held_job(state, tx.user_id, job, tx.now)
+    renewed = dispatch.renew_job(edit state, held, tx.now)
+    http.json_of(200, Lease { id: renewed.id, expires_at: renewed.expires_at })
+  })
+}
+
 data JobReport is Json { results: Reports }
 
 fn report(caller: SignedIn<Text>, request: Request, job: Str, sent: JobReport) -> Response {
   database.write(request, caller, (state, tx) => {
-    held = access.held_job(state, tx.user_id, job)
+    held = access.held_job(state, tx.user_id, job, tx.now)
     error.check(
       sent.results.all((name, _) => held.job.versions.has(name)),
       "A result names a test that isn't in this job.",
     )
 
-    dispatch.finish_job(edit state, held, sent.results)
+    dispatch.finish_job(edit state, held, sent.results, tx.now)
     http.empty(204)
+  })
+}
+
+data BreakdownReply {
+  student: Text,
+  submission: Int,
+  hidden: Bool,
+  count: Int,
+  runner: Text,
+  reason: Text,
+}
+
+data Breakdowns is Json { breakdowns: List<BreakdownReply> }
+
+// Tells instructors what's holding up a student's results.
+fn list_breakdowns(
+  caller: SignedIn<Text>,
+  request: Request,
+  course: Str,
+  assignment: Str,
+) -> Breakdowns {
+  database.read(request, state => {
+    (found, _) = access.instructor(state, caller.id, course).assignment(state, assignment)
+    breakdowns = state.queue.broken(found).filter_map(((id, task)) => {
+      student = try state.people.get((found.course, id.submission.student))
+      last = task.breakdown else panic("a broken task has a breakdown")
+      BreakdownReply {
+        student: student.name,
+        submission: id.submission.number,
+        hidden: id.is_hidden,
+        count: last.count,
+        runner: last.runner.trim_prefix("key:"),  // This leaves the id that revokes its key.
+        reason: last.reason,
+      }
+    })
+
+    Breakdowns { breakdowns }
   })
 }

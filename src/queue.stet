@@ -2,7 +2,7 @@
 // lane. Its tables are private, so that the lines always match the tasks.
 import server/store
 import ./grading { Part }
-import ./state { SubmissionId }
+import ./state { AssignmentId, SubmissionId }
 
 // Lanes are served in this order. Hidden tests come last, so their results never decide which
 // visible tests go next.
@@ -20,11 +20,21 @@ pub fn TaskId.part(self) -> Part {
 }
 
 // Some tests that have been handed to a runner. `versions` has the version of each, by name.
-pub data Job { id: Text, runner: Text, versions: Map<Text, Int>, expires_at: Moment }
+pub data Job {
+  id: Text,
+  runner: Text,
+  versions: Map<Text, Int>,
+  started_at: Moment,
+  expires_at: Moment,
+}
 
-pub type Stage = waiting(Lane) | running(Job)
+// A task rests after a breakdown, and then waits again.
+pub type Stage = waiting | running(Job) | resting(until: Moment)
 
-pub data Task { sent_at: Moment, stage: Stage }
+// `count` is how many of a task's jobs have broken down in a row. The rest describes the last.
+pub data Breakdown { count: Int, runner: Text, reason: Text }
+
+pub data Task { sent_at: Moment, lane: Lane, stage: Stage = :waiting, breakdown: Breakdown? = none }
 
 pub fn Task.job(self) -> Job? {
   if @stage is :running(job) { job } else { none }
@@ -40,16 +50,23 @@ fn seat(id: TaskId, lane: Lane) -> Seat {
 data TaskIndexes {
   waiting: store.Index<(Text, Text, Text, Moment)>,  // by seat, and then by age
   job: store.Index<Text>,
+  broken: store.Index<AssignmentId>,
+  ends: store.Due,  // when its job or its rest does
 }
 
 TaskIndexes is store.Indexes<TaskId, Task> {
   fn add_keys(edit self, id: TaskId, task: Task) {
+    if task.breakdown is not none { @broken.add(id.submission.assignment) }
     match task.stage {
-      :waiting(lane) => {
-        (course, lane_name, student) = seat(id, lane)
-        @waiting.add((course, lane_name, student, task.sent_at))
+      :waiting => {
+        (course, lane, student) = seat(id, task.lane)
+        @waiting.add((course, lane, student, task.sent_at))
       }
-      :running(job) => @job.add_unique(job.id)
+      :running(job) => {
+        @job.add_unique(job.id)
+        @ends.add(job.expires_at)
+      }
+      :resting(until) => @ends.add(until)
     }
   }
 }
@@ -75,6 +92,13 @@ pub fn Queue.get(self, id: TaskId) -> Task? { @tasks.get(id) }
 
 pub fn Queue.find_job(self, job_id: Str) -> (TaskId, Task)? { @tasks.find(it => it.job, job_id) }
 
+pub fn Queue.end_times(self) -> store.Times<TaskId> { @tasks.times(it => it.ends) }
+
+// The tasks whose last job broke down.
+pub fn Queue.broken(self, assignment: AssignmentId) -> List<(TaskId, Task)> {
+  @tasks.all_with_key(it => it.broken, assignment).to_list()
+}
+
 // The first student in the first lane that has any goes next, with their newest submission.
 pub fn Queue.next(self, course: Str) -> (TaskId, Task)? {
   for lane in Lane.all {
@@ -93,18 +117,18 @@ pub fn Queue.put(edit self, id: TaskId, task: Task) {
   if earlier == task { return }
 
   @tasks.put(id, task)
-  if earlier?.stage is some(:waiting(lane)) {
-    if task.stage is :running(_) { @places.remove(seat(id, lane)) }
-    @update_place(seat(id, lane))
+  if earlier is some(was) and was.stage is :waiting {
+    if task.stage is :running(_) { @places.remove(seat(id, was.lane)) }
+    @update_place(seat(id, was.lane))
   }
 
-  if task.stage is :waiting(lane) { @update_place(seat(id, lane)) }
+  if task.stage is :waiting { @update_place(seat(id, task.lane)) }
 }
 
 pub fn Queue.remove(edit self, id: TaskId) {
   earlier = @tasks.get(id) else return
   @tasks.remove(id)
-  if earlier.stage is :waiting(lane) { @update_place(seat(id, lane)) }
+  if earlier.stage is :waiting { @update_place(seat(id, earlier.lane)) }
 }
 
 fn Queue.update_place(edit self, key: Seat) {

@@ -1,12 +1,10 @@
-import ./state { AssignmentId }
-
 fn task_id(student: Str, number: Int, course: Str = "cs1") -> TaskId {
   assignment = AssignmentId { course, name: "hw" }
   TaskId { submission: SubmissionId { assignment, student, number }, is_hidden: false }
 }
 
 fn Queue.add(edit self, student: Str, number: Int, lane: Lane = :feedback, course: Str = "cs1") {
-  task = Task { sent_at: Moment.from_seconds(number), stage: :waiting(lane) }
+  task = Task { sent_at: Moment.from_seconds(number), lane }
   @put(task_id(student, number, course), task)
 }
 
@@ -14,7 +12,8 @@ fn Queue.add(edit self, student: Str, number: Int, lane: Lane = :feedback, cours
 fn Queue.serve(edit self) -> Text? {
   (id, task) = try @next("cs1")
   name = "{id.submission.student}{id.submission.number}"
-  job = Job { id: name, runner: "", versions: Map(), expires_at: Moment.epoch() }
+  now = Moment.epoch()
+  job = Job { id: name, runner: "", versions: Map(), started_at: now, expires_at: now }
   @put(id, Task { ..task, stage: :running(job) })
   name
 }

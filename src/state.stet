@@ -62,6 +62,9 @@ pub type State {
   // What was printed for each result, by submission and test.
   pub outputs: store.Table<(SubmissionId, Text), Text, store.OnDisk> = store.Table(),
   pub queue: Queue = Queue(),
+
+  // When each runner that has reported a breakdown may claim again.
+  pub paused_runners: store.Table<Text, Moment> = store.Table(),
 }
 
 pub State is store.Tables
@@ -117,6 +120,7 @@ pub State is saved_state.Stored {
       sources,
       outputs: _,
       queue: _,
+      paused_runners: _,
     } = after
 
     by_admin = courses.all_changes(before.courses, (_, _, _) => tx.role >= admin_role)
@@ -176,6 +180,10 @@ fn results_are_from_jobs(
   earlier.all((name, _) => later.has(name)) and later.all((name, found) => {
     earlier.get(name) == found
       or (earlier.get(name)?.version != found.version
-        and jobs.any(job => job.runner == tx.user_id and job.versions.get(name) == found.version))
+        and jobs.any(
+          job => job.runner == tx.user_id
+            and tx.now < job.expires_at
+            and job.versions.get(name) == found.version
+        ))
   })
 }

@@ -1,0 +1,93 @@
+// Runners that break down.
+import server/scenarios { kill, start, wait }
+import ./scenes { claim_job, hand_in, open_course, run_all, try_claim, with_server }
+
+with scenarios
+
+const one_test = `[{"name":"all","points":3,"tests":[{"name":"t","script":"","hidden":false}]}]`
+const broke_down = `{"results":{"t":{"verdict":"runner_error","output":"no disk"}}}`
+
+test "a silent runner's job goes to another, even after a restart, and its late report is refused" {
+  with_server(() => {
+    class = open_course("cs1")
+    (ann, silent, good) = (class.add("ann"), class.add_runner("silent"), class.add_runner("good"))
+    results = hand_in(ann, class.assign(groups: one_test))
+    lost = claim_job(silent)
+    kill()
+    start([])
+    wait(290s)
+    expect try_claim(good) is none
+
+    wait(20s)
+    expect lost.report(silent, failing: ["t"]) == 404
+    expect ann.get(results).text_at("groups.0.outcome") == "pending"
+    expect run_all(good) == ["by ann: t"]
+    expect class.instructor.get(results).json_at("mark") == "3.00"
+  })
+}
+
+test "however often runners break down, the student has no failure and the test is tried again" {
+  with_server(() => {
+    class = open_course("cs1")
+    (ann, runner, homework) = (class.add("ann"), class.add_runner(), class.assign(groups: one_test))
+    results = hand_in(ann, homework)
+    for _ in 0..12 {
+      expect runner.post("{claim_job(runner).path}/report", broke_down).status() == 204
+      expect try_claim(runner) is none
+      wait(31m, jumps: 2)
+    }
+
+    expect ann.get(results).text_at("groups.0.outcome") == "pending"
+    expect ann.get("{homework}/breakdowns").status() == 403
+    listed = class.instructor.get("{homework}/breakdowns")
+    expect listed.int_at("breakdowns.0.count") == 12
+    expect listed.text_at("breakdowns.0.reason") == "t: no disk"
+    expect listed.text_at("breakdowns.0.runner")
+      == class.instructor.get("{class.path}/runners").text_at("runners.0.id")
+
+    expect run_all(runner) == ["by ann: t"]
+    expect class.instructor.get(results).json_at("mark") == "3.00"
+    expect class.instructor.get("{homework}/breakdowns").int_at("breakdowns.size") == 0
+  })
+}
+
+test "a partial report keeps its verdicts, and only the rest are run again" {
+  with_server(() => {
+    class = open_course("cs1")
+    runner = class.add_runner()
+    _ = hand_in(class.add("ann"), class.assign())
+    body = `{"results":{"adds":{"verdict":"failed"}}}`
+    expect runner.post("{claim_job(runner).path}/report", body).status() == 204
+    wait(11s)
+    expect run_all(runner) == ["by ann: lint", "by ann: secret-edge"]
+  })
+}
+
+test "a broken runner can't take every job" {
+  with_server(() => {
+    class = open_course("cs1")
+    (broken, homework) = (class.add_runner("broken"), class.assign(groups: one_test))
+    for name in ["ann", "bo"] { _ = hand_in(class.add(name), homework) }
+    expect broken.post("{claim_job(broken).path}/report", broke_down).status() == 204
+    expect try_claim(broken) is none
+    expect run_all(class.add_runner("good")) == ["by bo: t"]
+  })
+}
+
+test "renewing keeps a job for up to an hour" {
+  with_server(() => {
+    class = open_course("cs1")
+    (slow, other) = (class.add_runner("slow"), class.add_runner("other"))
+    _ = hand_in(class.add("ann"), class.assign(groups: one_test))
+    job = claim_job(slow)
+    for _ in 0..14 {
+      wait(4m, jumps: 2)
+      expect slow.post("{job.path}/renew", "").status() == 200 and try_claim(other) is none
+    }
+
+    wait(250s, jumps: 2)
+    expect slow.post("{job.path}/renew", "").status() == 404
+    wait(10s)
+    expect run_all(other) == ["by ann: t"]
+  })
+}
