@@ -59,8 +59,10 @@ pub fn Viewer.check_may_read_work(self, of_student: Str) {
 }
 
 // Which tests' results the viewer may see.
-pub fn Viewer.scope(self) -> Scope {
-  if @role == :instructor { :all } else { :visible }
+pub fn Viewer.scope(self, of: Assignment) -> Scope {
+  claim (result == :visible) == (@role == :student and not of.is_released)
+
+  if @role == :instructor or of.is_released { :all } else { :visible }
 }
 
 // A runner's key belongs to one course.

@@ -1,4 +1,4 @@
-// The routes that set up an assignment and describe it.
+// The routes that set up an assignment, describe it and release its results.
 import error
 import format
 import json { Json }
@@ -17,13 +17,14 @@ pub fn add_routes(edit router: http.Router<Text>) {
   router.read("GET /courses/:course/assignments", list)
   router.read("GET /courses/:course/assignments/:assignment", show)
   router.write("PUT /courses/:course/assignments/:assignment/deadline", move_deadline)
+  router.write("POST /courses/:course/assignments/:assignment/release", release)
 }
 
-data Summary is Json { name: Text, title: Text, deadline: Moment, revision: Int }
+data Summary is Json { name: Text, title: Text, deadline: Moment, revision: Int, released: Bool }
 
 fn summary(id: AssignmentId, assignment: Assignment) -> Summary {
-  Assignment { title, deadline, suite } = assignment
-  Summary { name: id.name, title, deadline, revision: suite.revision }
+  Assignment { title, deadline, suite, is_released } = assignment
+  Summary { name: id.name, title, deadline, revision: suite.revision, released: is_released }
 }
 
 data NewAssignment is Json { name: Name, title: Title, deadline: Moment, groups: List<GroupDraft> }
@@ -107,8 +108,26 @@ fn move_deadline(
 ) -> Response {
   database.write(request, caller, (state, tx) => {
     (id, found) = access.instructor(state, tx.user_id, course).assignment(state, assignment)
+    if found.is_released {
+      fail error.conflict("Its results have been released.", code: "released")
+    }
+
     moved = Assignment { ..found, deadline: new.deadline }
     state.assignments.put(id, moved)
     http.json_of(200, summary(id, moved))
+  })
+}
+
+// Hidden tests stay secret for as long as anyone could still submit.
+fn release(caller: SignedIn<Text>, request: Request, course: Str, assignment: Str) -> Response {
+  database.write(request, caller, (state, tx) => {
+    (id, found) = access.instructor(state, tx.user_id, course).assignment(state, assignment)
+    if found.is_open(tx.now) {
+      fail error.conflict("The deadline hasn't passed.", code: "still_open")
+    }
+
+    released = Assignment { ..found, is_released: true }
+    state.assignments.put(id, released)
+    http.json_of(200, summary(id, released))
   })
 }

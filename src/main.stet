@@ -14,6 +14,7 @@ import ./accounts
 import ./assignments
 import ./courses
 import ./jobs
+import ./marks
 import ./runners
 import ./state { admin_role, database }
 import ./submissions
@@ -25,6 +26,7 @@ fn add_routes(edit router: http.Router<Text>) {
   submissions.add_routes(edit router)
   runners.add_routes(edit router)
   jobs.add_routes(edit router)
+  marks.add_routes(edit router)
   router.health("/healthz", () => true)
 }
 

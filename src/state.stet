@@ -26,7 +26,10 @@ pub PersonIndexes is store.Indexes<(Text, Text), Person> {
 }
 
 pub data AssignmentId is Ordered { course: Text, name: Text }
-pub data Assignment { title: Title, deadline: Moment, suite: Suite }
+pub data Assignment { title: Title, deadline: Moment, suite: Suite, is_released: Bool = false }
+
+// Whether it takes submissions. Release closes it for good, even if the clock is set back.
+pub fn Assignment.is_open(self, now: Moment) -> Bool { now <= @deadline and not @is_released }
 
 pub data AssignmentIndexes { course: store.Index<Text> }
 
@@ -70,6 +73,12 @@ pub type State {
 pub State is store.Tables
 
 pub fn State.role(self, course: Str, account: Str) -> Role? { @people.get((course, account))?.role }
+
+// The account id and the name of each of a course's students, in order of name.
+pub fn State.students(self, course: Str) -> List<(Text, Text)> {
+  people = @people.all().under(course).to_list().filter(((_, person)) => person.role == :student)
+  people.map((((_, account), person)) => (account, person.name)).sorted_by(((_, name)) => name[..])
+}
 
 // For an id that came from a stored row, or that has just been checked.
 pub fn State.assignment(self, id: AssignmentId) -> Assignment {
@@ -138,6 +147,16 @@ pub State is saved_state.Stored {
 
     tx.guard_rule("only an instructor changes an assignment", own_assignments)
 
+    released_in_time = assignments.all_changes(before.assignments, (_, earlier, later) => {
+      if earlier?.is_released == true {
+        later?.is_released == true
+      } else {
+        later is some(saved) and (not saved.is_released or tx.now > saved.deadline)
+      }
+    })
+
+    tx.guard_rule("release comes after the deadline, and is for good", released_in_time)
+
     scripts_stay = scripts.all_old_rows(before.scripts, _ => false)
     tx.guard_rule("a version of a test never changes", scripts_stay)
 
@@ -145,7 +164,8 @@ pub State is saved_state.Stored {
       earlier is not none
         or (id.student == tx.user_id
           and before.assignments.get(id.assignment) is some(assignment)
-          and tx.now <= assignment.deadline)
+          and tx.now <= assignment.deadline
+          and not assignment.is_released)
     })
 
     tx.guard_rule("a submission comes from its student, by the deadline", sent_in_time)

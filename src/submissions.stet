@@ -42,7 +42,7 @@ fn submit(
 ) -> Response {
   database.write(request, caller, (state, tx) => {
     (assignment_id, found) = access.student(state, tx.user_id, course).assignment(state, assignment)
-    if tx.now > found.deadline {
+    if not found.is_open(tx.now) {
       fail error.conflict("The deadline has passed.", code: "closed")
     }
 
@@ -128,7 +128,9 @@ fn show(
     work = find_work(state, caller.id, course, assignment, owner)
     (id, submission) = work.submission(state, number)
     found = state.assignment(id.assignment)
-    sheet = sheets.sheet(found.suite.groups, submission.results, work.viewer.scope())
+    scope = work.viewer.scope(found)
+    will_be_graded = state.counts(id) or submission.awaits_feedback
+    sheet = sheets.sheet(found.suite.groups, submission.results, scope)
 
     // A group of hidden tests alone would look as if it had passed.
     groups = sheet.groups.filter(group => not group.tests.is_empty()).map(group => {
@@ -140,7 +142,7 @@ fn show(
       number,
       sent_at: submission.sent_at,
       counts: state.counts(id),
-      progress: progress(sheet.is_complete(), state.counts(id) or submission.awaits_feedback),
+      progress: progress(sheet.is_complete(), will_be_graded),
       groups,
       mark: sheet.mark,
     }

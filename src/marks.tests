@@ -1,0 +1,50 @@
+import server/scenarios { move_clock, wait }
+import ./scenes { hand_in, open_course, run_all, with_server }
+
+with scenarios
+
+test "marks come from each student's last submission, and are final once all are in" {
+  with_server(() => {
+    class = open_course("cs1")
+    (ann, runner, homework) = (class.add("ann"), class.add_runner(), class.assign())
+    _ = class.add("bo")
+    _ = hand_in(ann, homework)
+    _ = run_all(runner)
+    expect class.instructor.get("{homework}/marks").json_at("final") == "false"
+
+    _ = hand_in(ann, homework)
+    wait(1h, jumps: 2)
+    waiting = class.instructor.get("{homework}/marks")
+    expect waiting.json_at("marks.0.mark") == "null" and waiting.json_at("final") == "false"
+
+    _ = run_all(runner, failing: ["secret-large"])
+    marks = class.instructor.get("{homework}/marks")
+    expect marks.json_at("marks.0") == `{"student":"ann","submission":2,"mark":10.25}`
+    expect marks.json_at("marks.1") == `{"student":"bo","submission":null,"mark":0.00}`
+    expect marks.json_at("final") == "true" and ann.get("{homework}/marks").status() == 403
+  })
+}
+
+test "release shows a student their hidden results and their mark, and closes the assignment" {
+  with_server(() => {
+    class = open_course("cs1")
+    (ann, homework) = (class.add("ann"), class.assign())
+    results = hand_in(ann, homework)
+    _ = run_all(class.add_runner(), failing: ["secret-edge"])
+    expect class.instructor.post("{homework}/release", "").status() == 409
+
+    wait(1h, jumps: 2)
+    expect ann.post("{homework}/release", "").status() == 403
+    expect ann.get(results).text_at("groups.1.outcome") == "passed"
+    expect class.instructor.post("{homework}/release", "").status() == 200
+
+    seen = ann.get(results)
+    expect seen.text_at("groups.0.tests.1.output") == "secret-edge failed"
+    expect seen.text_at("groups.1.outcome") == "skipped" and seen.json_at("mark") == "0.25"
+
+    later = `{"deadline":"2027-03-02T10:00:00Z"}`
+    expect class.instructor.put("{homework}/deadline", later).status() == 409
+    move_clock(-30m)
+    expect ann.post("{homework}/submissions", `{"source":""}`).status() == 409
+  })
+}
