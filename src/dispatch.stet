@@ -49,6 +49,20 @@ pub fn add_submission(
   id
 }
 
+// A correction may also be the cure for a breakdown, so it ends every rest.
+pub fn plan_after_correction(edit state: State, assignment: AssignmentId) {
+  for (id, task) in state.queue.broken(assignment) {
+    if task.stage is :resting(_) { state.queue.put(id, Task { ..task, stage: :waiting }) }
+  }
+
+  groups = state.assignment(assignment).suite.groups
+  for ((_, student), standing) in state.standings.all().under(assignment).to_list() {
+    for number in max(standing.latest - feedback_window + 1, 1)..=standing.latest {
+      plan(edit state, SubmissionId { assignment, student, number }, groups)
+    }
+  }
+}
+
 // Brings a submission's tasks up to date. Call it after any change to what the submission needs.
 fn plan(edit state: State, id: SubmissionId, groups: Groups) {
   Submission { sent_at, results, awaits_feedback } = state.submission(id)

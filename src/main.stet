@@ -12,6 +12,7 @@ import server/saved_state
 import server/saved_state_disk
 import ./accounts
 import ./assignments
+import ./corrections
 import ./courses
 import ./jobs
 import ./marks
@@ -27,6 +28,7 @@ fn add_routes(edit router: http.Router<Text>) {
   runners.add_routes(edit router)
   jobs.add_routes(edit router)
   marks.add_routes(edit router)
+  corrections.add_routes(edit router)
   router.health("/healthz", () => true)
 }
 

@@ -1,6 +1,6 @@
 // What the scenario tests share. They run the real server on a simulated network, disk and clock.
 import json
-import server/scenarios { TestClient, anonymous, as_user }
+import server/scenarios { Reply, TestClient, anonymous, as_user }
 import ./main
 
 pub fn with_server(scene: fn()) {
@@ -111,4 +111,20 @@ pub fn run_all(runner: TestClient, failing: [Str] = []) -> List<Text> {
   }
 
   done
+}
+
+// Gives one test a new script.
+pub fn Class.fix(self, homework: Str, name: Str, script: Str = "fixed") -> Reply {
+  reply = @instructor.put("{homework}/tests/{name}", json.object().put("script", script).finish())
+  expect reply.status() == 200
+  reply
+}
+
+// Replaces some text in the suite's JSON.
+pub fn Class.rewrite(self, homework: Str, from: Str, to: Str) -> Reply {
+  current = @instructor.get("{homework}/groups").body
+  expect current.contains(from)
+  reply = @instructor.put("{homework}/groups", current.replace(from, to))
+  expect reply.status() == 200
+  reply
 }

@@ -37,6 +37,9 @@ pub AssignmentIndexes is store.Indexes<AssignmentId, Assignment> {
   fn add_keys(edit self, id: AssignmentId, _assignment: Assignment) { @course.add(id.course) }
 }
 
+// `changed_tests` are those that got a new version.
+pub data Correction { author: Text, made_at: Moment, changed_tests: List<Text> }
+
 // A student's submissions to an assignment are numbered from 1. `student` is an account id.
 pub data SubmissionId is Ordered { assignment: AssignmentId, student: Text, number: Int }
 
@@ -56,6 +59,9 @@ pub type State {
 
   // Every version of every test, by assignment, name and version.
   pub scripts: store.Table<(AssignmentId, Text, Int), Text, store.OnDisk> = store.Table(),
+
+  // By assignment, and the revision that it made.
+  pub corrections: store.Table<(AssignmentId, Int), Correction> = store.Table(),
 
   // By assignment and student.
   pub standings: store.Table<(AssignmentId, Text), Standing> = store.Table(),
@@ -124,6 +130,7 @@ pub State is saved_state.Stored {
       people,
       assignments,
       scripts,
+      corrections,
       standings: _,
       submissions,
       sources,
@@ -157,8 +164,9 @@ pub State is saved_state.Stored {
 
     tx.guard_rule("release comes after the deadline, and is for good", released_in_time)
 
-    scripts_stay = scripts.all_old_rows(before.scripts, _ => false)
-    tx.guard_rule("a version of a test never changes", scripts_stay)
+    history_stays = scripts.all_old_rows(before.scripts, _ => false)
+      and corrections.all_old_rows(before.corrections, _ => false)
+    tx.guard_rule("scripts and corrections are never rewritten", history_stays)
 
     sent_in_time = submissions.all_changes(before.submissions, (id, earlier, _) => {
       earlier is not none

@@ -1,0 +1,104 @@
+import tasks
+import server/scenarios { TestClient }
+import ./scenes { claim_job, Class, hand_in, open_course, run_all, try_claim, with_server }
+
+with scenarios
+
+// Ann has submitted twice, and both have been graded.
+data Graded { class: Class, runner: TestClient, homework: Text }
+
+fn graded(failing: [Str] = []) -> Graded {
+  class = open_course("cs1")
+  (ann, runner, homework) = (class.add("ann"), class.add_runner(), class.assign())
+  for _ in 0..2 { _ = hand_in(ann, homework) }
+  _ = run_all(runner, failing)
+  Graded { class, runner, homework }
+}
+
+fn Graded.mark(self) -> Text {
+  @class.instructor.get("{@homework}/marks").json_at("marks.0.mark")
+}
+
+test "a fix reruns that test alone, and the mark waits for it" {
+  with_server(() => {
+    scene = graded()
+    expect scene.class.fix(scene.homework, "adds").body == `{"revision":2,"changed_tests":["adds"]}`
+    expect scene.mark() == "null"
+    expect run_all(scene.runner) == ["by ann: adds"] and scene.mark() == "30.75"
+  })
+}
+
+test "a fix that lets a prerequisite pass runs the groups that were skipped" {
+  with_server(() => {
+    scene = graded(failing: ["adds"])
+    _ = scene.class.fix(scene.homework, "small")
+    expect run_all(scene.runner).is_empty() and scene.mark() == "0.25"
+
+    _ = scene.class.fix(scene.homework, "adds")
+    expect run_all(scene.runner) == ["by ann: adds", "by ann: small", "by ann: secret-large"]
+    expect scene.mark() == "30.75"
+  })
+}
+
+test "points, prerequisites and hiding change with no rerun" {
+  with_server(() => {
+    scene = graded(failing: ["secret-large"])
+    _ = scene.class.rewrite(scene.homework, "10.00", "12")
+    expect scene.mark() == "12.25"
+    _ = scene.class.rewrite(scene.homework, `0.25,"requires":[]`, `0.25,"requires":["speed"]`)
+    _ = scene.class.rewrite(scene.homework, `lint","hidden":false`, `lint","hidden":true`)
+    expect try_claim(scene.runner) is none and scene.mark() == "12.00"
+  })
+}
+
+test "a fix that changes nothing isn't a correction" {
+  with_server(() => {
+    scene = graded()
+    expect scene.class.fix(scene.homework, "adds", "run adds").int_at("revision") == 1
+    expect scene.class.rewrite(scene.homework, "adds", "adds").int_at("revision") == 1
+    expect try_claim(scene.runner) is none
+    expect scene.class.instructor.put("{scene.homework}/tests/other", `{"script":""}`).status()
+      == 404
+  })
+}
+
+test "new feedback goes ahead of an earlier regrade" {
+  with_server(() => {
+    scene = graded()
+    _ = scene.class.fix(scene.homework, "lint")
+    _ = hand_in(scene.class.add("bo"), scene.homework)
+    expect run_all(scene.runner)[..3] == ["by bo: adds lint", "by bo: small", "by ann: lint"]
+  })
+}
+
+test "a verdict on a test that was fixed while it ran is dropped" {
+  with_server(() => {
+    class = open_course("cs1")
+    (ann, runner, homework) = (class.add("ann"), class.add_runner(), class.assign())
+    results = hand_in(ann, homework)
+    job = claim_job(runner)
+    _ = class.fix(homework, "adds")
+    expect job.report(runner, failing: ["adds"]) == 204
+    expect ann.get(results).text_at("groups.0.outcome") == "pending"
+
+    again = claim_job(runner)
+    expect again.tests == ["adds"] and runner.get(again.path).text_at("tests.0.script") == "fixed"
+  })
+}
+
+test "of two instructors who replace the same revision, one is refused" {
+  with_server(() => {
+    class = open_course("cs1")
+    path = "{class.assign()}/groups"
+    (instructors, draft) =
+      ([class.instructor, class.add("ta", "instructor")], class.instructor.get(path).body)
+    statuses = simulate(only: [], () => {
+      tasks.map_index(
+        2,
+        i => instructors[i].put(path, draft.replace("run lint", "lint {i}")).status(),
+      )
+    })
+
+    expect statuses.sorted() == [200, 409]
+  })
+}
