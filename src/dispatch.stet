@@ -1,6 +1,7 @@
 // Keeps the queue in step with submissions and their results, and hands its work to runners.
 import ./access { HeldJob }
 import ./grading { current_verdict, Part, tests_to_run }
+import ./mark_changes
 import ./queue { Breakdown, Job, Lane, Queue, Task, TaskId }
 import ./reports { Reports, TestReport }
 import ./state { AssignmentId, Standing, State, Submission, SubmissionId }
@@ -55,11 +56,13 @@ pub fn plan_after_correction(edit state: State, assignment: AssignmentId) {
     if task.stage is :resting(_) { state.queue.put(id, Task { ..task, stage: :waiting }) }
   }
 
-  groups = state.assignment(assignment).suite.groups
+  current = state.assignment(assignment).suite
   for ((_, student), standing) in state.standings.all().under(assignment).to_list() {
     for number in max(standing.latest - feedback_window + 1, 1)..=standing.latest {
-      plan(edit state, SubmissionId { assignment, student, number }, groups)
+      plan(edit state, SubmissionId { assignment, student, number }, current.groups)
     }
+
+    mark_changes.settle(edit state, assignment, student, current)
   }
 }
 
@@ -143,7 +146,9 @@ pub fn finish_job(edit state: State, held: HeldJob, reported: Reports, now: Mome
     state.queue.remove(held.task_id)
   }
 
-  plan(edit state, id, state.assignment(id.assignment).suite.groups)
+  current = state.assignment(id.assignment).suite
+  plan(edit state, id, current.groups)
+  mark_changes.settle(edit state, id.assignment, id.student, current)
 }
 
 fn output_of(report: TestReport) -> Text { report.output.first_bytes(max_output_bytes) }

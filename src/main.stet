@@ -15,6 +15,7 @@ import ./assignments
 import ./corrections
 import ./courses
 import ./jobs
+import ./mark_changes
 import ./marks
 import ./runners
 import ./state { admin_role, database }
@@ -29,6 +30,7 @@ fn add_routes(edit router: http.Router<Text>) {
   jobs.add_routes(edit router)
   marks.add_routes(edit router)
   corrections.add_routes(edit router)
+  mark_changes.add_routes(edit router)
   router.health("/healthz", () => true)
 }
 

@@ -3,7 +3,7 @@ import server/saved_state { Tx }
 import server/store
 import ./grading { Part, Results }
 import ./queue { Queue, TaskId }
-import ./suite { Suite }
+import ./suite { Points, Suite }
 
 // The name of a course, an assignment, a group or a test. It can go in a URL as it is.
 pub type Name = Text
@@ -46,8 +46,14 @@ pub data SubmissionId is Ordered { assignment: AssignmentId, student: Text, numb
 // `awaits_feedback` ends when its visible tests have all been run or skipped for the first time.
 pub data Submission { sent_at: Moment, results: Results = Map(), awaits_feedback: Bool = true }
 
+// A submission's mark under one revision of the suite.
+pub data Mark { revision: Int, points: Points }
+
+pub data MarkChange { submission: Int, before: Mark, after: Mark }
+
 // Where a student stands in an assignment. Their `latest` submission is the one that counts.
-pub data Standing { latest: Int }
+// `last_mark` is only kept to tell what a correction changed, and may be out of date.
+pub data Standing { latest: Int, last_mark: Mark? = none }
 
 pub type State {
   pub courses: store.Table<Text, Course> = store.Table(),
@@ -62,6 +68,9 @@ pub type State {
 
   // By assignment, and the revision that it made.
   pub corrections: store.Table<(AssignmentId, Int), Correction> = store.Table(),
+
+  // By assignment, the revision of the new mark, and student.
+  pub mark_changes: store.Table<(AssignmentId, Int, Text), MarkChange> = store.Table(),
 
   // By assignment and student.
   pub standings: store.Table<(AssignmentId, Text), Standing> = store.Table(),
@@ -131,6 +140,7 @@ pub State is saved_state.Stored {
       assignments,
       scripts,
       corrections,
+      mark_changes,
       standings: _,
       submissions,
       sources,
@@ -166,7 +176,8 @@ pub State is saved_state.Stored {
 
     history_stays = scripts.all_old_rows(before.scripts, _ => false)
       and corrections.all_old_rows(before.corrections, _ => false)
-    tx.guard_rule("scripts and corrections are never rewritten", history_stays)
+      and mark_changes.all_old_rows(before.mark_changes, _ => false)
+    tx.guard_rule("scripts, corrections and mark changes are never rewritten", history_stays)
 
     sent_in_time = submissions.all_changes(before.submissions, (id, earlier, _) => {
       earlier is not none
