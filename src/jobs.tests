@@ -96,7 +96,7 @@ test "a job is reported once, by its runner, and only for its own tests" {
     (ann, runner) = (class.add("ann"), class.add_runner())
     results = hand_in(ann, class.assign())
     job = claim_job(runner)
-    expect job.report(class.add_runner("other")) == 404
+    expect job.report(class.add_runner("other")) == 404 and job.report(ann) == 401
     expect Claimed { ..job, tests: ["adds", "small"] }.report(runner) == 400
     expect job.report(runner) == 204
     expect job.report(runner, failing: ["adds"]) == 404

@@ -49,7 +49,7 @@ pub const usual_groups = """
 // A scene starts just after 09:00, so this is due in about an hour.
 pub fn assignment_body(name: Str, groups: Str = usual_groups) -> Text {
   """
-    \{"name": "{name}", "title": "{name}", "deadline": "2027-03-01T10:00:00Z", "groups": {groups}}
+    \{"name": "{name}", "title": "About {name}", "deadline": "2027-03-01T10:00:00Z", "groups": {groups}}
     """
 }
 

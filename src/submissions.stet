@@ -62,6 +62,8 @@ fn find_work(state: State, account: Str, course: Str, assignment: Str, student: 
   viewer = access.viewer(state, account, course)
   owner = error.found(student)
   viewer.check_may_read_work(owner)
+  if state.role(viewer.course, owner) is none { fail error.not_found() }
+
   Work { viewer, assignment: viewer.assignment(state, assignment).0, student: owner }
 }
 

@@ -1,0 +1,112 @@
+// These tests break each rule in `State.rules` on purpose. The routes never do, so nothing else
+// would notice if a rule were weakened or removed.
+import ./grading { Result }
+import ./queue { Job, Task }
+
+fn homework() -> AssignmentId { AssignmentId { course: "cs1", name: "hw" } }
+
+fn by(student: Str, number: Int) -> SubmissionId {
+  SubmissionId { assignment: homework(), student, number }
+}
+
+const deadline = Moment.from_seconds(100)
+
+// Ann has submitted, and "runner" holds version 2 of her test "t" until the deadline.
+fn starting_state() -> State {
+  var state = State {}
+  state.people.put(("cs1", "prof"), Person { name: "prof", role: :instructor })
+  state.people.put(("cs1", "ann"), Person { name: "ann", role: :student })
+  state.assignments.put(homework(), Assignment { title: "HW", deadline, suite: Suite {} })
+  state.scripts.put((homework(), "t", 2), "run")
+  state.submissions.put(by("ann", 1), Submission { sent_at: Moment.epoch() })
+  state.sources.put(by("ann", 1), "code")
+
+  versions: Map<Text, Int> = Map.of_pairs([("t", 2)])
+  job = Job {
+    id: "j",
+    runner: "runner",
+    versions,
+    started_at: Moment.epoch(),
+    expires_at: deadline,
+  }
+
+  state.queue.put(TaskId(by("ann", 1), :visible), Task {
+    sent_at: Moment.epoch(),
+    lane: :feedback,
+    stage: :running(job),
+  })
+
+  state
+}
+
+fn is_allowed(
+  user: Str,
+  now: Moment = Moment.epoch(),
+  from: State? = none,
+  make_edit: fn(edit State),
+) -> Bool {
+  before = from else starting_state()
+  var after = copy before, tx = saved_state.fake_tx(user, now)
+  make_edit(edit after)
+  saved_state.run_rules(before, after, edit tx)
+  tx.broken_rule is none
+}
+
+fn State.judge(edit self, name: Str, version: Int, verdict: grading.Verdict = :failed) {
+  _ = @submissions.update(by("ann", 1), submission => {
+    submission.results[name] = Result { version, verdict }
+  })
+}
+
+fn State.set_released(edit self, is_released: Bool) {
+  _ = @assignments.update(homework(), assignment => { assignment.is_released = is_released })
+}
+
+test "a result needs a live job for that version of that test, and is never changed" {
+  expect is_allowed("runner", make_edit: state => state.judge("t", 2))
+  for other in ["", "prof", "ann"] {
+    expect not is_allowed(other, make_edit: state => state.judge("t", 2))
+  }
+
+  expect not is_allowed("runner", deadline, make_edit: state => state.judge("t", 2))
+  expect not is_allowed("runner", make_edit: state => state.judge("t", 3))
+  expect not is_allowed("runner", make_edit: state => state.judge("u", 2))
+
+  var judged = starting_state()
+  judged.judge("t", 2, :passed)
+  expect not is_allowed("runner", from: copy judged, make_edit: state => state.judge("t", 2))
+  expect not is_allowed("runner", from: copy judged, make_edit: state => {
+    state.submissions.put(by("ann", 1), Submission { sent_at: Moment.epoch() })
+  })
+}
+
+test "a submission comes from its student by the deadline, and stays as it is" {
+  new = Submission { sent_at: deadline }
+  expect is_allowed("ann", deadline, make_edit: state => state.submissions.put(by("ann", 2), new))
+  expect not is_allowed(
+    "ann",
+    deadline + 1ms,
+    make_edit: state => state.submissions.put(by("ann", 2), new),
+  )
+  expect not is_allowed("prof", make_edit: state => state.submissions.put(by("ann", 2), new))
+  expect not is_allowed("ann", make_edit: state => state.submissions.remove(by("ann", 1)))
+  expect not is_allowed("ann", make_edit: state => state.sources.put(by("ann", 1), "better"))
+}
+
+test "only an instructor releases, after the deadline and for good" {
+  late = deadline + 1ms
+  expect is_allowed("prof", late, make_edit: state => state.set_released(true))
+  expect not is_allowed("prof", deadline, make_edit: state => state.set_released(true))
+  expect not is_allowed("ann", late, make_edit: state => state.set_released(true))
+
+  var released = starting_state()
+  released.set_released(true)
+  expect not is_allowed("prof", late, released, state => state.set_released(false))
+}
+
+test "courses, rosters and scripts are protected" {
+  expect not is_allowed("prof", make_edit: state => state.courses.put("cs2", Course { title: "x" }))
+  expect is_allowed("prof", make_edit: state => state.people.remove(("cs1", "ann")))
+  expect not is_allowed("ann", make_edit: state => state.people.remove(("cs1", "prof")))
+  expect not is_allowed("prof", make_edit: state => state.scripts.put((homework(), "t", 2), "new"))
+}
