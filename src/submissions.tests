@@ -53,3 +53,13 @@ test "only a student submits, and not after the deadline" {
     expect ann.post("{homework}/submissions", `{"source":""}`).text_at("error") == "closed"
   })
 }
+
+test "a student can submit 500 times" {
+  set_time_limit(2m)
+  with_server(() => {
+    class = open_course("cs1")
+    (ann, homework) = (class.add("ann"), class.assign())
+    for _ in 0..500 { _ = hand_in(ann, homework) }
+    expect ann.post("{homework}/submissions", `{"source":""}`).text_at("error") == "too_many"
+  })
+}

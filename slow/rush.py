@@ -1,0 +1,146 @@
+#!/usr/bin/env python3
+"""A deadline rush at the server's limits, on the built program. It prints how long each part takes.
+
+Usage: slow/rush.py PROGRAM [STUDENTS [TESTS_PER_GROUP]]
+"""
+import http.client
+import json
+import os
+import socket
+import subprocess
+import sys
+import tempfile
+import threading
+import time
+from concurrent.futures import ThreadPoolExecutor
+
+PROGRAM = os.path.abspath(sys.argv[1])
+STUDENTS = int(sys.argv[2]) if len(sys.argv) > 2 else 1999
+PER_GROUP = int(sys.argv[3]) if len(sys.argv) > 3 else 5
+GROUPS = 100
+PASSWORD = "a long password"
+COURSE = "/courses/cs1"
+HOMEWORK = COURSE + "/assignments/hw"
+
+with socket.socket() as probe:
+    probe.bind(("127.0.0.1", 0))
+    PORT = probe.getsockname()[1]
+
+local = threading.local()
+
+
+def call(token, method, path, body=None, source=None):
+    if source or not hasattr(local, "connection"):
+        local.connection = http.client.HTTPConnection("127.0.0.1", PORT, source_address=source)
+    headers = {"content-type": "application/json"}
+    if token:
+        headers["authorization"] = "Bearer " + token
+    local.connection.request(method, path, body and json.dumps(body), headers)
+    reply = local.connection.getresponse()
+    text = reply.read()
+    assert reply.status < 300, (method, path, reply.status, text)
+    return json.loads(text) if text else None
+
+
+def timed(what, work):
+    began = time.monotonic()
+    result = work()
+    print(f"{time.monotonic() - began:8.2f} s  {what}", flush=True)
+    return result
+
+
+def together(work, items):
+    with ThreadPoolExecutor(8) as pool:
+        return list(pool.map(work, items))
+
+
+def join(name, number=0):
+    # Each address can only sign up so many accounts in an hour.
+    source = (f"127.0.0.{1 + number % 20}", 0)
+    return call(None, "POST", "/join", {"name": name, "password": PASSWORD}, source)["token"]
+
+
+def groups(script):
+    """The last ten groups each require all of the first ninety. Each group has one hidden test."""
+    return [
+        {
+            "name": f"g{at}",
+            "points": 1,
+            "requires": [f"g{need}" for need in range(90)] if at >= 90 else [],
+            "tests": [
+                {"name": f"t{at}-{place}", "script": script, "hidden": place == 0}
+                for place in range(PER_GROUP)
+            ],
+        }
+        for at in range(GROUPS)
+    ]
+
+
+def run_jobs(key):
+    """Passes every test, except that odd-numbered students fail one whose script is "strict"."""
+    jobs = 0
+    while lease := call(key, "POST", "/jobs"):
+        job = call(key, "GET", "/jobs/" + lease["id"])
+        is_odd = int(job["source"].split()[0]) % 2 == 1
+        results = {
+            test["name"]: {"verdict": "failed" if is_odd and test["script"] == "strict" else "passed"}
+            for test in job["tests"]
+        }
+        call(key, "POST", f"/jobs/{lease['id']}/report", {"results": results})
+        jobs += 1
+    return jobs
+
+
+def rush():
+    prof = join("prof")
+    admin = call(None, "POST", "/login", {"name": "root", "password": PASSWORD})["token"]
+    call(admin, "POST", "/courses", {"name": "cs1", "title": "CS 1", "instructor": "prof"})
+    keys = [call(prof, "POST", COURSE + "/runners", {"label": "lab"})["key"] for _ in range(8)]
+    homework = {"name": "hw", "title": "Homework", "deadline": "2100-01-01T00:00:00Z"}
+    call(prof, "POST", COURSE + "/assignments", {**homework, "groups": groups("first")})
+
+    def enroll(number):
+        token = join(f"s{number}", number)
+        call(prof, "PUT", f"{COURSE}/people/s{number}", {"role": "student"})
+        return token
+
+    def submit(number):
+        call(tokens[number], "POST", HOMEWORK + "/submissions", {"source": f"{number} " + "x" * 20_000})
+
+    def fresh_call(*arguments):
+        return call(*arguments, source=("127.0.0.1", 0))
+
+    def replace_suite(revision, script):
+        fresh_call(prof, "PUT", HOMEWORK + "/groups", {"revision": revision, "groups": groups(script)})
+
+    def grade():
+        print(f"{'':12}{sum(timed('grade', lambda: together(run_jobs, keys)))} jobs")
+
+    tokens = timed(f"enroll {STUDENTS} students", lambda: together(enroll, range(STUDENTS)))
+    timed("submit five times each", lambda: together(submit, list(range(STUDENTS)) * 5))
+    timed("correct every test, with everything waiting", lambda: replace_suite(1, "second"))
+    grade()
+    timed("fix one test", lambda: fresh_call(prof, "PUT", HOMEWORK + "/tests/t99-0", {"script": "strict"}))
+    grade()
+
+    marks = timed("list marks", lambda: fresh_call(prof, "GET", HOMEWORK + "/marks"))["marks"]
+    assert len(marks) == STUDENTS
+    assert all(row["mark"] == GROUPS - int(row["student"][1:]) % 2 for row in marks)
+    effects = timed("list changes", lambda: fresh_call(prof, "GET", HOMEWORK + "/corrections/3"))
+    assert not effects["pending"] and len(effects["changed"]) == STUDENTS // 2
+    timed("correct every test, with everything graded", lambda: replace_suite(3, "third"))
+
+
+with tempfile.TemporaryDirectory() as folder, open(folder + "/log", "w") as log:
+    settings = {"PORT": str(PORT), "ADMIN_NAME": "root", "ADMIN_PASSWORD": PASSWORD}
+    server = subprocess.Popen(
+        [PROGRAM], cwd=folder, env={**os.environ, **settings}, stdout=subprocess.PIPE, stderr=log
+    )
+    try:
+        server.stdout.readline()
+        rush()
+        with open(f"/proc/{server.pid}/status") as status:
+            print(*(line for line in status if line.startswith("VmHWM")), end="")
+    finally:
+        server.terminate()
+        server.wait()
