@@ -91,3 +91,16 @@ test "renewing keeps a job for up to an hour" {
     expect run_all(other) == ["by ann: t"]
   })
 }
+
+test "a correction retries a job that broke down, without waiting for its rest to end" {
+  with_server(() => {
+    class = open_course("cs1")
+    (broken, good, homework) =
+      (class.add_runner("broken"), class.add_runner("good"), class.assign(groups: one_test))
+    _ = hand_in(class.add("ann"), homework)
+    expect broken.post("{claim_job(broken).path}/report", broke_down).status() == 204
+    expect try_claim(good) is none
+    _ = class.fix(homework, "t")
+    expect run_all(good) == ["by ann: t"]
+  })
+}

@@ -1,5 +1,5 @@
 import server/scenarios { wait }
-import ./scenes { open_course, with_server }
+import ./scenes { claim_job, hand_in, open_course, with_server }
 
 with scenarios
 
@@ -44,5 +44,17 @@ test "an instructor's keys end when they're removed or made a student" {
 
     left = class.instructor.get(path)
     expect left.int_at("runners.size") == 1 and left.text_at("runners.0.label") == "lab"
+  })
+}
+
+test "a revoked runner can't report on the job that it holds" {
+  with_server(() => {
+    class = open_course("cs1")
+    (runner, path) = (class.add_runner(), "{class.path}/runners")
+    _ = hand_in(class.add("ann"), class.assign())
+    job = claim_job(runner)
+    id = class.instructor.get(path).text_at("runners.0.id")
+    expect class.instructor.delete("{path}/{id}").status() == 204
+    expect runner.get(job.path).status() == 401 and job.report(runner) == 401
   })
 }
