@@ -162,7 +162,9 @@ pub State is saved_state.Stored {
       before.role(id.course, tx.user_id) == :instructor
     })
 
-    tx.guard_rule("only an instructor changes an assignment", own_assignments)
+    kept_own_assignments =
+      tx.keeps_rule("only an instructor changes an assignment", own_assignments)
+    proved require kept_own_assignments
 
     released_in_time = assignments.all_changes(before.assignments, (_, earlier, later) => {
       if earlier?.is_released == true {
@@ -172,12 +174,16 @@ pub State is saved_state.Stored {
       }
     })
 
-    tx.guard_rule("release comes after the deadline, and is for good", released_in_time)
+    kept_released_in_time =
+      tx.keeps_rule("release comes after the deadline, and is for good", released_in_time)
+    proved require kept_released_in_time
 
     history_stays = scripts.all_old_rows(before.scripts, _ => false)
       and corrections.all_old_rows(before.corrections, _ => false)
       and mark_changes.all_old_rows(before.mark_changes, _ => false)
-    tx.guard_rule("scripts, corrections and mark changes are never rewritten", history_stays)
+    kept_history_stays =
+      tx.keeps_rule("scripts, corrections and mark changes are never rewritten", history_stays)
+    proved require kept_history_stays
 
     sent_in_time = submissions.all_changes(before.submissions, (id, earlier, _) => {
       earlier is not none
@@ -187,11 +193,14 @@ pub State is saved_state.Stored {
           and not assignment.is_released)
     })
 
-    tx.guard_rule("a submission comes from its student, by the deadline", sent_in_time)
+    kept_sent_in_time =
+      tx.keeps_rule("a submission comes from its student, by the deadline", sent_in_time)
+    proved require kept_sent_in_time
 
     work_stays = submissions.all_changes(before.submissions, (_, _, later) => later is not none)
       and sources.all_old_rows(before.sources, _ => false)
-    tx.guard_rule("a submission is never removed or rewritten", work_stays)
+    kept_work_stays = tx.keeps_rule("a submission is never removed or rewritten", work_stays)
+    proved require kept_work_stays
 
     from_runners = submissions.all_changes(before.submissions, (id, earlier, later) => {
       results_are_from_jobs(
