@@ -20,3 +20,49 @@ SPEC.md is a brief, so these were decided here. Each could fairly go the other w
 4. When I fix a test, only the results that it affects are rerun, and I'm told whose marks changed.
 5. I get my turn however much others submit, and my feedback goes ahead of regrading.
 6. Work that was accepted is never lost, and only I, my instructors and their runners can see it.
+
+## Other rules
+Submissions
+- One that's saved at the very moment of the deadline is in time. Moving the deadline earlier
+  doesn't undo any.
+- A student who sent nothing has a mark of 0.
+- A replaced submission still has its visible tests run once, if it's among the student's five
+  newest. Its hidden tests aren't run, and it isn't regraded. Its `progress` is `replaced` if that
+  leaves tests without a result.
+- Release has to come after the deadline, and can't be undone. The deadline is then fixed, but tests
+  can still be corrected.
+
+Turns
+- Each course serves first feedback, then reruns of visible tests, then hidden tests. Within each of
+  those, students take turns by the job, and a student's newest submission goes first.
+- A job has either visible tests or hidden ones, never both. Students can still see how long their
+  feedback takes, which depends on how busy all kinds of job keep the runners.
+- A job that broke down is retried after 5 s, 20 s, 1 minute, then every 5 minutes, and from the
+  tenth time every 30. A correction retries it at once.
+- A runner that reports a breakdown gets no job for 10 s.
+
+Corrections
+- A test is known by its name, so renaming it reruns it, and moving it to another group doesn't.
+- Changing points or prerequisites, or hiding a test, voids no result. Making a hidden test visible
+  reruns it. To rerun a test after mending a runner, change its script, as by adding a comment.
+- A verdict on a test that was corrected while it ran is dropped.
+- A correction's list compares a submission's last mark before it with its first mark after. It
+  leaves out a student who had no mark yet, or who submitted again before being regraded.
+- If corrections overlap, a change that spans several is listed under each, with the revisions that
+  it compares.
+
+People
+- Anyone can make an account, and an instructor enrolls it by name, so they should check whose it
+  is. Accounts can't be renamed or deleted, and there's no route to change or reset a password.
+- A course always has an instructor. When one is removed or made a student, their runner keys end.
+- A removed student's work is kept, and shows again if they're put back.
+
+Limits
+- A course has up to 2,000 people and 1,000 runner keys.
+- A suite has 1 to 100 groups and up to 500 tests. A group needs a test, is worth 0 to 1,000,000
+  points in hundredths, and can only require groups that are listed before it.
+- A script has up to 64 KiB, and a whole suite's JSON up to 40 MB.
+- A student can submit 500 times to an assignment, with up to 256 KiB each time.
+- A report has up to 16 MB, and the first 4,096 bytes of each output are kept.
+- Names of courses, assignments, groups and tests have 1 to 64 lower-case letters, digits, hyphens
+  or underscores.
