@@ -17,7 +17,9 @@ pub type Groups = List<Group>
 pub const max_groups = 100
 
 // Revision 0 has no tests, and each correction adds 1.
+// No version is ahead of its revision, so the next revision's are new.
 pub data Suite { revision: Int = 0, groups: Groups = [] }
+  where groups.all(group => group.tests.all(each => each.version <= revision))
 
 pub fn Suite.tests(self) -> List<Test> { @groups.flat_map(group => group.tests) }
 
