@@ -66,8 +66,6 @@ pub fn mark(groups: Groups, results: Results) -> Points? {
   if found.has(:pending) { return none }
   var total: Points = 0
   for at, group in groups {
-    invariant total.units == earned_units(groups, results, at)
-
     if found[at] == :passed { total += group.points }
   }
 

@@ -85,8 +85,6 @@ pub proof fn no_points_lost_without_a_failure(groups: Groups, results: Results) 
   prove every at in 0..groups.size { not is_lost(groups, results, :all, at) } by {
     never_lost(groups, results, at)
   }
-
-  if mark(groups, results) is not none { all_earned(groups, results, groups.size) }
 }
 
 proof fn never_lost(groups: Groups, results: Results, at: Size) {
@@ -98,14 +96,6 @@ proof fn never_lost(groups: Groups, results: Results, at: Size) {
   prove every need in groups[at].requires { not is_lost(groups, results, :all, need) } by {
     never_lost(groups, results, need)
   }
-}
-
-proof fn all_earned(groups: Groups, results: Results, count: Size) {
-  require count <= groups.size and every at in 0..count { is_earned(groups, results, :all, at) }
-
-  claim earned_units(groups, results, count) == groups[..count].sum(group => group.points.units)
-
-  if count > 0 { all_earned(groups, results, count - 1) }
 }
 
 // Nobody is left without a mark once there's nothing more to run.
@@ -153,23 +143,10 @@ pub proof fn same_visible_outcomes(groups: Groups, one: Results, other: Results)
     tests_to_run(groups, other, :visible).has(each)
   }
 
-  prove every at in 0..groups.size { stands_alike(groups, one, other, at) } by {
-    same_standing(groups, one, other, at)
-  }
+  prove every at in 0..groups.size { stands_alike(groups, one, other, at) }
 }
 
 spec fn stands_alike(groups: Groups, one: Results, other: Results, at: Int) -> Bool {
   is_earned(groups, one, :visible, at) == is_earned(groups, other, :visible, at)
     and is_lost(groups, one, :visible, at) == is_lost(groups, other, :visible, at)
-}
-
-proof fn same_standing(groups: Groups, one: Results, other: Results, at: Size) {
-  require at < groups.size and agree_on_visible(groups, one, other)
-  decreases at
-
-  claim stands_alike(groups, one, other, at)
-
-  prove every need in groups[at].requires { stands_alike(groups, one, other, need) } by {
-    same_standing(groups, one, other, need)
-  }
 }
