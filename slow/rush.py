@@ -29,7 +29,7 @@ with socket.socket() as probe:
 local = threading.local()
 
 
-def call(token, method, path, body=None, source=None):
+def call(token, method, path, body=None, source=None, status=None):
     if source or not hasattr(local, "connection"):
         local.connection = http.client.HTTPConnection("127.0.0.1", PORT, source_address=source)
     headers = {"content-type": "application/json"}
@@ -38,7 +38,7 @@ def call(token, method, path, body=None, source=None):
     local.connection.request(method, path, body and json.dumps(body), headers)
     reply = local.connection.getresponse()
     text = reply.read()
-    assert reply.status < 300, (method, path, reply.status, text)
+    assert reply.status == status if status else reply.status < 300, (method, path, reply.status, text)
     return json.loads(text) if text else None
 
 
@@ -117,6 +117,9 @@ def rush():
         print(f"{'':12}{sum(timed('grade', lambda: together(run_jobs, keys)))} jobs")
 
     tokens = timed(f"enroll {STUDENTS} students", lambda: together(enroll, range(STUDENTS)))
+    if STUDENTS == 1999:
+        join("extra")
+        call(prof, "PUT", COURSE + "/people/extra", {"role": "student"}, status=409)
     timed("submit five times each", lambda: together(submit, list(range(STUDENTS)) * 5))
     timed("correct every test, with everything waiting", lambda: replace_suite(1, "second"))
     grade()
