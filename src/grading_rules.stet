@@ -3,7 +3,7 @@ part of grading
 
 // ## Terms
 
-spec fn has_result(results: Results, of: Test, verdict: Verdict) -> Bool {
+pub spec fn has_result(results: Results, of: Test, verdict: Verdict) -> Bool {
   results.get(of.name) is some(found) and found.version == of.version and found.verdict == verdict
 }
 
@@ -28,7 +28,13 @@ spec fn is_lost(groups: Groups, results: Results, scope: Scope, at: Int) -> Bool
     }) or (any need in groups[at].requires { is_lost(groups, results, scope, need) }))
 }
 
-spec fn describes(found: Outcome, groups: Groups, results: Results, scope: Scope, at: Int) -> Bool {
+pub spec fn describes(
+  found: Outcome,
+  groups: Groups,
+  results: Results,
+  scope: Scope,
+  at: Int,
+) -> Bool {
   0 <= at < groups.size
     and (found == :passed) == is_earned(groups, results, scope, at)
     and (found is :failed | :skipped) == is_lost(groups, results, scope, at)
