@@ -88,12 +88,7 @@ fn fix_test(
   database.write(request, caller, (state, tx) => {
     (id, found) = access.instructor(state, tx.user_id, course).assignment(state, assignment)
     current = error.found(found.suite.test(test_name))
-    revised = found.suite.revised(found.suite.groups.map(group => {
-      tests =
-        group.tests.map(each => if each == current { Test { ..each, script_hash } } else { each })
-      Group { ..group, tests }
-    }))
-
+    revised = found.suite.with_script(test_name, script_hash)
     if script_hash != current.script_hash {
       state.scripts.insert((id, test_name, revised.revision), fix.script)
     }

@@ -1,4 +1,6 @@
 // The stored data, and the rules that every change to it follows.
+part state_rules
+
 import server/saved_state { Tx }
 import server/store
 import ./grading { Part, Results }
@@ -213,6 +215,12 @@ pub State is saved_state.Stored {
     })
 
     tx.guard_rule("a result comes from the runner that was given its test", from_runners)
+
+    // These are only proved, since testing them would mean reading rows that didn't change.
+    if not tx.skips_proof {
+      proved require after.suites_follow(before)
+      proved require if before.has_unique_test_names() { after.has_unique_test_names() }
+    }
   }
 }
 

@@ -1,4 +1,5 @@
 // An assignment's tests, and how a correction gives them new versions.
+part suite_rules
 
 pub type Points = Decimal(2)
 pub type GroupPoints = Points where 0 <= it <= 1_000_000
@@ -41,12 +42,9 @@ pub fn Suite.test(self, name: Str) -> Test? {
 // Returns the next revision, which has these groups. The versions in `wanted` are ignored.
 pub fn Suite.revised(self, wanted: Groups) -> Suite {
   claim result.revision == @revision + 1 and result.groups.size == wanted.size
-  claim every at in 0..wanted.size {
-    result.groups[at].tests.size == wanted[at].tests.size
-      and every place in 0..wanted[at].tests.size {
-        result.groups[at].tests[place] == @versioned(wanted[at].tests[place])
-      }
-  }
+  claim every at in 0..wanted.size { is_same_but_for_versions(result.groups[at], wanted[at]) }
+  claim result.follows(self)
+  claim if has_unique_names(wanted) { has_unique_names(result.groups) }
 
   Suite {
     revision: @revision + 1,
@@ -57,17 +55,31 @@ pub fn Suite.revised(self, wanted: Groups) -> Suite {
   }
 }
 
+// Returns the next revision, in which one test has another script.
+pub fn Suite.with_script(self, name: Str, script_hash: Str) -> Suite {
+  claim result.revision == @revision + 1 and result.groups.size == @groups.size
+  claim result.follows(self)
+  claim if has_unique_names(@groups) { has_unique_names(result.groups) }
+
+  // Every other test is left exactly as it was, so its results still count.
+  claim if has_unique_names(@groups) {
+    every at in 0..@groups.size {
+      is_fixed(result.groups[at], @groups[at], name, script_hash, result.revision)
+    }
+  }
+
+  @revised(@groups.map(group => {
+    tests =
+      group.tests.map(each => if each.name == name { Test { ..each, script_hash } } else { each })
+    Group { ..group, tests }
+  }))
+}
+
 // A test that's made visible is run again, though its script is the same. It last ran beside hidden
 // tests, which its output may quote, and whether it ran at all depended on their results.
 fn Suite.versioned(self, wanted: Test) -> Test {
   claim result == Test { ..wanted, version: result.version }
-  claim if @test(wanted.name) is some(current)
-      and current.script_hash == wanted.script_hash
-      and (wanted.is_hidden or not current.is_hidden) {
-    result.version == current.version
-  } else {
-    result.version == @revision + 1
-  }
+  claim has_right_version(result, self)
 
   if @test(wanted.name) is some(current) {
     is_revealed = current.is_hidden and not wanted.is_hidden

@@ -22,3 +22,9 @@ test "a test that's removed and put back doesn't get its old results" {
   first = Suite {}.revised(one_group([("a", "1", false)]))
   expect first.revised(one_group([("b", "1", false)])).revised(first.groups).versions() == [3]
 }
+
+test "a new script gives that test alone a new version, and the same script gives none" {
+  first = Suite {}.revised(one_group([("a", "1", false), ("b", "1", true), ("c", "1", false)]))
+  expect first.with_script("b", "2").versions() == [1, 2, 1]
+  expect first.with_script("b", "1").groups == first.groups
+}

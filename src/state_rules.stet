@@ -1,0 +1,21 @@
+// What `State.rules` proves of every change without testing it. None of this runs.
+part of state
+
+// A suite only changes by moving on one revision, so no route can void a result that a correction
+// doesn't affect, or keep one that it does.
+spec fn State.suites_follow(self, before: State) -> Bool {
+  every id: AssignmentId {
+    if before.assignments.row(id) is some(earlier) and @assignments.row(id) is some(later) {
+      later.suite == earlier.suite or later.suite.follows(earlier.suite)
+    }
+  }
+}
+
+// Results are kept by name, so two tests that shared one would share a result, hidden or not.
+spec fn State.has_unique_test_names(self) -> Bool {
+  every id: AssignmentId {
+    if @assignments.row(id) is some(assignment) { suite.has_unique_names(assignment.suite.groups) }
+  }
+}
+
+pub proof fn new_state_is_valid() { claim State {}.has_unique_test_names() }
