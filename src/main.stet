@@ -17,6 +17,7 @@ import ./courses
 import ./jobs
 import ./mark_changes
 import ./marks
+import ./privacy
 import ./runners
 import ./state { admin_role, database }
 import ./submissions

@@ -3,12 +3,10 @@ import error
 import json { Json }
 import server/http { Created, Reply, Request, Response, SignedIn }
 import server/verbs { Verbs }
-import ./access { Viewer }
+import ./access
 import ./dispatch
-import ./grading { Outcome }
-import ./sheets { TestLine }
-import ./state { AssignmentId, database, State, Submission, SubmissionId }
-import ./suite { Points }
+import ./state { database }
+import ./work { Asked, Receipt, Receipts, SourceReply, SubmissionReply }
 
 // A quota for each student and assignment.
 const max_submissions = 500
@@ -31,7 +29,6 @@ pub fn add_routes(edit router: http.Router<Text>) {
 
 type Source = Text where it.size <= 262_144, "can be at most 262,144 bytes"
 data NewSubmission is Json { source: Source }
-data Receipt is Json { number: Int, sent_at: Moment, counts: Bool }
 
 fn submit(
   caller: SignedIn<Text>,
@@ -55,27 +52,8 @@ fn submit(
   })
 }
 
-// One student's submissions to one assignment, which `viewer` may read.
-data Work { viewer: Viewer, assignment: AssignmentId, student: Text }
-
-fn find_work(state: State, account: Str, course: Str, assignment: Str, student: Text?) -> Work {
-  viewer = access.viewer(state, account, course)
-  owner = error.found(student)
-  viewer.check_may_read_work(owner)
-  if state.role(viewer.course, owner) is none { fail error.not_found() }
-
-  Work { viewer, assignment: viewer.assignment(state, assignment).0, student: owner }
-}
-
-fn Work.submission(self, state: State, number: Int) -> (SubmissionId, Submission) {
-  id = SubmissionId { assignment: @assignment, student: @student, number }
-  (id, error.found(state.submissions.get(id)))
-}
-
-fn account_named(name: Str) -> Text? { database.members().by_name(name)?.id }
-
-data Receipts is Json { submissions: List<Receipt> }
-
+// Each GET only passes its inputs to work.stet, which privacy.stet's proof covers, so put any new
+// logic there.
 fn list(
   caller: SignedIn<Text>,
   request: Request,
@@ -83,38 +61,8 @@ fn list(
   assignment: Str,
   student: Str,
 ) -> Receipts {
-  owner = account_named(student)
-  database.read(request, state => {
-    work = find_work(state, caller.id, course, assignment, owner)
-    var receipts = List<Receipt>()
-    for number in 1..=state.submitted(work.assignment, work.student) {
-      (id, submission) = work.submission(state, number)
-      receipts.push(Receipt { number, sent_at: submission.sent_at, counts: state.counts(id) })
-    }
-
-    Receipts { submissions: receipts }
-  })
-}
-
-data TestReply { name: Text, hidden: Bool, outcome: Outcome, output: Text? }
-data GroupReply { name: Text, outcome: Outcome, tests: List<TestReply> }
-
-// `replaced` means that the pending tests won't be run, since a later submission counts.
-type Progress = grading | done | replaced
-
-table progress(is_complete: Bool, will_be_graded: Bool) -> Progress {
-  true  | _     => :done
-  false | true  => :grading
-  false | false => :replaced
-}
-
-data SubmissionReply is Json {
-  number: Int,
-  sent_at: Moment,
-  counts: Bool,
-  progress: Progress,
-  groups: List<GroupReply>,
-  mark: Points?,
+  asked = Asked { reader: caller.id, course, assignment, owner: account_named(student) }
+  database.read(request, state => work.receipts(state, asked))
 }
 
 fn show(
@@ -125,38 +73,9 @@ fn show(
   student: Str,
   number: Int,
 ) -> SubmissionReply {
-  owner = account_named(student)
-  database.read(request, state => {
-    work = find_work(state, caller.id, course, assignment, owner)
-    (id, submission) = work.submission(state, number)
-    found = state.assignment(id.assignment)
-    scope = work.viewer.scope(found)
-    will_be_graded = state.counts(id) or submission.awaits_feedback
-    sheet = sheets.sheet(found.suite.groups, submission.results, scope)
-
-    // A group of hidden tests alone would look as if it had passed.
-    groups = sheet.groups.filter(group => not group.tests.is_empty()).map(group => {
-      tests = group.tests.map(line => test_reply(state, id, line))
-      GroupReply { name: group.name, outcome: group.outcome, tests }
-    })
-
-    SubmissionReply {
-      number,
-      sent_at: submission.sent_at,
-      counts: state.counts(id),
-      progress: progress(sheet.is_complete(), will_be_graded),
-      groups,
-      mark: sheet.mark,
-    }
-  })
+  asked = Asked { reader: caller.id, course, assignment, owner: account_named(student) }
+  database.read(request, state => work.results(state, asked, number))
 }
-
-fn test_reply(state: State, id: SubmissionId, line: TestLine) -> TestReply {
-  output: Text? = if line.outcome is :passed | :failed { state.output(id, line.name) } else { none }
-  TestReply { name: line.name, hidden: line.is_hidden, outcome: line.outcome, output }
-}
-
-data SourceReply is Json { source: Text }
 
 fn show_source(
   caller: SignedIn<Text>,
@@ -166,9 +85,8 @@ fn show_source(
   student: Str,
   number: Int,
 ) -> SourceReply {
-  owner = account_named(student)
-  database.read(request, state => {
-    (id, _) = find_work(state, caller.id, course, assignment, owner).submission(state, number)
-    SourceReply { source: state.source(id) }
-  })
+  asked = Asked { reader: caller.id, course, assignment, owner: account_named(student) }
+  database.read(request, state => work.source(state, asked, number))
 }
+
+fn account_named(name: Str) -> Text? { database.members().by_name(name)?.id }
