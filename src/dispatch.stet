@@ -1,4 +1,6 @@
 // Keeps the queue in step with submissions and their results, and hands its work to runners.
+part dispatch_rules
+
 import ./access { HeldJob }
 import ./grading { current_verdict, Part, tests_to_run }
 import ./mark_changes
@@ -52,6 +54,9 @@ pub fn add_submission(
 
 // A correction may also be the cure for a breakdown, so it ends every rest.
 pub fn plan_after_correction(edit state: State, assignment: AssignmentId) {
+  claim has_same_work(state, old state)
+  claim identical(state.assignments, old state.assignments)
+
   for (id, task) in state.queue.broken(assignment) {
     if task.stage is :resting(_) { state.queue.put(id, Task { ..task, stage: :waiting }) }
   }
@@ -68,6 +73,8 @@ pub fn plan_after_correction(edit state: State, assignment: AssignmentId) {
 
 // Brings a submission's tasks up to date. Call it after any change to what the submission needs.
 fn plan(edit state: State, id: SubmissionId, groups: Groups) {
+  claim has_same_work(state, old state)
+
   Submission { sent_at, results, awaits_feedback } = state.submission(id)
   counts = state.counts(id)
   for part in Part.all {

@@ -56,11 +56,7 @@ fn outcome(group: Group, earlier: [Outcome], results: Results, scope: Scope) -> 
 
 // Returns none while any group's outcome is still open.
 pub fn mark(groups: Groups, results: Results) -> Points? {
-  claim (result is not none) == every at in 0..groups.size {
-    is_earned(groups, results, :all, at) or is_lost(groups, results, :all, at)
-  }
-
-  claim if result is some(total) { total.units == earned_units(groups, results, groups.size) }
+  claim is_mark(result, groups, results)
 
   found = outcomes(groups, results, :all)
   if found.has(:pending) { return none }

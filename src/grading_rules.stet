@@ -54,6 +54,14 @@ spec fn earned_units(groups: Groups, results: Results, count: Int) -> Int {
   earned_units(groups, results, count - 1) + last
 }
 
+// There's a mark just when every group is decided, and it's the exact sum of those that were
+// earned.
+pub spec fn is_mark(found: Points?, groups: Groups, results: Results) -> Bool {
+  ((found is not none) == every at in 0..groups.size {
+    is_earned(groups, results, :all, at) or is_lost(groups, results, :all, at)
+  }) and if found is some(total) { total.units == earned_units(groups, results, groups.size) }
+}
+
 spec fn is_due(groups: Groups, results: Results, part: Part, at: Int, each: Test) -> Bool {
   0 <= at < groups.size
     and groups[at].tests.has(each)

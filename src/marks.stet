@@ -21,15 +21,37 @@ data Marks is Json { revision: Int, final: Bool, marks: List<MarkReply> }
 fn list(caller: SignedIn<Text>, request: Request, course: Str, assignment: Str) -> Marks {
   now = Clock.now()
   database.read(request, state => {
-    (id, found) = access.instructor(state, caller.id, course).assignment(state, assignment)
-    marks = state.students(id.course).map(((account, name)) => {
-      (submission, mark) = current_mark(state, id, found.suite.groups, account)
-      MarkReply { student: name, submission, mark }
-    })
-
-    final = not found.is_open(now) and marks.all(each => each.mark is not none)
-    Marks { revision: found.suite.revision, final, marks }
+    (id, _) = access.instructor(state, caller.id, course).assignment(state, assignment)
+    all_marks(state, id, now)
   })
+}
+
+fn all_marks(state: State, id: AssignmentId, now: Moment) -> Marks {
+  // Each student on the roster has a line, which is right under the current suite.
+  claim if state.is_numbered() and state.assignments.row(id) is some(found) {
+    students = state.students(id.course)
+    result.revision == found.suite.revision
+      and result.marks.size == students.size
+      and every at in 0..students.size {
+        result.marks[at].student == students[at].1
+          and is_right(result.marks[at], state, id, found.suite.groups, students[at].0)
+      }
+  }
+
+  claim if state.assignments.row(id) is some(found) {
+    result.final
+      == ((now > found.deadline or found.is_released)
+        and every each in result.marks { each.mark is not none })
+  }
+
+  found = state.assignment(id)
+  marks = state.students(id.course).map(((account, name)) => {
+    (submission, mark) = current_mark(state, id, found.suite.groups, account)
+    MarkReply { student: name, submission, mark }
+  })
+
+  final = not found.is_open(now) and marks.all(each => each.mark is not none)
+  Marks { revision: found.suite.revision, final, marks }
 }
 
 // Returns the number of the submission that counts, and its mark.
@@ -46,4 +68,26 @@ fn current_mark(
     number,
     grading.mark(groups, state.submission(SubmissionId { assignment, student, number }).results),
   )
+}
+
+// It's the mark of the last submission that the student sent, or 0 if they sent none. This looks at
+// the submissions themselves, and not at the standing that the code trusts.
+spec fn is_right(
+  line: MarkReply,
+  state: State,
+  assignment: AssignmentId,
+  groups: Groups,
+  student: Text,
+) -> Bool {
+  (every number: Int {
+    if state.submissions.row(SubmissionId { assignment, student, number }) is not none {
+      line.submission is some(last) and number <= last
+    }
+  })
+    and match line.submission {
+      some(number) => state.submissions.row(SubmissionId { assignment, student, number })
+          is some(found)
+        and grading.is_mark(line.mark, groups, found.results)
+      none => line.mark == 0
+    }
 }

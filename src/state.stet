@@ -93,8 +93,28 @@ pub fn State.role(self, course: Str, account: Str) -> Role? { @people.get((cours
 
 // The account id and the name of each of a course's students, in order of name.
 pub fn State.students(self, course: Str) -> List<(Text, Text)> {
-  people = @people.all().under(course).to_list().filter(((_, person)) => person.role == :student)
-  people.map((((_, account), person)) => (account, person.name)).sorted_by(((_, name)) => name[..])
+  claim every (account, name) in result {
+    @people.row((course, account)) == Person { name, role: :student }
+  }
+
+  claim every account: Text {
+    if @people.row((course, account)) is some(person) and person.role == :student {
+      result.has((account, person.name))
+    }
+  }
+
+  roster = @people.all().under(course).to_list()
+  people = roster.filter(((_, person)) => person.role == :student)
+  named = people.map((((_, account), person)) => (account, person.name))
+  prove every account: Text {
+    if @people.row((course, account)) is some(person) and person.role == :student {
+      roster.has(((course, account), person))
+        and people.has(((course, account), person))
+        and named.has((account, person.name))
+    }
+  }
+
+  named.sorted_by(((_, name)) => name[..])
 }
 
 // For an id that came from a stored row, or that has just been checked.
@@ -143,7 +163,7 @@ pub State is saved_state.Stored {
       scripts,
       corrections,
       mark_changes,
-      standings: _,
+      standings,
       submissions,
       sources,
       outputs: _,
@@ -199,10 +219,31 @@ pub State is saved_state.Stored {
       tx.keeps_rule("a submission comes from its student, by the deadline", sent_in_time)
     proved require kept_sent_in_time
 
-    work_stays = submissions.all_changes(before.submissions, (_, _, later) => later is not none)
-      and sources.all_old_rows(before.sources, _ => false)
+    work_stays = submissions.all_changes(before.submissions, (_, earlier, later) => {
+      later is some(saved) and saved.sent_at == (earlier?.sent_at else tx.now)
+    }) and sources.all_old_rows(before.sources, _ => false)
+
     kept_work_stays = tx.keeps_rule("a submission is never removed or rewritten", work_stays)
     proved require kept_work_stays
+
+    new_one_counts = submissions.all_changes(before.submissions, (id, earlier, _) => {
+      earlier is not none
+        or (id.number == before.submitted(id.assignment, id.student) + 1 and after.counts(id))
+    })
+
+    latest_is_new = standings.all_changes(
+      before.standings,
+      ((assignment, student), earlier, later) => {
+        id = SubmissionId { assignment, student, number: later?.latest else return false }
+        earlier?.latest == id.number or (submissions.has(id) and not before.submissions.has(id))
+      },
+    )
+
+    kept_last_counts = tx.keeps_rule(
+      "a student's last submission is the one that counts",
+      new_one_counts and latest_is_new,
+    )
+    proved require kept_last_counts
 
     from_runners = submissions.all_changes(before.submissions, (id, earlier, later) => {
       results_are_from_jobs(
@@ -220,6 +261,7 @@ pub State is saved_state.Stored {
     if not tx.skips_proof {
       proved require after.suites_follow(before)
       proved require if before.has_unique_test_names() { after.has_unique_test_names() }
+      proved require if before.is_numbered() { after.is_numbered() }
     }
   }
 }

@@ -18,7 +18,7 @@ fn starting_state() -> State {
   state.people.put(("cs1", "ann"), Person { name: "ann", role: :student })
   state.assignments.put(homework(), Assignment { title: "HW", deadline, suite: Suite {} })
   state.scripts.put((homework(), "t", 2), "run")
-  state.submissions.put(by("ann", 1), Submission { sent_at: Moment.epoch() })
+  state.hand_in(1, Moment.epoch())
   state.sources.put(by("ann", 1), "code")
 
   versions: Map<Text, Int> = Map.of_pairs([("t", 2)])
@@ -52,6 +52,15 @@ fn is_allowed(
   tx.broken_rule is none
 }
 
+fn State.hand_in(edit self, number: Int, sent_at: Moment) {
+  @submissions.put(by("ann", number), Submission { sent_at })
+  @set_latest(number)
+}
+
+fn State.set_latest(edit self, latest: Int) {
+  @standings.put((homework(), "ann"), Standing { latest })
+}
+
 fn State.judge(edit self, name: Str, version: Int, verdict: grading.Verdict = :failed) {
   _ = @submissions.update(by("ann", 1), submission => {
     submission.results[name] = Result { version, verdict }
@@ -81,16 +90,28 @@ test "a result needs a live job for that version of that test, and is never chan
 }
 
 test "a submission comes from its student by the deadline, and stays as it is" {
-  new = Submission { sent_at: deadline }
-  expect is_allowed("ann", deadline, make_edit: state => state.submissions.put(by("ann", 2), new))
-  expect not is_allowed(
-    "ann",
-    deadline + 1ms,
-    make_edit: state => state.submissions.put(by("ann", 2), new),
-  )
-  expect not is_allowed("prof", make_edit: state => state.submissions.put(by("ann", 2), new))
+  late = deadline + 1ms
+  expect is_allowed("ann", deadline, make_edit: state => state.hand_in(2, deadline))
+  expect not is_allowed("ann", late, make_edit: state => state.hand_in(2, late))
+  expect not is_allowed("prof", make_edit: state => state.hand_in(2, Moment.epoch()))
+  expect not is_allowed("ann", deadline, make_edit: state => state.hand_in(2, Moment.epoch()))
+  expect not is_allowed("ann", deadline, make_edit: state => state.hand_in(1, deadline))
   expect not is_allowed("ann", make_edit: state => state.submissions.remove(by("ann", 1)))
   expect not is_allowed("ann", make_edit: state => state.sources.put(by("ann", 1), "better"))
+}
+
+test "a student's last submission is the one that counts" {
+  now = Moment.epoch()
+  expect not is_allowed("ann", make_edit: state => state.hand_in(3, now))
+  expect not is_allowed("ann", make_edit: state => state.set_latest(2))
+  expect not is_allowed("ann", make_edit: state => state.standings.remove((homework(), "ann")))
+  expect not is_allowed("ann", make_edit: state => {
+    state.submissions.put(by("ann", 2), Submission { sent_at: now })
+  })
+
+  var twice = starting_state()
+  twice.hand_in(2, now)
+  expect not is_allowed("ann", now, twice, state => state.set_latest(1))
 }
 
 test "only an instructor releases, after the deadline and for good" {

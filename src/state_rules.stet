@@ -18,4 +18,16 @@ spec fn State.has_unique_test_names(self) -> Bool {
   }
 }
 
-pub proof fn new_state_is_valid() { claim State {}.has_unique_test_names() }
+// A student's submissions are numbered from 1 to their standing's `latest`, with no gaps.
+pub spec fn State.is_numbered(self) -> Bool {
+  (every id: SubmissionId {
+    (@submissions.row(id) is not none) == (1 <= id.number <= @submitted(id.assignment, id.student))
+  })
+    and every key: (AssignmentId, Text) {
+      if @standings.row(key) is some(standing) { standing.latest >= 1 }
+    }
+}
+
+pub proof fn new_state_is_valid() {
+  claim State {}.has_unique_test_names() and State {}.is_numbered()
+}
