@@ -76,6 +76,10 @@ pub check HeldJob { pub readonly task_id: TaskId, pub readonly task: Task, pub r
 // Another runner's job gets 404, and so does one that's over.
 pub fn held_job(state: State, runner: Str, job_id: Str, now: Moment) -> HeldJob {
   claim if succeeds { result.job.runner == runner and now < result.job.expires_at }
+  claim if succeeds {
+    identical(state.queue.get(result.task_id), some(result.task))
+      and identical(result.task.job(), some(result.job))
+  }
 
   if state.queue.find_job(job_id) is some((task_id, task))
       and task.stage is :running(job)
@@ -89,6 +93,15 @@ pub fn held_job(state: State, runner: Str, job_id: Str, now: Moment) -> HeldJob 
 
 // The job's tests, without any that have been corrected, hidden or removed since it began.
 pub fn HeldJob.current_tests(self, state: State) -> List<Test> {
+  claim if state.assignments.row(@task_id.submission.assignment) is some(assignment) {
+    every each: Test {
+      result.has(each)
+        == (assignment.suite.groups.any(group => group.tests.has(each))
+          and @job.versions.get(each.name) == each.version
+          and each.is_hidden == @task_id.is_hidden)
+    }
+  }
+
   state.assignment(@task_id.submission.assignment).suite.tests().filter(each => {
     @job.versions.get(each.name) == each.version and each.is_hidden == @task_id.is_hidden
   })

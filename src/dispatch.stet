@@ -2,7 +2,7 @@
 part dispatch_rules
 
 import ./access { HeldJob }
-import ./grading { current_verdict, Part, tests_to_run }
+import ./grading { current_verdict, Part, Result, tests_to_run }
 import ./mark_changes
 import ./queue { Breakdown, Job, Lane, Queue, Task, TaskId }
 import ./reports { Reports, TestReport }
@@ -135,10 +135,46 @@ pub fn renew_job(edit state: State, held: HeldJob, now: Moment) -> Job {
 
 // Saves a job's verdicts, and queues whatever the submission needs next.
 pub fn finish_job(edit state: State, held: HeldJob, reported: Reports, now: Moment) {
+  claim has_same_submissions(state, old state)
+
+  // A result only changes to a verdict that the runner gave, so a breakdown changes none.
+  claim every id: SubmissionId {
+    every name: Text {
+      result_of(state, id, name) == result_of(old state, id, name)
+        or (id == held.task_id.submission
+          and is_from_report(state, old state, held, reported, name))
+    }
+  }
+
+  // And no verdict that's still wanted is lost.
+  claim every each in held.current_tests(old state) {
+    if reported.get(each.name)?.verdict is some(:passed | :failed) {
+      result_of(state, held.task_id.submission, each.name)?.version == each.version
+    }
+  }
+
   id = held.task_id.submission
   tests = held.current_tests(state)
   var submission = state.submission(id)
-  for each in tests {
+  for done, each in tests {
+    invariant every name: Text {
+      submission.results.get(name) == result_of(old state, id, name)
+        or is_reported(
+          submission.results.get(name),
+          result_of(old state, id, name),
+          state.outputs.row((id, name)),
+          held.job,
+          reported,
+          name,
+        )
+    }
+
+    invariant every i in 0..done {
+      if reported.get(tests[i].name)?.verdict is some(:passed | :failed) {
+        submission.results.get(tests[i].name)?.version == tests[i].version
+      }
+    }
+
     if reports.record(edit submission.results, each, reported) {
       state.outputs.put((id, each.name), output_of(reported[each.name]))
     }
@@ -162,6 +198,8 @@ fn output_of(report: TestReport) -> Text { report.output.first_bytes(max_output_
 
 // Runs when a task's job expires or its rest is over.
 pub fn on_time_up(edit state: State, id: TaskId, now: Moment) {
+  claim has_same_work(state, old state)
+
   task = state.queue.get(id) else panic("a task that's due is there")
   if task.stage is :running(_) {
     rest(edit state.queue, id, "the runner didn't report in time", now)

@@ -255,7 +255,9 @@ pub State is saved_state.Stored {
       )
     })
 
-    tx.guard_rule("a result comes from the runner that was given its test", from_runners)
+    kept_from_runners =
+      tx.keeps_rule("a result comes from the runner that was given its test", from_runners)
+    proved require kept_from_runners
 
     // These are only proved, since testing them would mean reading rows that didn't change.
     if not tx.skips_proof {
