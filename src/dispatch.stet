@@ -2,7 +2,7 @@
 part dispatch_rules
 
 import ./access { HeldJob }
-import ./grading { current_verdict, Part, Result, tests_to_run }
+import ./grading { current_verdict, Part, Result, Results, tests_to_run }
 import ./mark_changes
 import ./queue { Breakdown, Job, Lane, Queue, Task, TaskId }
 import ./reports { Reports, TestReport }
@@ -31,6 +31,8 @@ pub fn add_submission(
   source: Str,
   now: Moment,
 ) -> SubmissionId {
+  claim if (old state).is_numbered() and is_queued(old state) { is_queued(state) }
+
   id = SubmissionId { assignment, student, number: state.submitted(assignment, student) + 1 }
   state.submissions.insert(id, Submission { sent_at: now })
   state.sources.insert(id, source)
@@ -52,28 +54,82 @@ pub fn add_submission(
   id
 }
 
-// A correction may also be the cure for a breakdown, so it ends every rest.
+// Queues what an assignment's submissions need, now that its suite has changed.
 pub fn plan_after_correction(edit state: State, assignment: AssignmentId) {
   claim has_same_work(state, old state)
   claim identical(state.assignments, old state.assignments)
+  claim if is_queued_but_for(old state, assignment) { is_queued(state) }
 
-  for (id, task) in state.queue.broken(assignment) {
-    if task.stage is :resting(_) { state.queue.put(id, Task { ..task, stage: :waiting }) }
-  }
-
+  end_rests(edit state.queue, assignment)
   current = state.assignment(assignment).suite
-  for ((_, student), standing) in state.standings.all().under(assignment).to_list() {
-    for number in max(standing.latest - feedback_window + 1, 1)..=standing.latest {
-      plan(edit state, SubmissionId { assignment, student, number }, current.groups)
+  students = state.standings.all().under(assignment).keys()
+  for done, (_, student) in students {
+    invariant has_same_work(state, old state)
+      and identical(state.assignments, old state.assignments)
+    invariant if is_queued_but_for(old state, assignment) { is_queued_but_for(state, assignment) }
+    invariant every id: SubmissionId {
+      if id.assignment == assignment
+          and is_recent(state, id)
+          and students[..done].has((assignment, id.student)) {
+        is_planned(state, id, current.groups)
+      }
     }
 
+    plan_recent(edit state, assignment, student, current.groups)
     mark_changes.settle(edit state, assignment, student, current)
+  }
+
+  prove every id: SubmissionId {
+    if id.assignment == assignment and is_recent(state, id) {
+      students.has((assignment, id.student)) and is_planned(state, id, current.groups)
+    }
+  }
+}
+
+// A correction may also be the cure for a breakdown, so it ends every rest.
+fn end_rests(edit queue: Queue, assignment: AssignmentId) {
+  claim has_same_lanes(queue, old queue)
+
+  for (id, task) in queue.broken(assignment) {
+    if task.stage is :resting(_) { queue.put(id, Task { ..task, stage: :waiting }) }
+  }
+}
+
+// A student's older submissions have nothing left to run, whatever the suite is.
+fn plan_recent(edit state: State, assignment: AssignmentId, student: Str, groups: Groups) {
+  claim has_same_work(state, old state) and identical(state.assignments, old state.assignments)
+  claim every id: SubmissionId {
+    if id.assignment == assignment and id.student == student and is_recent(state, id) {
+      is_planned(state, id, groups)
+    } else {
+      is_untouched(state, old state, id)
+    }
+  }
+
+  latest = state.submitted(assignment, student)
+  for number in max(latest - feedback_window + 1, 1)..latest + 1 {
+    invariant has_same_work(state, old state)
+      and identical(state.assignments, old state.assignments)
+    invariant every id: SubmissionId {
+      if id.assignment == assignment
+          and id.student == student
+          and is_recent(state, id)
+          and id.number < number {
+        is_planned(state, id, groups)
+      } else {
+        is_untouched(state, old state, id)
+      }
+    }
+
+    plan(edit state, SubmissionId { assignment, student, number }, groups)
   }
 }
 
 // Brings a submission's tasks up to date. Call it after any change to what the submission needs.
 fn plan(edit state: State, id: SubmissionId, groups: Groups) {
   claim has_same_work(state, old state)
+  claim is_planned(state, id, groups)
+  claim changes_only(state, old state, id)
 
   Submission { sent_at, results, awaits_feedback } = state.submission(id)
   counts = state.counts(id)
@@ -114,6 +170,8 @@ fn schedule(edit queue: Queue, id: TaskId, sent_at: Moment, lane: Lane?) {
 
 // Gives `runner` all that the next task can run now. Returns none if nothing is waiting.
 pub fn start_job(edit state: State, course: Str, runner: Str, job_id: Str, now: Moment) -> Job? {
+  claim if is_queued(old state) { is_queued(state) }
+
   if state.paused_runners.get(runner) is some(until) and now < until { return none }
 
   (id, task) = try state.queue.next(course)
@@ -135,6 +193,7 @@ pub fn renew_job(edit state: State, held: HeldJob, now: Moment) -> Job {
 
 // Saves a job's verdicts, and queues whatever the submission needs next.
 pub fn finish_job(edit state: State, held: HeldJob, reported: Reports, now: Moment) {
+  claim if is_queued(old state) { is_queued(state) }
   claim has_same_submissions(state, old state)
 
   // A result only changes to a verdict that the runner gave, so a breakdown changes none.
@@ -199,6 +258,7 @@ fn output_of(report: TestReport) -> Text { report.output.first_bytes(max_output_
 // Runs when a task's job expires or its rest is over.
 pub fn on_time_up(edit state: State, id: TaskId, now: Moment) {
   claim has_same_work(state, old state)
+  claim if is_queued(old state) { is_queued(state) }
 
   task = state.queue.get(id) else panic("a task that's due is there")
   if task.stage is :running(_) {

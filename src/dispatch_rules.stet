@@ -58,3 +58,103 @@ spec fn is_reported(
     and report.verdict == (if found.verdict == :passed { :passed } else { :failed })
     and output == output_of(report)
 }
+
+// ## The queue has a task for everything that's due
+
+pub spec fn is_queued(state: State) -> Bool {
+  every id: SubmissionId { is_up_to_date(state, id) }
+}
+
+// The same, except for the submissions that a correction to this assignment can affect.
+spec fn is_queued_but_for(state: State, assignment: AssignmentId) -> Bool {
+  every id: SubmissionId {
+    if id.assignment == assignment and is_recent(state, id) {
+      state.submissions.row(id) is not none
+    } else {
+      is_up_to_date(state, id)
+    }
+  }
+}
+
+spec fn is_up_to_date(state: State, id: SubmissionId) -> Bool {
+  if state.submissions.row(id) is some(submission) {
+    state.assignments.row(id.assignment) is some(assignment)
+      and is_planned(state, id, assignment.suite.groups)
+      and (is_recent(state, id) or not submission.awaits_feedback)
+  } else {
+    state.queue.task(task_of(id, false)) is none and state.queue.task(task_of(id, true)) is none
+  }
+}
+
+// It's one of its student's five newest.
+spec fn is_recent(state: State, id: SubmissionId) -> Bool {
+  latest = state.submitted(id.assignment, id.student)
+  1 <= id.number <= latest and latest - id.number < 5
+}
+
+// Each of its two tasks is in the right lane if it has tests to run, and isn't there if it hasn't.
+spec fn is_planned(state: State, id: SubmissionId, groups: Groups) -> Bool {
+  Submission { results, awaits_feedback, .. } = state.submissions.row(id) else return false
+  counts = state.submitted(id.assignment, id.student) == id.number
+  visible_due = grading.has_due(groups, results, :visible)
+  visible: Lane? = if awaits_feedback {
+    :feedback
+  } else if counts and visible_due {
+    :regrade
+  } else {
+    none
+  }
+
+  hidden: Lane? = if counts and grading.has_due(groups, results, :hidden) { :hidden } else { none }
+  (visible_due or not awaits_feedback)
+    and is_running_or_in(state.queue.task(task_of(id, false)), visible)
+    and is_running_or_in(state.queue.task(task_of(id, true)), hidden)
+}
+
+spec fn task_of(submission: SubmissionId, is_hidden: Bool) -> TaskId {
+  TaskId { submission, is_hidden }
+}
+
+spec fn is_running(task: Task?) -> Bool { task?.stage is some(:running(_)) }
+
+spec fn is_running_or_in(task: Task?, lane: Lane?) -> Bool {
+  is_running(task) or task?.lane == lane
+}
+
+// Only this submission and its tasks have changed, and it hasn't begun to wait for feedback again.
+spec fn changes_only(after: State, before: State, id: SubmissionId) -> Bool {
+  identical(after.assignments, before.assignments)
+    and identical(after.standings, before.standings)
+    and after.submissions.differs_only_at(before.submissions, id)
+    and (after.submissions.row(id)?.awaits_feedback != true
+      or before.submissions.row(id)?.awaits_feedback == true)
+    and every other: TaskId {
+      other.submission == id or identical(after.queue.task(other), before.queue.task(other))
+    }
+}
+
+spec fn is_untouched(after: State, before: State, id: SubmissionId) -> Bool {
+  identical(after.submissions.row(id), before.submissions.row(id))
+    and identical(after.queue.task(task_of(id, false)), before.queue.task(task_of(id, false)))
+    and identical(after.queue.task(task_of(id, true)), before.queue.task(task_of(id, true)))
+}
+
+spec fn has_same_lanes(after: Queue, before: Queue) -> Bool {
+  every id: TaskId {
+    after.task(id)?.lane == before.task(id)?.lane
+      and is_running(after.task(id)) == is_running(before.task(id))
+  }
+}
+
+// Once the queue has no task for the submission that counts, it has a mark.
+pub proof fn nobody_is_forgotten(state: State, id: SubmissionId, groups: Groups, results: Results) {
+  require is_queued(state) and state.counts(id)
+  require state.assignments.row(id.assignment) is some(assignment)
+    and assignment.suite.groups == groups
+  require state.submissions.row(id) is some(submission) and identical(submission.results, results)
+  require every task: TaskId { task.submission != id or state.queue.task(task) is none }
+
+  claim grading.mark(groups, results) is not none
+
+  grading.nothing_due_means_a_mark(grading.mark(groups, results), groups, results)
+}

@@ -94,6 +94,8 @@ pub fn tests_to_run(groups: Groups, results: Results, part: Part) -> List<Test> 
     }
   }
 
+  claim result.is_empty() == not has_due(groups, results, part)
+
   found = outcomes(groups, results, part.scope())
   var due = List<Test>()
   for group in groups {

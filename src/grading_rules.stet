@@ -73,6 +73,14 @@ spec fn is_due(groups: Groups, results: Results, part: Part, at: Int, each: Test
     }
 }
 
+pub spec fn has_due(groups: Groups, results: Results, part: Part) -> Bool {
+  opaque
+
+  any at in 0..groups.size {
+    any each in groups[at].tests { is_due(groups, results, part, at, each) }
+  }
+}
+
 spec fn has_no_failure(groups: Groups, results: Results) -> Bool {
   every group in groups {
     every each in group.tests { not has_result(results, each, :failed) }
@@ -148,11 +156,25 @@ proof fn is_decided(groups: Groups, results: Results, at: Size) {
   }
 }
 
+pub proof fn nothing_due_means_a_mark(found: Points?, groups: Groups, results: Results) {
+  require not has_due(groups, results, :visible) and not has_due(groups, results, :hidden)
+  require is_mark(found, groups, results)
+
+  claim found is not none
+
+  prove every at in 0..groups.size {
+    is_earned(groups, results, :all, at) or is_lost(groups, results, :all, at)
+  } by {
+    is_decided(groups, results, at)
+  }
+}
+
 // Hidden results don't change what a student is told about a group, or which visible tests run.
 pub proof fn same_visible_outcomes(groups: Groups, one: Results, other: Results) {
   require agree_on_visible(groups, one, other)
 
   claim outcomes(groups, one, :visible) == outcomes(groups, other, :visible)
+  claim has_due(groups, one, :visible) == has_due(groups, other, :visible)
   claim every each in tests_to_run(groups, one, :visible) {
     tests_to_run(groups, other, :visible).has(each)
   }

@@ -90,17 +90,27 @@ pub fn Queue.new() -> Queue { Queue {} }
 
 pub fn Queue.get(self, id: TaskId) -> Task? { @tasks.get(id) }
 
+pub spec fn Queue.task(self, id: TaskId) -> Task? { @tasks.row(id) }
+
+pub spec fn Queue.differs_only_at(self, before: Queue, id: TaskId) -> Bool {
+  every other: TaskId { other == id or identical(@task(other), before.task(other)) }
+}
+
 pub fn Queue.find_job(self, job_id: Str) -> (TaskId, Task)? { @tasks.find(it => it.job, job_id) }
 
 pub fn Queue.end_times(self) -> store.Times<TaskId> { @tasks.times(it => it.ends) }
 
 // The tasks whose last job broke down.
 pub fn Queue.broken(self, assignment: AssignmentId) -> List<(TaskId, Task)> {
+  claim every (id, task) in result { identical(@task(id), some(task)) }
+
   @tasks.all_with_key(it => it.broken, assignment).to_list()
 }
 
 // The first student in the first lane that has any goes next, with their newest submission.
 pub fn Queue.next(self, course: Str) -> (TaskId, Task)? {
+  claim if result is some((id, task)) { identical(@task(id), some(task)) }
+
   for lane in Lane.all {
     line = @places.all_by(it => it.line).under((course, lane.name))
     if line.limit(1).keys() is [first] {
@@ -113,6 +123,8 @@ pub fn Queue.next(self, course: Str) -> (TaskId, Task)? {
 
 // Starting a task uses up its student's turn. Any other change keeps their place.
 pub fn Queue.put(edit self, id: TaskId, task: Task) {
+  claim @task(id) == task and @differs_only_at(old self, id)
+
   earlier = @tasks.get(id)
   if earlier == task { return }
 
@@ -126,6 +138,8 @@ pub fn Queue.put(edit self, id: TaskId, task: Task) {
 }
 
 pub fn Queue.remove(edit self, id: TaskId) {
+  claim @task(id) is none and @differs_only_at(old self, id)
+
   earlier = @tasks.get(id) else return
   @tasks.remove(id)
   if earlier.stage is :waiting { @update_place(seat(id, earlier.lane)) }

@@ -3,6 +3,7 @@ part state_rules
 
 import server/saved_state { Tx }
 import server/store
+import ./dispatch { is_queued }
 import ./grading { Part, Results }
 import ./queue { Queue, TaskId }
 import ./suite { Points, Suite }
@@ -264,6 +265,7 @@ pub State is saved_state.Stored {
       proved require after.suites_follow(before)
       proved require if before.has_unique_test_names() { after.has_unique_test_names() }
       proved require if before.is_numbered() { after.is_numbered() }
+      proved require if before.is_numbered() and is_queued(before) { is_queued(after) }
     }
   }
 }
