@@ -57,6 +57,7 @@ pub fn add_submission(
 // Queues what an assignment's submissions need, now that its suite has changed.
 pub fn plan_after_correction(edit state: State, assignment: AssignmentId) {
   claim has_same_work(state, old state)
+  claim if (old state).queue.is_lined_up() { state.queue.is_lined_up() }
   claim identical(state.assignments, old state.assignments)
   claim if is_queued_but_for(old state, assignment) { is_queued(state) }
 
@@ -89,6 +90,7 @@ pub fn plan_after_correction(edit state: State, assignment: AssignmentId) {
 // A correction may also be the cure for a breakdown, so it ends every rest.
 fn end_rests(edit queue: Queue, assignment: AssignmentId) {
   claim has_same_lanes(queue, old queue)
+  claim if (old queue).is_lined_up() { queue.is_lined_up() }
 
   for (id, task) in queue.broken(assignment) {
     if task.stage is :resting(_) { queue.put(id, Task { ..task, stage: :waiting }) }
@@ -97,6 +99,7 @@ fn end_rests(edit queue: Queue, assignment: AssignmentId) {
 
 // A student's older submissions have nothing left to run, whatever the suite is.
 fn plan_recent(edit state: State, assignment: AssignmentId, student: Str, groups: Groups) {
+  claim if (old state).queue.is_lined_up() { state.queue.is_lined_up() }
   claim has_same_work(state, old state) and identical(state.assignments, old state.assignments)
   claim every id: SubmissionId {
     if id.assignment == assignment and id.student == student and is_recent(state, id) {
@@ -128,6 +131,7 @@ fn plan_recent(edit state: State, assignment: AssignmentId, student: Str, groups
 // Brings a submission's tasks up to date. Call it after any change to what the submission needs.
 fn plan(edit state: State, id: SubmissionId, groups: Groups) {
   claim has_same_work(state, old state)
+  claim if (old state).queue.is_lined_up() { state.queue.is_lined_up() }
   claim is_planned(state, id, groups)
   claim changes_only(state, old state, id)
 
@@ -170,6 +174,14 @@ fn schedule(edit queue: Queue, id: TaskId, sent_at: Moment, lane: Lane?) {
 
 // Gives `runner` all that the next task can run now. Returns none if nothing is waiting.
 pub fn start_job(edit state: State, course: Str, runner: Str, job_id: Str, now: Moment) -> Job? {
+  claim match (old state).queue.next(course) {
+    some((id, _)) if not is_paused(old state, runner, now) => result is some(job)
+      and job.runner == runner
+      and state.queue.task(id)?.job() == job
+      and has_all_due(job, old state, id)
+    else => result is none and identical(state, old state)
+  }
+
   claim if is_queued(old state) { is_queued(state) }
 
   if state.paused_runners.get(runner) is some(until) and now < until { return none }

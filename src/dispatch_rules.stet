@@ -59,6 +59,31 @@ spec fn is_reported(
     and output == output_of(report)
 }
 
+spec fn is_paused(state: State, runner: Text, now: Moment) -> Bool {
+  state.paused_runners.row(runner) is some(until) and now < until
+}
+
+// The job has the current version of each test that's due, and nothing else.
+spec fn has_all_due(job: Job, state: State, id: TaskId) -> Bool {
+  groups = state.assignments.row(id.submission.assignment)?.suite.groups else return false
+  results = state.submissions.row(id.submission)?.results else return false
+  part: Part = if id.is_hidden { :hidden } else { :visible }
+  (every at in 0..groups.size {
+    every each in groups[at].tests {
+      not grading.is_due(groups, results, part, at, each) or job.versions.has(each.name)
+    }
+  })
+    and every name, version in job.versions {
+      any at in 0..groups.size {
+        any each in groups[at].tests {
+          grading.is_due(groups, results, part, at, each)
+            and each.name == name
+            and each.version == version
+        }
+      }
+    }
+}
+
 // ## The queue has a task for everything that's due
 
 pub spec fn is_queued(state: State) -> Bool {

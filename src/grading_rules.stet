@@ -62,7 +62,7 @@ pub spec fn is_mark(found: Points?, groups: Groups, results: Results) -> Bool {
   }) and if found is some(total) { total.units == earned_units(groups, results, groups.size) }
 }
 
-spec fn is_due(groups: Groups, results: Results, part: Part, at: Int, each: Test) -> Bool {
+pub spec fn is_due(groups: Groups, results: Results, part: Part, at: Int, each: Test) -> Bool {
   0 <= at < groups.size
     and groups[at].tests.has(each)
     and each.is_hidden == (part == :hidden)

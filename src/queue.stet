@@ -1,5 +1,7 @@
 // The work that's left to do, and whose turn is next. Each course has a line of students for each
 // lane. Its tables are private, so that the lines always match the tasks.
+part queue_rules
+
 import server/store
 import ./grading { Part }
 import ./state { AssignmentId, SubmissionId }
@@ -90,12 +92,6 @@ pub fn Queue.new() -> Queue { Queue {} }
 
 pub fn Queue.get(self, id: TaskId) -> Task? { @tasks.get(id) }
 
-pub spec fn Queue.task(self, id: TaskId) -> Task? { @tasks.row(id) }
-
-pub spec fn Queue.differs_only_at(self, before: Queue, id: TaskId) -> Bool {
-  every other: TaskId { other == id or identical(@task(other), before.task(other)) }
-}
-
 pub fn Queue.find_job(self, job_id: Str) -> (TaskId, Task)? { @tasks.find(it => it.job, job_id) }
 
 pub fn Queue.end_times(self) -> store.Times<TaskId> { @tasks.times(it => it.ends) }
@@ -109,21 +105,67 @@ pub fn Queue.broken(self, assignment: AssignmentId) -> List<(TaskId, Task)> {
 
 // The first student in the first lane that has any goes next, with their newest submission.
 pub fn Queue.next(self, course: Str) -> (TaskId, Task)? {
-  claim if result is some((id, task)) { identical(@task(id), some(task)) }
+  claim if result is some((id, task)) {
+    identical(@task(id), some(task)) and @waits(id) and id.submission.assignment.course == course
+  }
 
-  for lane in Lane.all {
-    line = @places.all_by(it => it.line).under((course, lane.name))
-    if line.limit(1).keys() is [first] {
-      return @newest_task(first) else panic("a student in line has a task")
+  claim if @is_lined_up() {
+    every other: TaskId {
+      if @waits(other) and other.submission.assignment.course == course {
+        result is some((id, _)) and @goes_no_later(id, other)
+      }
     }
   }
 
-  none
+  @next_in(course, :feedback) else @next_in(course, :regrade) else @next_in(course, :hidden)
+}
+
+fn Queue.next_in(self, course: Str, lane: Lane) -> (TaskId, Task)? {
+  claim if result is some((id, task)) {
+    identical(@task(id), some(task))
+      and task.stage is :waiting
+      and task.lane == lane
+      and id.submission.assignment.course == course
+  }
+
+  claim if @is_lined_up() {
+    every other: TaskId {
+      if @waits(other)
+          and other.submission.assignment.course == course
+          and @task(other)?.lane == lane {
+        result is some((id, _)) and @goes_no_later(id, other)
+      }
+    }
+  }
+
+  line = @places.all_by(it => it.line).under((course, lane.name)).limit(1).keys()
+  prove every key: Seat {
+    if key.0 == course and key.1 == lane.name and @places.row(key) is some(place) {
+      line is [first]
+        and first.0 == course
+        and first.1 == lane.name
+        and @places.row(first) is some(front)
+        and front <= place
+    }
+  }
+
+  prove every other: TaskId {
+    if @waits(other)
+        and other.submission.assignment.course == course
+        and @task(other)?.lane == lane {
+      @waits_at(other, seat(other, lane))
+    }
+  }
+
+  [first] = line else return none
+  @newest_task(first) else panic("a student in line has a task")
 }
 
 // Starting a task uses up its student's turn. Any other change keeps their place.
 pub fn Queue.put(edit self, id: TaskId, task: Task) {
   claim @task(id) == task and @differs_only_at(old self, id)
+  claim if (old self).is_lined_up() { @is_lined_up() }
+  claim @keeps_turns(old self, id)
 
   earlier = @tasks.get(id)
   if earlier == task { return }
@@ -139,6 +181,8 @@ pub fn Queue.put(edit self, id: TaskId, task: Task) {
 
 pub fn Queue.remove(edit self, id: TaskId) {
   claim @task(id) is none and @differs_only_at(old self, id)
+  claim if (old self).is_lined_up() { @is_lined_up() }
+  claim @keeps_turns(old self, id)
 
   earlier = @tasks.get(id) else return
   @tasks.remove(id)
@@ -146,6 +190,12 @@ pub fn Queue.remove(edit self, id: TaskId) {
 }
 
 fn Queue.update_place(edit self, key: Seat) {
+  claim identical(@tasks, old @tasks) and @places.differs_only_at(old @places, key)
+  claim (@places.row(key) is not none) == any id: TaskId { @waits_at(id, key) }
+  claim if @places.row(key) is some(place) {
+    if (old self).places.row(key) is some(was) { place == was } else { @is_last(key) }
+  }
+
   if @newest_task(key) is none {
     @places.remove(key)
   } else if not @places.has(key) {
@@ -155,5 +205,12 @@ fn Queue.update_place(edit self, key: Seat) {
 }
 
 fn Queue.newest_task(self, key: Seat) -> (TaskId, Task)? {
+  claim if result is some((id, task)) { identical(@task(id), some(task)) and @waits_at(id, key) }
+  claim every other: TaskId {
+    if @waits_at(other, key) and @task(other) is some(older) {
+      result is some((_, task)) and older.sent_at <= task.sent_at
+    }
+  }
+
   @tasks.all_by(it => it.waiting).under(key).reversed().limit(1).to_list().first()
 }

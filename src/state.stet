@@ -266,6 +266,7 @@ pub State is saved_state.Stored {
       proved require if before.has_unique_test_names() { after.has_unique_test_names() }
       proved require if before.is_numbered() { after.is_numbered() }
       proved require if before.is_numbered() and is_queued(before) { is_queued(after) }
+      proved require if before.queue.is_lined_up() { after.queue.is_lined_up() }
     }
   }
 }

@@ -29,5 +29,8 @@ pub spec fn State.is_numbered(self) -> Bool {
 }
 
 pub proof fn new_state_is_valid() {
-  claim State {}.has_unique_test_names() and State {}.is_numbered() and is_queued(State {})
+  claim State {}.has_unique_test_names()
+    and State {}.is_numbered()
+    and is_queued(State {})
+    and State {}.queue.is_lined_up()
 }

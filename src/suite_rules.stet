@@ -2,6 +2,8 @@
 part of suite
 
 pub spec fn has_unique_names(groups: [Group]) -> Bool {
+  opaque
+
   every at in 0..groups.size {
     every place in 0..groups[at].tests.size {
       every other_at in 0..groups.size {

@@ -1,0 +1,71 @@
+// The terms that queue.stet's claims use. None of it runs.
+part of queue
+
+pub spec fn Queue.task(self, id: TaskId) -> Task? { @tasks.row(id) }
+
+pub spec fn Queue.differs_only_at(self, before: Queue, id: TaskId) -> Bool {
+  every other: TaskId { other == id or identical(@task(other), before.task(other)) }
+}
+
+spec fn Queue.waits(self, id: TaskId) -> Bool { @task(id)?.stage is some(:waiting) }
+
+spec fn Queue.waits_at(self, id: TaskId, key: Seat) -> Bool {
+  @task(id) is some(task)
+    and task.stage is :waiting
+    and key.0 == id.submission.assignment.course
+    and key.1 == task.lane.name
+    and key.2 == id.submission.student
+}
+
+// A student has a place in a line just when they have a task waiting there.
+pub spec fn Queue.is_lined_up(self) -> Bool {
+  opaque
+
+  every key: Seat {
+    (@places.row(key) is not none) == any id: TaskId { @waits_at(id, key) }
+  }
+}
+
+// Everyone else in the line is ahead of this student.
+spec fn Queue.is_last(self, key: Seat) -> Bool {
+  every other: Seat {
+    if other != key
+        and other.0 == key.0
+        and other.1 == key.1
+        and @places.row(other) is some(ahead) {
+      @places.row(key) is some(place) and ahead < place
+    }
+  }
+}
+
+// Feedback goes before regrading, and that before hidden tests. Within a lane, the student who is
+// first in line goes first, with their newest submission.
+spec fn Queue.goes_no_later(self, id: TaskId, other_id: TaskId) -> Bool {
+  task = @task(id) else return false
+  other = @task(other_id) else return false
+  if task.lane != other.lane { return task.lane == :feedback or other.lane == :hidden }
+  if id.submission.student == other_id.submission.student { return task.sent_at >= other.sent_at }
+  @places.row(seat(id, task.lane)) is some(place)
+    and @places.row(seat(other_id, other.lane)) is some(other_place)
+    and place <= other_place
+}
+
+// What a change to one task may do to the lines. Only its own student moves, and only in a lane
+// where it waits or waited. They go to the back if they join a line or the task starts, and
+// otherwise keep their place.
+spec fn Queue.keeps_turns(self, before: Queue, id: TaskId) -> Bool {
+  every key: Seat {
+    if not @waits_at(id, key) and not before.waits_at(id, key) {
+      @places.row(key) == before.places.row(key)
+    } else if @places.row(key) is some(place) {
+      has_started = before.waits_at(id, key) and @task(id)?.stage is some(:running(_))
+      if before.places.row(key) is some(was) and not has_started {
+        place == was
+      } else {
+        @is_last(key)
+      }
+    } else {
+      true
+    }
+  }
+}
