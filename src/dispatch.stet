@@ -4,10 +4,11 @@ part dispatch_rules
 import ./access { HeldJob }
 import ./grading { current_verdict, Part, Result, Results, tests_to_run }
 import ./mark_changes
+import ./privacy
 import ./queue { Breakdown, Job, Lane, Queue, Task, TaskId }
 import ./reports { Reports, TestReport }
 import ./state { AssignmentId, Standing, State, Submission, SubmissionId }
-import ./suite { Groups }
+import ./suite { Groups, Test }
 
 // Only this many of a student's newest submissions wait for feedback. So a backlog never has to
 // refuse a submission, and a correction has few to look at.
@@ -134,6 +135,11 @@ fn plan(edit state: State, id: SubmissionId, groups: Groups) {
   claim if (old state).queue.is_lined_up() { state.queue.is_lined_up() }
   claim is_planned(state, id, groups)
   claim changes_only(state, old state, id)
+  claim if is_visible_planned(old state, id, groups)
+      and not (old state).queue.waits_ahead_of_hidden(task_of(id, true)) {
+    state.queue.looks_like(old state.queue)
+      and identical(state.submissions.row(id), (old state).submissions.row(id))
+  }
 
   Submission { sent_at, results, awaits_feedback } = state.submission(id)
   counts = state.counts(id)
@@ -174,6 +180,12 @@ fn schedule(edit queue: Queue, id: TaskId, sent_at: Moment, lane: Lane?) {
 
 // Gives `runner` all that the next task can run now. Returns none if nothing is waiting.
 pub fn start_job(edit state: State, course: Str, runner: Str, job_id: Str, now: Moment) -> Job? {
+  claim if is_queued(old state)
+      and (old state).queue.next(course) is some((id, _))
+      and id.is_hidden {
+    is_unnoticed(state, old state)
+  }
+
   claim match (old state).queue.next(course) {
     some((id, _)) if not is_paused(old state, runner, now) => result is some(job)
       and job.runner == runner
@@ -198,6 +210,8 @@ pub fn start_job(edit state: State, course: Str, runner: Str, job_id: Str, now: 
 }
 
 pub fn renew_job(edit state: State, held: HeldJob, now: Moment) -> Job {
+  claim if is_queued(old state) and held.task_id.is_hidden { is_unnoticed(state, old state) }
+
   job = Job { ..held.job, expires_at: min(now + lease, held.job.started_at + longest_job) }
   state.queue.put(held.task_id, Task { ..held.task, stage: :running(job) })
   job
@@ -205,23 +219,43 @@ pub fn renew_job(edit state: State, held: HeldJob, now: Moment) -> Job {
 
 // Saves a job's verdicts, and queues whatever the submission needs next.
 pub fn finish_job(edit state: State, held: HeldJob, reported: Reports, now: Moment) {
+  claim if is_queued(old state) and (old state).has_unique_test_names() and held.task_id.is_hidden {
+    is_unnoticed(state, old state)
+  }
+
   claim if is_queued(old state) { is_queued(state) }
   claim has_same_submissions(state, old state)
 
-  // A result only changes to a verdict that the runner gave, so a breakdown changes none.
-  claim every id: SubmissionId {
-    every name: Text {
-      result_of(state, id, name) == result_of(old state, id, name)
-        or (id == held.task_id.submission
-          and is_from_report(state, old state, held, reported, name))
+  claim has_just_the_verdicts(state, old state, held, reported)
+
+  id = held.task_id.submission
+  if save_verdicts(edit state, held, reported) is some(missed) {
+    detail = reported.get(missed.name).map(report => output_of(report)) else "no verdict"
+    rest(edit state.queue, held.task_id, "{missed.name}: {detail}", now)
+    state.paused_runners.put(held.job.runner, now + runner_pause)
+  } else {
+    state.queue.remove(held.task_id)
+  }
+
+  current = state.assignment(id.assignment).suite
+  prove if is_queued(old state) and (old state).has_unique_test_names() and held.task_id.is_hidden {
+    is_visible_planned(state, id, current.groups)
+  } by {
+    if (old state).submissions.row(id) is some(was) and state.submissions.row(id) is some(saved) {
+      grading.same_visible_outcomes(current.groups, was.results, saved.results)
     }
   }
 
-  // And no verdict that's still wanted is lost.
-  claim every each in held.current_tests(old state) {
-    if reported.get(each.name)?.verdict is some(:passed | :failed) {
-      result_of(state, held.task_id.submission, each.name)?.version == each.version
-    }
+  plan(edit state, id, current.groups)
+  mark_changes.settle(edit state, id.assignment, id.student, current)
+}
+
+// Returns the first of the job's tests that's left without a result.
+fn save_verdicts(edit state: State, held: HeldJob, reported: Reports) -> Test? {
+  claim has_just_the_verdicts(state, old state, held, reported)
+  claim changes_only_results(state, old state, held.task_id.submission)
+  claim if (old state).has_unique_test_names() and held.task_id.is_hidden {
+    keeps_visible_results(state, old state, held.task_id.submission)
   }
 
   id = held.task_id.submission
@@ -229,15 +263,14 @@ pub fn finish_job(edit state: State, held: HeldJob, reported: Reports, now: Mome
   var submission = state.submission(id)
   for done, each in tests {
     invariant every name: Text {
-      submission.results.get(name) == result_of(old state, id, name)
-        or is_reported(
-          submission.results.get(name),
-          result_of(old state, id, name),
-          state.outputs.row((id, name)),
-          held.job,
-          reported,
-          name,
-        )
+      (found, output) = (submission.results.get(name), state.outputs.row((id, name)))
+      (found == result_of(old state, id, name) and output == (old state).outputs.row((id, name)))
+        or (tests.any(other => other.name == name)
+          and is_reported(found, result_of(old state, id, name), output, held.job, reported, name))
+    }
+
+    invariant every key: (SubmissionId, Text) {
+      key.0 == id or state.outputs.row(key) == (old state).outputs.row(key)
     }
 
     invariant every i in 0..done {
@@ -252,17 +285,7 @@ pub fn finish_job(edit state: State, held: HeldJob, reported: Reports, now: Mome
   }
 
   state.submissions.put(id, submission)
-  if tests.first_where(each => current_verdict(submission.results, each) is none) is some(missed) {
-    detail = reported.get(missed.name).map(report => output_of(report)) else "no verdict"
-    rest(edit state.queue, held.task_id, "{missed.name}: {detail}", now)
-    state.paused_runners.put(held.job.runner, now + runner_pause)
-  } else {
-    state.queue.remove(held.task_id)
-  }
-
-  current = state.assignment(id.assignment).suite
-  plan(edit state, id, current.groups)
-  mark_changes.settle(edit state, id.assignment, id.student, current)
+  tests.first_where(each => current_verdict(submission.results, each) is none)
 }
 
 fn output_of(report: TestReport) -> Text { report.output.first_bytes(max_output_bytes) }
@@ -270,6 +293,7 @@ fn output_of(report: TestReport) -> Text { report.output.first_bytes(max_output_
 // Runs when a task's job expires or its rest is over.
 pub fn on_time_up(edit state: State, id: TaskId, now: Moment) {
   claim has_same_work(state, old state)
+  claim if is_queued(old state) and id.is_hidden { is_unnoticed(state, old state) }
   claim if is_queued(old state) { is_queued(state) }
 
   task = state.queue.get(id) else panic("a task that's due is there")

@@ -24,22 +24,46 @@ spec fn result_of(state: State, id: SubmissionId, name: Text) -> Result? {
   (try state.submissions.row(id)).results.get(name)
 }
 
-spec fn is_from_report(
+// A result only changes to a verdict that the runner gave, so a breakdown changes none. And no
+// verdict that's still wanted is lost.
+spec fn has_just_the_verdicts(
   after: State,
   before: State,
   held: HeldJob,
   reported: Reports,
-  name: Text,
 ) -> Bool {
-  id = held.task_id.submission
-  is_reported(
-    result_of(after, id, name),
-    result_of(before, id, name),
-    after.outputs.row((id, name)),
-    held.job,
-    reported,
-    name,
-  )
+  graded = held.task_id.submission
+  groups = before.assignments.row(graded.assignment)?.suite.groups else return false
+  (every id: SubmissionId {
+    every name: Text {
+      (later, earlier) = (result_of(after, id, name), result_of(before, id, name))
+      later == earlier
+        or (id == graded
+          and is_reported(later, earlier, after.outputs.row((id, name)), held.job, reported, name))
+    }
+  })
+    and every group in groups {
+      every each in group.tests {
+        if held.job.versions.get(each.name) == each.version
+            and each.is_hidden == held.task_id.is_hidden
+            and reported.get(each.name)?.verdict is some(:passed | :failed) {
+          result_of(after, graded, each.name)?.version == each.version
+        }
+      }
+    }
+}
+
+// Only this submission's results and outputs have changed.
+spec fn changes_only_results(after: State, before: State, id: SubmissionId) -> Bool {
+  identical(after, State { ..before, submissions: after.submissions, outputs: after.outputs })
+    and after.submissions.differs_only_at(before.submissions, id)
+    and after.submissions.row(id) is some(later)
+    and before.submissions.row(id) is some(earlier)
+    and later.sent_at == earlier.sent_at
+    and later.awaits_feedback == earlier.awaits_feedback
+    and every key: (SubmissionId, Text) {
+      key.0 == id or after.outputs.row(key) == before.outputs.row(key)
+    }
 }
 
 // `later` is the first result for the version that's in the job, and is what the runner said.
@@ -119,21 +143,26 @@ spec fn is_recent(state: State, id: SubmissionId) -> Bool {
 
 // Each of its two tasks is in the right lane if it has tests to run, and isn't there if it hasn't.
 spec fn is_planned(state: State, id: SubmissionId, groups: Groups) -> Bool {
-  Submission { results, awaits_feedback, .. } = state.submissions.row(id) else return false
-  counts = state.submitted(id.assignment, id.student) == id.number
-  visible_due = grading.has_due(groups, results, :visible)
-  visible: Lane? = if awaits_feedback {
-    :feedback
-  } else if counts and visible_due {
-    :regrade
+  Submission { results, .. } = state.submissions.row(id) else return false
+  hidden: Lane? = if state.counts(id) and grading.has_due(groups, results, :hidden) {
+    :hidden
   } else {
     none
   }
 
-  hidden: Lane? = if counts and grading.has_due(groups, results, :hidden) { :hidden } else { none }
-  (visible_due or not awaits_feedback)
-    and is_running_or_in(state.queue.task(task_of(id, false)), visible)
+  is_visible_planned(state, id, groups)
     and is_running_or_in(state.queue.task(task_of(id, true)), hidden)
+}
+
+spec fn is_visible_planned(state: State, id: SubmissionId, groups: Groups) -> Bool {
+  Submission { results, awaits_feedback, .. } = state.submissions.row(id) else return false
+  task = state.queue.task(task_of(id, false))
+  if not grading.has_due(groups, results, :visible) {
+    return not awaits_feedback and is_running_or_in(task, none)
+  }
+
+  if awaits_feedback { return is_running_or_in(task, :feedback) }
+  is_running_or_in(task, if state.counts(id) { :regrade } else { none })
 }
 
 spec fn task_of(submission: SubmissionId, is_hidden: Bool) -> TaskId {
@@ -182,4 +211,18 @@ pub proof fn nobody_is_forgotten(state: State, id: SubmissionId, groups: Groups,
   claim grading.mark(groups, results) is not none
 
   grading.nothing_due_means_a_mark(grading.mark(groups, results), groups, results)
+}
+
+// ## Hidden jobs leave no trace
+
+// No student could tell the two states apart, by a reply or by the order of visible jobs.
+spec fn is_unnoticed(after: State, before: State) -> Bool {
+  after.queue.looks_like(before.queue) and every assignment: AssignmentId {
+    every student: Text { privacy.look_alike(before, after, assignment, student) }
+  }
+}
+
+spec fn keeps_visible_results(after: State, before: State, id: SubmissionId) -> Bool {
+  before.assignments.row(id.assignment) is some(assignment)
+    and privacy.submission_looks_alike(before, after, id, assignment.suite.groups)
 }

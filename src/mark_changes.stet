@@ -13,6 +13,16 @@ import ./suite { Points, Suite }
 // Call this whenever a student's results or the suite have changed. Once the submission that counts
 // has a mark, this compares it with the last one that it had.
 pub fn settle(edit state: State, assignment: AssignmentId, student: Str, current: Suite) {
+  claim identical(state, State {
+    ..old state,
+    standings: state.standings,
+    mark_changes: state.mark_changes,
+  })
+
+  claim every key: (AssignmentId, Text) {
+    state.standings.row(key)?.latest == (old state).standings.row(key)?.latest
+  }
+
   standing = state.standings.get((assignment, student)) else panic("the student has submitted")
   submission = state.submission(SubmissionId { assignment, student, number: standing.latest })
   points = grading.mark(current.groups, submission.results) else return

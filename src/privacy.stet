@@ -25,7 +25,7 @@ fn answer(state: State, asked: Asked, get: Get) -> Answer {
 
 // The two states agree on what the student may know. They can differ in everything else: hidden
 // results and outputs, marks, the queue, breakdowns, and all of every other student's work.
-spec fn look_alike(one: State, other: State, assignment: AssignmentId, student: Text) -> Bool {
+pub spec fn look_alike(one: State, other: State, assignment: AssignmentId, student: Text) -> Bool {
   identical(one.people, other.people)
     and identical(one.assignments, other.assignments)
     and one.submitted(assignment, student) == other.submitted(assignment, student)
@@ -38,7 +38,12 @@ spec fn look_alike(one: State, other: State, assignment: AssignmentId, student: 
     }
 }
 
-spec fn submission_looks_alike(one: State, other: State, id: SubmissionId, groups: Groups) -> Bool {
+pub spec fn submission_looks_alike(
+  one: State,
+  other: State,
+  id: SubmissionId,
+  groups: Groups,
+) -> Bool {
   (first, second) = (one.submissions.row(id), other.submissions.row(id))
   first?.sent_at == second?.sent_at
     and first?.awaits_feedback == second?.awaits_feedback

@@ -138,17 +138,7 @@ fn Queue.next_in(self, course: Str, lane: Lane) -> (TaskId, Task)? {
     }
   }
 
-  line = @places.all_by(it => it.line).under((course, lane.name)).limit(1).keys()
-  prove every key: Seat {
-    if key.0 == course and key.1 == lane.name and @places.row(key) is some(place) {
-      line is [first]
-        and first.0 == course
-        and first.1 == lane.name
-        and @places.row(first) is some(front)
-        and front <= place
-    }
-  }
-
+  prove if @is_lined_up() { @has_distinct_places() }
   prove every other: TaskId {
     if @waits(other)
         and other.submission.assignment.course == course
@@ -157,8 +147,22 @@ fn Queue.next_in(self, course: Str, lane: Lane) -> (TaskId, Task)? {
     }
   }
 
-  [first] = line else return none
-  @newest_task(first) else panic("a student in line has a task")
+  @newest_task(try @first_in_line(course, lane)) else panic("a student in line has a task")
+}
+
+fn Queue.first_in_line(self, course: Str, lane: Lane) -> Seat? {
+  claim if result is some(first) { first.0 == course and first.1 == lane.name }
+  claim every key: Seat {
+    if key.0 == course and key.1 == lane.name and @places.row(key) is some(place) {
+      result is some(first)
+        and @places.row(first) is some(front)
+        and (key.2 == first.2 or front < place or not @has_distinct_places())
+    }
+  }
+
+  [first] =
+    @places.all_by(it => it.line).under((course, lane.name)).limit(1).keys() else return none
+  first
 }
 
 // Starting a task uses up its student's turn. Any other change keeps their place.
@@ -166,6 +170,11 @@ pub fn Queue.put(edit self, id: TaskId, task: Task) {
   claim @task(id) == task and @differs_only_at(old self, id)
   claim if (old self).is_lined_up() { @is_lined_up() }
   claim @keeps_turns(old self, id)
+  claim if id.is_hidden
+      and not @waits_ahead_of_hidden(id)
+      and not (old self).waits_ahead_of_hidden(id) {
+    @looks_like(old self)
+  }
 
   earlier = @tasks.get(id)
   if earlier == task { return }
@@ -183,6 +192,11 @@ pub fn Queue.remove(edit self, id: TaskId) {
   claim @task(id) is none and @differs_only_at(old self, id)
   claim if (old self).is_lined_up() { @is_lined_up() }
   claim @keeps_turns(old self, id)
+  claim if id.is_hidden
+      and not @waits_ahead_of_hidden(id)
+      and not (old self).waits_ahead_of_hidden(id) {
+    @looks_like(old self)
+  }
 
   earlier = @tasks.get(id) else return
   @tasks.remove(id)

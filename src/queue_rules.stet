@@ -1,4 +1,4 @@
-// The terms that queue.stet's claims use. None of it runs.
+// The terms that queue.stet's claims use, and a proof of what must never happen. None of it runs.
 part of queue
 
 pub spec fn Queue.task(self, id: TaskId) -> Task? { @tasks.row(id) }
@@ -17,12 +17,25 @@ spec fn Queue.waits_at(self, id: TaskId, key: Seat) -> Bool {
     and key.2 == id.submission.student
 }
 
-// A student has a place in a line just when they have a task waiting there.
+// A student has a place in a line just when they have a task waiting there, and it's theirs alone.
 pub spec fn Queue.is_lined_up(self) -> Bool {
   opaque
 
-  every key: Seat {
+  @has_distinct_places() and every key: Seat {
     (@places.row(key) is not none) == any id: TaskId { @waits_at(id, key) }
+  }
+}
+
+spec fn Queue.has_distinct_places(self) -> Bool {
+  every key: Seat {
+    every other: Seat {
+      if other != key
+          and other.0 == key.0
+          and other.1 == key.1
+          and @places.row(key) is some(place) {
+        @places.row(other) != place
+      }
+    }
   }
 }
 
@@ -45,9 +58,10 @@ spec fn Queue.goes_no_later(self, id: TaskId, other_id: TaskId) -> Bool {
   other = @task(other_id) else return false
   if task.lane != other.lane { return task.lane == :feedback or other.lane == :hidden }
   if id.submission.student == other_id.submission.student { return task.sent_at >= other.sent_at }
+
   @places.row(seat(id, task.lane)) is some(place)
     and @places.row(seat(other_id, other.lane)) is some(other_place)
-    and place <= other_place
+    and place < other_place
 }
 
 // What a change to one task may do to the lines. Only its own student moves, and only in a lane
@@ -66,6 +80,36 @@ spec fn Queue.keeps_turns(self, before: Queue, id: TaskId) -> Bool {
       }
     } else {
       true
+    }
+  }
+}
+
+// The two queues differ only in hidden tasks, and in the line for those.
+pub spec fn Queue.looks_like(self, other: Queue) -> Bool {
+  (every id: TaskId {
+    identical(@task(id), other.task(id))
+      or (id.is_hidden and not @waits_ahead_of_hidden(id) and not other.waits_ahead_of_hidden(id))
+  })
+    and every key: Seat {
+      key.1 == Lane.hidden.name or @places.row(key) == other.places.row(key)
+    }
+}
+
+pub spec fn Queue.waits_ahead_of_hidden(self, id: TaskId) -> Bool {
+  @waits(id) and @task(id)?.lane != :hidden
+}
+
+// Hidden work never decides whose visible tests go next, or holds them up. A proof doesn't know the
+// order of an index's ties, so this leaves out which of two submissions sent at one moment it is.
+pub proof fn hidden_tasks_change_no_turn(one: Queue, other: Queue, course: Str) {
+  require one.is_lined_up() and other.is_lined_up() and one.looks_like(other)
+
+  claim if one.next(course) returns some((id, task)) and task.lane != :hidden {
+    if other.next(course) returns found {
+      found is some((other_id, other_task))
+        and other_id.submission.student == id.submission.student
+        and other_task.lane == task.lane
+        and other_task.sent_at == task.sent_at
     }
   }
 }

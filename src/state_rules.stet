@@ -12,7 +12,7 @@ spec fn State.suites_follow(self, before: State) -> Bool {
 }
 
 // Results are kept by name, so two tests that shared one would share a result, hidden or not.
-spec fn State.has_unique_test_names(self) -> Bool {
+pub spec fn State.has_unique_test_names(self) -> Bool {
   every id: AssignmentId {
     if @assignments.row(id) is some(assignment) { suite.has_unique_names(assignment.suite.groups) }
   }
