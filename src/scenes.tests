@@ -59,6 +59,11 @@ pub fn Class.assign(self, name: Str = "hw", groups: Str = usual_groups) -> Text 
   "{@path}/assignments/{name}"
 }
 
+pub fn Class.set_deadline(self, homework: Str, deadline: Str) {
+  body = json.object().put("deadline", deadline).finish()
+  expect @instructor.put("{homework}/deadline", body).status() == 200
+}
+
 // Submits a program that says whose it is, and returns the path of its results.
 pub fn hand_in(student: TestClient, homework: Str) -> Text {
   body = json.object().put("source", "by {student.name}").finish()
@@ -73,7 +78,7 @@ pub fn Class.add_runner(self, label: Str = "runner") -> TestClient {
 }
 
 // A job that a runner has claimed.
-pub data Claimed { path: Text, source: Text, tests: List<Text> }
+pub data Claimed { path: Text, source: Text, tests: List<Text>, scripts: List<Text> }
 
 pub fn Claimed.summary(self) -> Text { "{@source}: {@tests.join(" ")}" }
 
@@ -85,7 +90,8 @@ pub fn try_claim(runner: TestClient) -> Claimed? {
   path = "/jobs/{lease.text_at("id")}"
   job = runner.get(path)
   tests = List.filled_by(job.int_at("tests.size"), i => job.text_at("tests.{i}.name"))
-  Claimed { path, source: job.text_at("source"), tests }
+  scripts = List.filled_by(tests.size, i => job.text_at("tests.{i}.script"))
+  Claimed { path, source: job.text_at("source"), tests, scripts }
 }
 
 pub fn claim_job(runner: TestClient) -> Claimed { try_claim(runner) else panic("there's a job") }
