@@ -4,18 +4,27 @@ import json
 import random
 import server/scenarios { kill, start, TestClient, wait }
 import ./edits { Case, cases, edit_at_random, first_groups, Points }
-import ./model { Homework, Model, Work }
+import ./model { Attempt, Homework, Model, View, Work }
 import ./scenes { Class, Claimed, open_course, try_claim, with_server }
 
 // `still_wanted` leaves out the tests that have been corrected since it was claimed.
-data Running { job: Claimed, work: Size, still_wanted: List<Case> }
+data Running {
+  job: Claimed,
+  runner: Size,
+  work: Size,
+  hidden: Bool,
+  still_wanted: List<Case>,
+  expires_at: Moment,
+}
+
+data Runner { client: TestClient, paused_until: Moment = Moment.epoch() }
 
 // `paths` has the path of each assignment.
 data Term {
   class: Class,
   paths: List<Text>,
   students: List<TestClient>,
-  runner: TestClient,
+  runners: List<Runner>,
   rng: random.Rng,
   model: Model,
   running: List<Running> = [],
@@ -26,8 +35,9 @@ fn Term.new(seed: u64) -> Term {
   paths = ["hw0", "hw1"].map(name => class.assign(name, json.encode(first_groups())))
   for path in paths { class.set_deadline(path, "2028-01-01T00:00:00Z") }
   students = [class.add("ann"), class.add("bo"), class.add("cy")]
-  model = Model { homeworks: List.filled(2, Homework { groups: first_groups() }) }
-  Term { class, paths, students, runner: class.add_runner(), rng: random.new(seed), model }
+  model = Model(List.filled(2, Homework { groups: first_groups() }))
+  runners = List.filled_by(3, i => Runner { client: class.add_runner("runner{i}") })
+  Term { class, paths, students, runners, rng: random.new(seed), model }
 }
 
 // ## Steps
@@ -37,25 +47,43 @@ fn Term.some_homework(edit self) -> Size {
   if @rng.below(4) == 0 { 1 } else { 0 }
 }
 
+// Ann submits the most, so that her oldest stop waiting for feedback.
 fn Term.submit(edit self) {
-  (homework, student) = (@some_homework(), @rng.below(@students.size))
+  (homework, student) = (@some_homework(), max(@rng.below(5) - 2, 0))
   body = json.object().put("source", "{@model.works.size}").finish()
-  status = @students[student].post("{@paths[homework]}/submissions", body).status()
-  expect status == if @model.homeworks[homework].is_closed { 409 } else { 201 }
-  if status == 201 { @model.works.push(Work { homework, student }) }
+  reply = @students[student].post("{@paths[homework]}/submissions", body)
+  expect reply.status() == if @model.homeworks[homework].is_closed { 409 } else { 201 }
+  if reply.status() != 201 { return }
+
+  number = @model.works.count(work => work.homework == homework and work.student == student) + 1
+  expect reply.int_at("number") == number
+  @model.works.push(Work { homework, student, number })
 }
 
 // Returns whether there was a job.
 fn Term.claim_job(edit self) -> Bool {
-  job = try_claim(@runner) else return false
+  runner = @rng.below(@runners.size)
+  allowed = if Clock.now() < @runners[runner].paused_until { [] } else { @model.next() }
+  claimed = try_claim(@runners[runner].client)
+  expect (claimed is none) == allowed.is_empty()
+
+  job = claimed else return false
   at = job.source.to_int() else panic("a source is its position")
-  work = @model.works[at]
-  hidden = @model.due(work, hidden: true).any(each => job.tests.has(each.name))
-  due = @model.due(work, hidden)
-  expect not job.tests.is_empty() and job.tests == due.map(each => each.name)
-  expect job.scripts == due.map(each => each.script)
-  expect not hidden or @model.counts(at)
-  @running.push(Running { job, work: at, still_wanted: due })
+  hidden = allowed[0].1
+  due = @model.due(@model.works[at], hidden)
+  expect allowed.has((at, hidden))
+  expect job.tests == due.map(each => each.name) and job.scripts == due.map(each => each.script)
+
+  @model.start(at, hidden)
+  @running.push(Running {
+    job,
+    runner,
+    work: at,
+    hidden,
+    still_wanted: due,
+    expires_at: Clock.now() + 5m,
+  })
+
   true
 }
 
@@ -63,12 +91,25 @@ fn Term.claim_job(edit self) -> Bool {
 fn Term.report(edit self, breaks_down: Bool = false) {
   if @running.is_empty() { return }
 
-  Running { job, work, still_wanted } = @running.remove(@rng.below(@running.size))
+  Running { job, runner, work, hidden, still_wanted, .. } =
+    @running.remove(@rng.below(@running.size))
   judged = if breaks_down { job.tests[1..] } else { job.tests[..] }
   failing = judged.filter(_ => @rng.below(5) == 0)
-  expect Claimed { ..job, tests: judged }.report(@runner, failing.map(name => name[..])) == 204
+  expect Claimed { ..job, tests: judged }.report(
+    @runners[runner].client,
+    failing.map(name => name[..]),
+  ) == 204
+
+  edit graded = @model.works[work]
   for each in still_wanted.filter(each => judged.has(each.name)) {
-    @model.works[work].passed[each.name] = not failing.has(each.name)
+    graded.passed[each.name] = not failing.has(each.name)
+  }
+
+  if still_wanted.all(each => judged.has(each.name)) {
+    graded.attempt(hidden) = Attempt {}
+  } else {
+    graded.attempt(hidden).break_down(Clock.now())
+    @runners[runner].paused_until = Clock.now() + 10s
   }
 }
 
@@ -109,16 +150,45 @@ fn Term.close(edit self, homework: Size) {
 
 // Every job expires, and every rest ends.
 fn Term.go_quiet(edit self) {
+  for held in @running {
+    @model.works[held.work].attempt(held.hidden).break_down(held.expires_at)
+  }
+
+  @running.clear()
   wait(40m, jumps: 4)
   wait(5s)
-  @running.clear()
+}
+
+// A request takes a little time, so the model's clock is only close to the server's. This lets
+// whatever is about to end do so, and then the two can't disagree in the next step.
+fn Term.pass_close_calls(edit self) {
+  if @running.any(held => held.expires_at < Clock.now() + 1m) { @go_quiet() }
+
+  rests =
+    @model.works.flat_map(work => [work.visible, work.hidden].filter_map(each => each.rests_until))
+  ends = rests + @runners.map(runner => runner.paused_until)
+  while ends.any(end => Clock.now() - 1s < end < Clock.now() + 1s) { wait(2s) }
 }
 
 // ## Comparisons
 
+// Call this after each step.
 fn Term.check(edit self) {
   @model.catch_up()
+  @pass_close_calls()
+  @model.end_rests(Clock.now())
   for homework in 0..@paths.size { @check_marks(homework) }
+  @check_sheet(@rng.below(@model.works.size))
+}
+
+fn Term.check_sheet(self, at: Size) {
+  work = @model.works[at]
+  student = @students[work.student]
+  path = "{@paths[work.homework]}/submissions/{student.name}/{work.number}"
+  for (reader, by_instructor) in [(student, false), (@class.instructor, true)] {
+    shown = json.decode_strict<View>(reader.get(path).body)
+    expect View { ..shown, sent_at: none } == @model.view(at, by_instructor)
+  }
 }
 
 fn Term.check_marks(self, homework: Size) {
@@ -160,20 +230,18 @@ test "the server agrees with a plain model" (seed: u64) with scenarios {
   with_server(() => {
     var term = Term(seed)
     for step in 0..100 {
-      match if step < 3 { 0 } else { term.rng.below(44) } {
-        0..=2 => term.submit()
-        3..=8 => term.correct()
-        9 => {
-          term.report(breaks_down: true)
-          wait(11s)
-        }
-        10 => term.go_quiet()
-        11 => {
+      match if step < 3 { 0 } else { term.rng.below(52) } {
+        0..=4 => term.submit()
+        5..=10 => term.correct()
+        11..=14 => term.report(breaks_down: true)
+        15 | 16 => wait(7s)
+        17 => term.go_quiet()
+        18 => {
           kill()
           start([])
         }
-        12..=14 if step >= 60 => term.close(term.some_homework())
-        12..=28 => _ = term.claim_job()
+        19..=21 if step >= 60 => term.close(term.some_homework())
+        19..=38 => _ = term.claim_job()
         else => term.report()
       }
 
@@ -182,11 +250,14 @@ test "the server agrees with a plain model" (seed: u64) with scenarios {
 
     // Once the runners have caught up, everyone has a mark.
     term.go_quiet()
+    term.check()
     while term.claim_job() {
+      term.check()
       term.report()
       term.check()
     }
 
+    for at in 0..term.model.works.size { term.check_sheet(at) }
     for homework, path in term.paths {
       expect not term.class.instructor.get("{path}/marks").contains(`"mark":null`)
       term.check_changes(homework)
