@@ -32,6 +32,8 @@ pub fn add_submission(
   source: Str,
   now: Moment,
 ) -> SubmissionId {
+  claim result.assignment == assignment and result.student == student and state.counts(result)
+  claim state.sources.row(result) is some(saved) and saved == source
   claim if (old state).is_numbered() and is_queued(old state) { is_queued(state) }
 
   id = SubmissionId { assignment, student, number: state.submitted(assignment, student) + 1 }

@@ -23,6 +23,13 @@ pub fn settle(edit state: State, assignment: AssignmentId, student: Str, current
     state.standings.row(key)?.latest == (old state).standings.row(key)?.latest
   }
 
+  claim state.standings.differs_only_at(old state.standings, (assignment, student))
+  claim state.mark_changes.differs_only_at(
+    old state.mark_changes,
+    (assignment, current.revision, student),
+  )
+  claim is_settled(state, old state, assignment, student, current)
+
   standing = state.standings.get((assignment, student)) else panic("the student has submitted")
   submission = state.submission(SubmissionId { assignment, student, number: standing.latest })
   points = grading.mark(current.groups, submission.results) else return
@@ -34,6 +41,35 @@ pub fn settle(edit state: State, assignment: AssignmentId, student: Str, current
     change = MarkChange { submission: standing.latest, before, after }
     state.mark_changes.insert((assignment, current.revision, student), change)
   }
+}
+
+// A mark that's known becomes the last one, and a change is saved just if it differs from that.
+spec fn is_settled(
+  after: State,
+  before: State,
+  assignment: AssignmentId,
+  student: Text,
+  current: Suite,
+) -> Bool {
+  was = before.standings.row((assignment, student)) else return false
+  submission = before.submissions.row(SubmissionId { assignment, student, number: was.latest })
+    else return false
+  key = (assignment, current.revision, student)
+  is_unlisted = after.mark_changes.row(key) == before.mark_changes.row(key)
+  last_mark = after.standings.row((assignment, student))?.last_mark
+  if grading.is_mark(none, current.groups, submission.results) {
+    return is_unlisted and last_mark == was.last_mark
+  }
+
+  last_mark is some(later)
+    and later.revision == current.revision
+    and grading.is_mark(later.points, current.groups, submission.results)
+    and if was.last_mark is some(earlier) and earlier.points != later.points {
+      after.mark_changes.row(key)
+        == MarkChange { submission: was.latest, before: earlier, after: later }
+    } else {
+      is_unlisted
+    }
 }
 
 pub fn add_routes(edit router: http.Router<Text>) {

@@ -33,6 +33,11 @@ pub data Receipt is Json { number: Int, sent_at: Moment, counts: Bool }
 pub data Receipts is Json { submissions: List<Receipt> }
 
 pub fn receipts(state: State, asked: Asked) -> Receipts {
+  claim succeeds == (asked.submission(1) is some(id) and may_read(state, asked.reader, id))
+  claim if succeeds {
+    asked.submission(1) is some(id) and lists_all(result, state, id.assignment, id.student)
+  }
+
   work = find_work(state, asked)
   submissions = List.filled_by(state.submitted(work.assignment, work.student), at => {
     id = SubmissionId { assignment: work.assignment, student: work.student, number: at + 1 }
@@ -64,11 +69,7 @@ pub data SubmissionReply is Json {
 }
 
 pub fn results(state: State, asked: Asked, number: Int) -> SubmissionReply {
-  // A student can always read their own, and so can their instructors.
-  claim succeeds
-    == (asked.submission(number) is some(id)
-      and may_read(state, asked.reader, id)
-      and state.submissions.row(id) is not none)
+  claim succeeds == may_be_shown(state, asked, number)
   claim if succeeds {
     asked.submission(number) is some(id)
       and is_true_of(result, state, id, scope_for(state, asked.reader, id.assignment))
@@ -107,6 +108,11 @@ fn test_reply(state: State, id: SubmissionId, line: TestLine) -> TestReply {
 pub data SourceReply is Json { source: Text }
 
 pub fn source(state: State, asked: Asked, number: Int) -> SourceReply {
+  claim succeeds == may_be_shown(state, asked, number)
+  claim if succeeds {
+    asked.submission(number) is some(id) and state.sources.row(id) == result.source
+  }
+
   (id, _) = find_work(state, asked).submission(state, number)
   SourceReply { source: state.source(id) }
 }

@@ -10,11 +10,28 @@ spec fn Asked.submission(self, number: Int) -> SubmissionId? {
   }
 }
 
+// A student can always read their own work, and so can their instructors. Nobody else can.
 spec fn may_read(state: State, reader: Text, id: SubmissionId) -> Bool {
   state.assignments.row(id.assignment) is not none
     and state.people.row((id.assignment.course, id.student)) is not none
     and (reader == id.student
       or state.people.row((id.assignment.course, reader))?.role == :instructor)
+}
+
+spec fn may_be_shown(state: State, asked: Asked, number: Int) -> Bool {
+  asked.submission(number) is some(id)
+    and may_read(state, asked.reader, id)
+    and state.submissions.row(id) is not none
+}
+
+spec fn lists_all(reply: Receipts, state: State, assignment: AssignmentId, student: Text) -> Bool {
+  reply.submissions.size == state.submitted(assignment, student)
+    and every at in 0..reply.submissions.size {
+      Receipt { number, sent_at, counts } = reply.submissions[at]
+      number == at + 1
+        and state.submissions.row(SubmissionId { assignment, student, number })?.sent_at == sent_at
+        and counts == (number == reply.submissions.size)
+    }
 }
 
 spec fn scope_for(state: State, reader: Text, assignment: AssignmentId) -> Scope {
