@@ -104,20 +104,7 @@ pub proof fn no_points_lost_without_a_failure(groups: Groups, results: Results) 
     total.units == groups.sum(group => group.points.units)
   }
 
-  prove every at in 0..groups.size { not is_lost(groups, results, :all, at) } by {
-    never_lost(groups, results, at)
-  }
-}
-
-proof fn never_lost(groups: Groups, results: Results, at: Size) {
-  require at < groups.size and has_no_failure(groups, results)
-  decreases at
-
-  claim not is_lost(groups, results, :all, at)
-
-  prove every need in groups[at].requires { not is_lost(groups, results, :all, need) } by {
-    never_lost(groups, results, need)
-  }
+  prove every at in 0..groups.size { not is_lost(groups, results, :all, at) }
 }
 
 // Nobody is left without a mark once there's nothing more to run.

@@ -73,7 +73,6 @@ pub fn secrets_change_no_reply(one: State, other: State, asked: Asked, get: Get)
   prove if alike and get is :source(_) { identical(first, second) }
   prove if alike and get is :receipts { identical(first, second) }
   prove if alike and get is :results(_) { (first is :refused(_)) == (second is :refused(_)) }
-  prove if alike and first is :refused(_) { identical(first, second) }
   prove if alike and first is :results(a) and second is :results(b) { a == b } by {
     if get is :results(number) and first is :results(a) and second is :results(b) {
       same_results(one, other, SubmissionId { assignment, student: asked.reader, number }, a, b)

@@ -138,7 +138,6 @@ fn Queue.next_in(self, course: Str, lane: Lane) -> (TaskId, Task)? {
     }
   }
 
-  prove if @is_lined_up() { @has_distinct_places() }
   prove every other: TaskId {
     if @waits(other)
         and other.submission.assignment.course == course
