@@ -131,3 +131,35 @@ test "courses, rosters and scripts are protected" {
   expect not is_allowed("ann", make_edit: state => state.people.remove(("cs1", "prof")))
   expect not is_allowed("prof", make_edit: state => state.scripts.put((homework(), "t", 2), "new"))
 }
+
+test "nobody submits after a release, even if the clock is set back" {
+  var released = starting_state()
+  released.set_released(true)
+  expect not is_allowed("ann", from: released, make_edit: state => state.hand_in(2, Moment.epoch()))
+}
+
+test "corrections and changes of mark are added, and never rewritten" {
+  correction_key = (homework(), 2)
+  change_key: (AssignmentId, Int, Text) = (homework(), 2, "ann")
+  correction = Correction { author: "prof", made_at: Moment.epoch(), changed_tests: ["t"] }
+  change = MarkChange {
+    submission: 1,
+    before: Mark { revision: 1, points: 0 },
+    after: Mark { revision: 2, points: 1 },
+  }
+
+  expect is_allowed("prof", make_edit: state => state.corrections.put(correction_key, correction))
+  expect is_allowed("runner", make_edit: state => state.mark_changes.put(change_key, change))
+
+  var corrected = starting_state()
+  corrected.corrections.put(correction_key, correction)
+  corrected.mark_changes.put(change_key, change)
+  expect not is_allowed(
+    "prof",
+    from: copy corrected,
+    make_edit: state => state.corrections.remove(correction_key),
+  )
+  expect not is_allowed("prof", from: copy corrected, make_edit: state => {
+    state.mark_changes.put(change_key, MarkChange { ..change, after: change.before })
+  })
+}
