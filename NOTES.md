@@ -35,6 +35,7 @@ Submissions
 Turns
 - Each course serves first feedback, then reruns of visible tests, then hidden tests. Within each of
   those, students take turns by the job, and a student's newest submission goes first.
+- Students who join a line together, as after a correction, are in no set order.
 - A job has either visible tests or hidden ones, never both. Students can still see how long their
   feedback takes, which depends on how busy all kinds of job keep the runners.
 - A job that broke down is retried after 5 s, 20 s, 1 minute, then every 5 minutes, and from the

@@ -91,29 +91,60 @@ Runners are trusted, and have to keep one job's files away from the next.
 
 ## What's proved and what's tested
 
-Proved, for every input:
+The numbers are those of the rules in NOTES.md. The proofs are about calls that return, and take the
+store's word for what its tables do. Those marked \* also assume that the data was saved by this
+server, starting from an empty store. Nothing checks that as it runs.
 
-- A mark is the exact sum of the groups whose tests, and whose prerequisites' tests, all passed in
-  their current versions. There's no mark while any group is undecided, and always one when nothing
-  is left to run.
-- Points are only lost to a `failed` result. Recording a `runner_error` or a missing verdict changes
-  no result.
-- A test gets a new version exactly when it's new, its script's hash changes or it's made visible.
-  The tests picked for a job are exactly those with no current result whose prerequisites passed,
-  where a visible test only waits for visible ones.
-- Before release, the outcomes worked out for a student, and the visible tests picked to run, are
-  the same whatever the hidden results are. They include no hidden test and no mark.
-- No route accepts a submission after the deadline, removes one or changes its source, lets anyone
-  but an instructor change an assignment, releases one early or takes a release back.
+**1. Breakdowns.** Proved: a report changes a result only to the `passed` or `failed` that it gives,
+and loses no verdict unless the test was corrected while it ran. A `runner_error`, a missing verdict
+or a job that expires changes none. On every route, a result comes from the runner that holds a live
+job for that version of that test, and stays until there's a new version. Points are only lost to a
+`failed` result. Only tested: that an expired or resting job comes round again, and how soon.
 
-Checked on every write: a result comes from a runner that holds a live job for that version of that
-test, and isn't changed until there's a new version. Only the admin opens a course, and only they or
-its instructors change its roster.
+**2. Marks.** Proved: a mark is the exact sum of the groups whose tests, and whose prerequisites'
+tests, all passed in their current versions, and there's none while any group is undecided. The list
+of marks gives each student that of their last submission, or 0 if they sent none\*. A sheet shows
+the true outcome of each group and test, with its saved output. After every change, the queue has a
+task for each test that's due, so a submission that counts has a mark once it has no tasks\*. A job
+starts with exactly the tests that are due: those with no current result whose prerequisites passed,
+where a visible test only waits for visible ones. Only tested: that a runner is then sent the right
+source and scripts.
 
-Only tested: that the routes pass the right data to those functions and reply with what they return,
-keeping the queue up to date, taking turns, retrying after breakdowns, the lists of changed marks,
-keeping courses and students apart, and surviving crashes and disk faults. Most of that is also
-compared with a plain model on random runs.
+**3. Hidden tests.** Proved: before release, a student gets the same replies and refusals about
+submissions whatever the hidden results and outputs, the marks, the queue and other students' work
+are. That includes `progress` and which groups are listed. Starting, renewing, reporting or timing
+out a hidden job changes none of those replies, no visible task and nobody's place in line for
+one\*. Nor does hidden work decide whose visible tests go next\*. Only tested, by playing the same
+random term in two courses: that this adds up over many steps and corrections, and that the other
+routes tell students nothing. Not hidden: how long feedback takes, and that a correction was made.
+
+**4. Corrections.** Proved: a suite has the groups, points, prerequisites and tests that were sent,
+and no two tests share a name\*. On every route, a test gets a new version exactly when it's new,
+its script's hash changes or it's made visible. Fixing one test leaves every other test and group as
+it was\*. Scripts, corrections and changes of mark are never rewritten. When a student's mark is
+compared with their last, a change is saved just if the two differ. Only tested: that they're
+compared after each report and correction, and the lists that are made from those changes.
+
+**5. Turns.** Proved\*: a runner that isn't paused gets a job whenever one is waiting in its course.
+Feedback goes first, then regrading, then hidden tests. Within each, it's the student at the front
+of the line, with the submission that they sent latest. A change to a task moves only its own
+student, who goes to the back on joining a line or starting a job. Only tested: that a route which
+changes several tasks keeps a student's place, and the order of two submissions sent at one moment.
+
+**6. Submissions.** Proved: no route accepts a submission after the deadline, removes one, changes
+its source or its time, or makes any but the last one count. A source is read back as it was sent.
+A student on the roster and their instructors can read their submissions, and no other account can.
+No route lets anyone but an instructor change an assignment, releases one early or takes a release
+back. Only tested: keeping courses apart on the other routes, and surviving crashes and disk faults.
+
+Checked on every write, and not proved: only the admin opens a course, and only they or its
+instructors change its roster.
+
+Except where they speak of every route or change, the proofs stop at the functions that the handlers
+call. That a handler passes on the real caller and request, and sends what it gets back, is only
+tested. For that, src/term.tests plays random terms beside a plain model. It compares each job, and
+whose turn it was, and after each step the marks and one sheet. At the end it compares every sheet,
+and the lists of changed marks.
 
 `slow/rush.py tmp/main` plays a deadline rush at the limits, with 1,999 students, 500 tests and
 five submissions each. On four cores it took 1,300 submissions and 370 jobs a second, made a
