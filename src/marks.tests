@@ -1,4 +1,5 @@
-import server/scenarios { move_clock, wait }
+import tasks
+import server/scenarios { move_clock, set_disk_fault, wait }
 import ./scenes { hand_in, open_course, run_all, with_server }
 
 with scenarios
@@ -46,5 +47,23 @@ test "release shows a student their hidden results and their mark, and closes th
     expect class.instructor.put("{homework}/deadline", later).status() == 409
     move_clock(-30m)
     expect ann.post("{homework}/submissions", `{"source":""}`).status() == 409
+  })
+}
+
+test "marks aren't final while a submission that came in time is being saved" {
+  with_server(() => {
+    class = open_course("cs1")
+    (ann, homework) = (class.add("ann"), class.assign())
+    class.set_deadline(homework, "{Clock.now() + 1s}")
+    set_disk_fault(:slow(3s))
+    (_, marks) = tasks.all(
+      () => hand_in(ann, homework),
+      () => {
+        wait(2s)
+        class.instructor.get("{homework}/marks")
+      },
+    )
+
+    expect marks.json_at("final") == "false"
   })
 }
