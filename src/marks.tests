@@ -1,3 +1,4 @@
+import random
 import tasks
 import server/scenarios { move_clock, set_disk_fault, wait }
 import ./scenes { hand_in, open_course, run_all, with_server }
@@ -65,5 +66,44 @@ test "marks aren't final while a submission that came in time is being saved" {
     )
 
     expect marks.json_at("final") == "false"
+  })
+}
+
+// Students submit on both sides of a deadline, while the instructor keeps fetching the marks.
+test "marks that are called final stay as they are" (seed: u64) {
+  set_time_limit(2m)
+  var rng = random.new(seed)
+  sync_takes = 1ms * rng.below(3_000)
+  submits_at = List.filled_by(3, _ => 1ms * rng.below(2_000))
+  reads_at = List.filled_by(8, _ => 1ms * rng.below(3_000))
+
+  with_server(() => {
+    class = open_course("cs1")
+    (students, runner, homework) =
+      ([class.add("ann"), class.add("bo")], class.add_runner(), class.assign())
+    _ = hand_in(students[0], homework)
+    _ = run_all(runner)
+    class.set_deadline(homework, "{Clock.now() + 1s}")
+
+    set_disk_fault(:slow(sync_takes), optional: true)
+    (_, lists) = tasks.all(
+      () => tasks.map_index(submits_at.size, i => {
+        wait(submits_at[i])
+        students[i % 2].post("{homework}/submissions", `{"source":""}`)
+      }),
+      () => tasks.map_index(reads_at.size, i => {
+        wait(reads_at[i])
+        class.instructor.get("{homework}/marks")
+      }),
+    )
+
+    set_disk_fault(:ok)
+    wait(2s)
+    _ = run_all(runner, failing: ["lint"])
+    settled = class.instructor.get("{homework}/marks")
+    expect settled.json_at("final") == "true"
+    for list in lists {
+      if list.json_at("final") == "true" { expect list.body == settled.body }
+    }
   })
 }
