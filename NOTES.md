@@ -26,6 +26,8 @@ Submissions
 - One that's saved at the very moment of the deadline is in time. Moving the deadline earlier
   doesn't undo any.
 - A student who sent nothing has a mark of 0.
+- The list of marks waits for submissions that are being saved, so it's only `final` once it has
+  them all. While the disk is failing, it's only `final` if the results have been released.
 - A replaced submission still has its visible tests run once, if it's among the student's five
   newest. Its hidden tests aren't run, and it isn't regraded. Its `progress` is `replaced` if that
   leaves tests without a result.

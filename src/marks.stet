@@ -8,7 +8,8 @@ import ./state { AssignmentId, database, State, SubmissionId }
 import ./suite { Groups, Points }
 
 pub fn add_routes(edit router: http.Router<Text>) {
-  router.read("GET /courses/:course/assignments/:assignment/marks", list)
+  // It saves nothing, but it takes a turn among the changes.
+  router.write("GET /courses/:course/assignments/:assignment/marks", list)
 }
 
 // `mark` is none while it's being worked out. A student who sent nothing has no `submission`.
@@ -19,14 +20,25 @@ MarkReply is Json { writes_null = true }
 data Marks is Json { revision: Int, final: Bool, marks: List<MarkReply> }
 
 fn list(caller: SignedIn<Text>, request: Request, course: Str, assignment: Str) -> Marks {
-  now = Clock.now()
+  _ = access.instructor(database.state(), caller.id, course)  // Others mustn't hold up writers.
+  saved_until = wait_for_saves(caller)
   database.read(request, state => {
     (id, _) = access.instructor(state, caller.id, course).assignment(state, assignment)
-    all_marks(state, id, now)
+    all_marks(state, id, saved_until)
   })
 }
 
-fn all_marks(state: State, id: AssignmentId, now: Moment) -> Marks {
+// A read doesn't see a submission that came in time and is still being saved. So this makes an
+// empty change, which waits for those, and returns its time. Later reads have all that was sent
+// before then. It returns none if the store can't say, as when its disk is failing.
+fn wait_for_saves(caller: SignedIn<Text>) -> Moment? {
+  database.change(caller, (_, tx) => some(tx.now)) catch e {
+    if e.status < 500 { fail e }
+    none
+  }
+}
+
+fn all_marks(state: State, id: AssignmentId, saved_until: Moment?) -> Marks {
   // Each student on the roster has a line, which is right under the current suite.
   claim if state.is_numbered() and state.assignments.row(id) is some(found) {
     students = state.students(id.course)
@@ -40,7 +52,7 @@ fn all_marks(state: State, id: AssignmentId, now: Moment) -> Marks {
 
   claim if state.assignments.row(id) is some(found) {
     result.final
-      == ((now > found.deadline or found.is_released)
+      == (((saved_until is some(time) and time > found.deadline) or found.is_released)
         and every each in result.marks { each.mark is not none })
   }
 
@@ -50,7 +62,8 @@ fn all_marks(state: State, id: AssignmentId, now: Moment) -> Marks {
     MarkReply { student: name, submission, mark }
   })
 
-  final = not found.is_open(now) and marks.all(each => each.mark is not none)
+  is_closed = if saved_until is some(time) { not found.is_open(time) } else { found.is_released }
+  final = is_closed and marks.all(each => each.mark is not none)
   Marks { revision: found.suite.revision, final, marks }
 }
 

@@ -1,6 +1,6 @@
 import random
 import tasks
-import server/scenarios { move_clock, set_disk_fault, wait }
+import server/scenarios { DiskFault, move_clock, set_disk_fault, wait }
 import ./scenes { hand_in, open_course, run_all, with_server }
 
 with scenarios
@@ -105,5 +105,20 @@ test "marks that are called final stay as they are" (seed: u64) {
     for list in lists {
       if list.json_at("final") == "true" { expect list.body == settled.body }
     }
+  })
+}
+
+test "marks can be read while the disk is full or failing, and aren't final if it's failing" {
+  (fault, final) = each((DiskFault.full, "true"), (DiskFault.error, "false"))
+  with_server(() => {
+    class = open_course("cs1")
+    (ann, homework) = (class.add("ann"), class.assign())
+    _ = hand_in(ann, homework)
+    _ = run_all(class.add_runner())
+    set_disk_fault(fault)
+    expect ann.post("{homework}/submissions", `{"source":""}`).status() >= 500
+    move_clock(1h)
+    marks = class.instructor.get("{homework}/marks")
+    expect marks.json_at("marks.0.mark") == "30.75" and marks.json_at("final") == final
   })
 }
