@@ -1,6 +1,7 @@
 import json
-import server/scenarios { anonymous, Reply }
-import ./scenes { with_server }
+import random
+import server/scenarios { anonymous, as_user, Reply }
+import ./scenes { open_course, with_server }
 
 with scenarios
 
@@ -16,5 +17,39 @@ test "an email address is refused as a name, since nobody could enroll it" {
 
     joined = try_join("ann")
     expect joined.status() == 200 and joined.text_at("name") == "ann"
+  })
+}
+
+// Pieces of what people call themselves, and characters that mean something in a path.
+const pieces: List<Text> = [
+  "ann", "Lee", "zoë", "李", "7", "@", "@uni.edu", ".", "-", "_", " ", "'", "+", "%", "?", "/", ":",
+]
+
+test "whoever can sign up can be enrolled, read their work and be given a course" (seed: u64) {
+  set_time_limit(2m)
+  var rng = random.new(seed)
+  names = List.filled_by(12, _ => {
+    List.filled_by(1 + rng.below(4), _ => pieces[rng.below(pieces.size)]).join("")
+  })
+
+  with_server(() => {
+    class = open_course("cs1")
+    (admin, homework) = (scenes.log_in("root"), class.assign())
+    for at, name in names {
+      joined = try_join(name)
+      if joined.status() != 200 {
+        expect joined.text_at("error") == "bad_name" or joined.status() == 409
+        continue
+      }
+
+      (person, in_path) = (as_user("person{at}").with_login(joined), name.percent_encode())
+      enrolled = class.instructor.put("{class.path}/people/{in_path}", `{"role":"student"}`)
+      expect enrolled.status() == 200
+      expect person.post("{homework}/submissions", `{"source":""}`).status() == 201
+      expect person.get("{homework}/submissions/{in_path}/1").status() == 200
+
+      course = json.object().put("name", "own{at}").put("title", "Own").put("instructor", name)
+      expect admin.post("/courses", course.finish()).status() == 201
+    }
   })
 }
