@@ -57,6 +57,8 @@ Corrections
 People
 - Anyone can make an account, and an instructor enrolls it by name, so they should check whose it
   is. Accounts can't be renamed or deleted, and there's no route to change or reset a password.
+- An account's name can't be an email address, which is any name with an @ after its first
+  character.
 - A course always has an instructor. When one is removed or made a student, their runner keys end.
 - A removed student's work is kept, and shows again if they're put back.
 

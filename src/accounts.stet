@@ -1,4 +1,6 @@
 // Signing up, logging in and logging out. An account gives no access until it's put in a course.
+import error
+import server/account
 import server/http { Anyone, NoLimit, Request, Response, SignedIn }
 import server/members
 import server/verbs { Verbs }
@@ -16,7 +18,18 @@ pub fn add_routes(edit router: http.Router<Text>) {
 
 // server/members limits the rate of these two itself.
 fn join(_: Anyone<NoLimit>, request: Request) -> Response {
-  members.sign_up_by_name(request, database)
+  login = members.Login(account.text_in(request, "name"), account.password_in(request))
+  members.sign_up_and_log_in(request, login, database, (_, member) => {
+    // An address can't be looked up until it's confirmed, and this service sends no mail.
+    if member.unconfirmed {
+      fail error.bad_request(
+        "A name can't be an email address, so leave out the @.",
+        code: "bad_name",
+      )
+    }
+
+    member.to_member().to_response()
+  })
 }
 
 fn log_in(_: Anyone<NoLimit>, request: Request) -> Response {

@@ -14,6 +14,8 @@ test "an email address is refused as a name, since nobody could enroll it" {
   with_server(() => {
     refused = try_join("ann@uni.edu")
     expect refused.status() == 400 and refused.text_at("error") == "bad_name"
+    login = `{"name":"ann@uni.edu","password":"a long password"}`
+    expect anonymous().post("/login", login).status() == 401
 
     joined = try_join("ann")
     expect joined.status() == 200 and joined.text_at("name") == "ann"
