@@ -42,6 +42,10 @@ def call(token, method, path, body=None, source=None, status=None):
     return json.loads(text) if text else None
 
 
+def fresh_call(*arguments):
+    return call(*arguments, source=("127.0.0.1", 0))
+
+
 def timed(what, work):
     began = time.monotonic()
     result = work()
@@ -107,9 +111,6 @@ def rush():
     def submit(number):
         call(tokens[number], "POST", HOMEWORK + "/submissions", {"source": f"{number} " + "x" * 20_000})
 
-    def fresh_call(*arguments):
-        return call(*arguments, source=("127.0.0.1", 0))
-
     def replace_suite(revision, script):
         fresh_call(prof, "PUT", HOMEWORK + "/groups", {"revision": revision, "groups": groups(script)})
 
@@ -132,6 +133,39 @@ def rush():
     effects = timed("list changes", lambda: fresh_call(prof, "GET", HOMEWORK + "/corrections/3"))
     assert not effects["pending"] and len(effects["changed"]) == STUDENTS // 2
     timed("correct every test, with everything graded", lambda: replace_suite(3, "third"))
+    end_everyones_wait(prof, tokens, keys)
+
+
+def end_everyones_wait(prof, tokens, keys):
+    """Every submission waits for its last group, with all its other results in. Then that's hidden."""
+    path = COURSE + "/assignments/stuck"
+    suite = [
+        {
+            "name": f"g{at}",
+            "points": 1,
+            "requires": ["g0"] if at == GROUPS - 1 else [],
+            "tests": [
+                {"name": f"t{at}-{place}".ljust(64, "_"), "script": "", "hidden": False}
+                for place in range(PER_GROUP)
+            ],
+        }
+        for at in range(GROUPS)
+    ]
+    homework = {"name": "stuck", "title": "Stuck", "deadline": "2100-01-01T00:00:00Z"}
+    fresh_call(prof, "POST", COURSE + "/assignments", {**homework, "groups": suite})
+    together(lambda token: call(token, "POST", path + "/submissions", {"source": ""}), tokens * 5)
+
+    jobs = together(lambda _: call(keys[0], "POST", "/jobs")["id"], tokens * 5)
+    passed = {test["name"]: {"verdict": "passed"} for group in suite[:-1] for test in group["tests"]}
+    together(lambda job: call(keys[0], "POST", f"/jobs/{job}/report", {"results": passed}), jobs)
+    assert fresh_call(tokens[0], "GET", path + "/submissions/s0/1")["progress"] == "grading"
+
+    for test in suite[-1]["tests"]:
+        test["hidden"] = True
+    correction = {"revision": 1, "groups": suite}
+    timed("hide the tests that everyone waits for", lambda: fresh_call(prof, "PUT", path + "/groups", correction))
+    assert fresh_call(tokens[0], "GET", path + "/submissions/s0/1")["progress"] == "done"
+    assert fresh_call(prof, "GET", path + "/submissions/s0/1")["progress"] == "replaced"
 
 
 with tempfile.TemporaryDirectory() as folder, open(folder + "/log", "w") as log:
