@@ -263,6 +263,7 @@ pub State is saved_state.Stored {
     // These are only proved, since testing them would mean reading rows that didn't change.
     if not tx.skips_proof {
       proved require after.suites_follow(before)
+      proved require identical(assignments, before.assignments) or after.has_same_large_rows(before)
       proved require if before.has_unique_test_names() { after.has_unique_test_names() }
       proved require if before.is_numbered() { after.is_numbered() }
       proved require if before.is_numbered() and is_queued(before) { is_queued(after) }

@@ -11,6 +11,14 @@ spec fn State.suites_follow(self, before: State) -> Bool {
   }
 }
 
+// A correction reaches every student in one change, and a change can only write so much. So one
+// that changes an assignment has to leave these rows alone, or a large course couldn't make it.
+spec fn State.has_same_large_rows(self, before: State) -> Bool {
+  identical(@submissions, before.submissions)
+    and identical(@sources, before.sources)
+    and identical(@outputs, before.outputs)
+}
+
 // Results are kept by name, so two tests that shared one would share a result, hidden or not.
 pub spec fn State.has_unique_test_names(self) -> Bool {
   every id: AssignmentId {
