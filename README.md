@@ -122,8 +122,9 @@ routes tell students nothing. Not hidden: how long feedback takes, and that a co
 and no two tests share a name\*. On every route, a test gets a new version exactly when it's new,
 its script's hash changes or it's made visible. Fixing one test leaves every other test and group as
 it was\*. Scripts, corrections and changes of mark are never rewritten. When a student's mark is
-compared with their last, a change is saved just if the two differ. Only tested: that they're
-compared after each report and correction, and the lists that are made from those changes.
+compared with their last, a change is saved just if the two differ. No correction rewrites a saved
+result, output or source. Only tested: that marks are compared after each report and correction, the
+lists that are made from those changes, and that the largest course's corrections fit in one change.
 
 **5. Turns.** Proved\*: a runner that isn't paused gets a job whenever one is waiting in its course.
 Feedback goes first, then regrading, then hidden tests. Within each, it's the student at the front
@@ -147,5 +148,6 @@ whose turn it was, and after each step the marks and one sheet. At the end it co
 and the lists of changed marks.
 
 `slow/rush.py tmp/main` plays a deadline rush at the limits, with 1,999 students, 500 tests and
-five submissions each. On four cores it took 1,300 submissions and 370 jobs a second, made a
-correction in 0.4 s, and used 520 MB.
+five submissions each, to two assignments. On four cores it took 1,500 submissions and 400 jobs a
+second, and used 1.3 GB. A correction took 0.4 s, or up to 1 s if it ended everyone's wait for
+feedback. Other writes wait for a correction, and one that needs over 2 s is refused.

@@ -140,11 +140,11 @@ fn plan(edit state: State, id: SubmissionId, groups: Groups) {
   claim if is_visible_planned(old state, id, groups)
       and not (old state).queue.waits_ahead_of_hidden(task_of(id, true)) {
     state.queue.looks_like(old state.queue)
-      and identical(state.submissions.row(id), (old state).submissions.row(id))
+      and state.awaits_feedback(id) == (old state).awaits_feedback(id)
   }
 
-  Submission { sent_at, results, awaits_feedback } = state.submission(id)
-  counts = state.counts(id)
+  Submission { sent_at, results, .. } = state.submission(id)
+  (counts, awaits_feedback) = (state.counts(id), state.awaits_feedback(id))
   for part in Part.all {
     var lane = lane_for(part, counts, awaits_feedback)
     if lane is some(wanted) and tests_to_run(groups, results, part).is_empty() {
@@ -164,9 +164,7 @@ table lane_for(part: Part, counts: Bool, awaits_feedback: Bool) -> Lane? {
   _        | false | _     => none
 }
 
-fn stop_feedback(edit state: State, id: SubmissionId) {
-  _ = state.submissions.update(id, submission => { submission.awaits_feedback = false })
-}
+fn stop_feedback(edit state: State, id: SubmissionId) { state.feedback_ended.put(id, ()) }
 
 // `lane` is none if there's nothing to run.
 fn schedule(edit queue: Queue, id: TaskId, sent_at: Moment, lane: Lane?) {

@@ -13,11 +13,7 @@ spec fn has_same_submissions(after: State, before: State) -> Bool {
 
 // They have the same results too.
 spec fn has_same_work(after: State, before: State) -> Bool {
-  has_same_submissions(after, before)
-    and identical(after.outputs, before.outputs)
-    and every id: SubmissionId {
-      identical(after.submissions.row(id)?.results, before.submissions.row(id)?.results)
-    }
+  has_same_submissions(after, before) and after.has_same_large_rows(before)
 }
 
 spec fn result_of(state: State, id: SubmissionId, name: Text) -> Result? {
@@ -60,7 +56,7 @@ spec fn changes_only_results(after: State, before: State, id: SubmissionId) -> B
     and after.submissions.row(id) is some(later)
     and before.submissions.row(id) is some(earlier)
     and later.sent_at == earlier.sent_at
-    and later.awaits_feedback == earlier.awaits_feedback
+    and later.may_await_feedback == earlier.may_await_feedback
     and every key: (SubmissionId, Text) {
       key.0 == id or after.outputs.row(key) == before.outputs.row(key)
     }
@@ -126,10 +122,10 @@ spec fn is_queued_but_for(state: State, assignment: AssignmentId) -> Bool {
 }
 
 spec fn is_up_to_date(state: State, id: SubmissionId) -> Bool {
-  if state.submissions.row(id) is some(submission) {
+  if state.submissions.row(id) is not none {
     state.assignments.row(id.assignment) is some(assignment)
       and is_planned(state, id, assignment.suite.groups)
-      and (is_recent(state, id) or not submission.awaits_feedback)
+      and (is_recent(state, id) or not state.awaits_feedback(id))
   } else {
     state.queue.task(task_of(id, false)) is none and state.queue.task(task_of(id, true)) is none
   }
@@ -155,7 +151,8 @@ spec fn is_planned(state: State, id: SubmissionId, groups: Groups) -> Bool {
 }
 
 spec fn is_visible_planned(state: State, id: SubmissionId, groups: Groups) -> Bool {
-  Submission { results, awaits_feedback, .. } = state.submissions.row(id) else return false
+  Submission { results, .. } = state.submissions.row(id) else return false
+  awaits_feedback = state.awaits_feedback(id)
   task = state.queue.task(task_of(id, false))
   if not grading.has_due(groups, results, :visible) {
     return not awaits_feedback and is_running_or_in(task, none)
@@ -175,13 +172,13 @@ spec fn is_running_or_in(task: Task?, lane: Lane?) -> Bool {
   is_running(task) or task?.lane == lane
 }
 
-// Only this submission and its tasks have changed, and it hasn't begun to wait for feedback again.
+// Only this submission's tasks have changed, and it may have stopped waiting for feedback.
 spec fn changes_only(after: State, before: State, id: SubmissionId) -> Bool {
   identical(after.assignments, before.assignments)
     and identical(after.standings, before.standings)
-    and after.submissions.differs_only_at(before.submissions, id)
-    and (after.submissions.row(id)?.awaits_feedback != true
-      or before.submissions.row(id)?.awaits_feedback == true)
+    and identical(after.submissions, before.submissions)
+    and after.feedback_ended.differs_only_at(before.feedback_ended, id)
+    and (not after.awaits_feedback(id) or before.awaits_feedback(id))
     and every other: TaskId {
       other.submission == id or identical(after.queue.task(other), before.queue.task(other))
     }
@@ -189,6 +186,7 @@ spec fn changes_only(after: State, before: State, id: SubmissionId) -> Bool {
 
 spec fn is_untouched(after: State, before: State, id: SubmissionId) -> Bool {
   identical(after.submissions.row(id), before.submissions.row(id))
+    and after.awaits_feedback(id) == before.awaits_feedback(id)
     and identical(after.queue.task(task_of(id, false)), before.queue.task(task_of(id, false)))
     and identical(after.queue.task(task_of(id, true)), before.queue.task(task_of(id, true)))
 }

@@ -46,7 +46,7 @@ pub spec fn submission_looks_alike(
 ) -> Bool {
   (first, second) = (one.submissions.row(id), other.submissions.row(id))
   first?.sent_at == second?.sent_at
-    and first?.awaits_feedback == second?.awaits_feedback
+    and one.awaits_feedback(id) == other.awaits_feedback(id)
     and one.sources.row(id) == other.sources.row(id)
     and (if first is some(a) and second is some(b) {
       agree_on_visible(groups, a.results, b.results)

@@ -46,8 +46,11 @@ pub data Correction { author: Text, made_at: Moment, changed_tests: List<Text> }
 // A student's submissions to an assignment are numbered from 1. `student` is an account id.
 pub data SubmissionId is Ordered { assignment: AssignmentId, student: Text, number: Int }
 
-// `awaits_feedback` ends when its visible tests have all been run or skipped for the first time.
-pub data Submission { sent_at: Moment, results: Results = Map(), awaits_feedback: Bool = true }
+// `may_await_feedback` is only false in rows that were saved before there was a `feedback_ended`.
+// Ask `State.awaits_feedback`, which looks at both.
+pub data Submission { sent_at: Moment, results: Results = Map(), may_await_feedback: Bool = true }
+
+pub Submission is store.Row { may_await_feedback as "awaits_feedback" }
 
 // A submission's mark under one revision of the suite.
 pub data Mark { revision: Int, points: Points }
@@ -79,6 +82,10 @@ pub type State {
   pub standings: store.Table<(AssignmentId, Text), Standing> = store.Table(),
   pub submissions: store.Table<SubmissionId, Submission> = store.Table(),
   pub sources: store.Table<SubmissionId, Text, store.OnDisk> = store.Table(),
+
+  // The submissions that no longer wait for feedback. A correction can add thousands at once, so
+  // this is kept apart from their results, which would all be written again.
+  pub feedback_ended: store.Table<SubmissionId, ()> = store.Table(),
 
   // What was printed for each result, by submission and test.
   pub outputs: store.Table<(SubmissionId, Text), Text, store.OnDisk> = store.Table(),
@@ -144,6 +151,11 @@ pub fn State.counts(self, id: SubmissionId) -> Bool {
   @submitted(id.assignment, id.student) == id.number
 }
 
+// It does until its visible tests have all been run or skipped for the first time.
+pub fn State.awaits_feedback(self, id: SubmissionId) -> Bool {
+  not @feedback_ended.has(id) and @submissions.read(id, row => row.may_await_feedback) == true
+}
+
 pub fn State.output(self, id: SubmissionId, name: Str) -> Text {
   @outputs.get((id, name)) else panic("an output is saved with its result")
 }
@@ -167,6 +179,7 @@ pub State is saved_state.Stored {
       standings,
       submissions,
       sources,
+      feedback_ended: _,
       outputs: _,
       queue: _,
       paused_runners: _,

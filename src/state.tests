@@ -163,3 +163,15 @@ test "corrections and changes of mark are added, and never rewritten" {
     state.mark_changes.put(change_key, MarkChange { ..change, after: change.before })
   })
 }
+
+test "a submission stops waiting for feedback, whether its row or `feedback_ended` says so" {
+  var state = starting_state()
+  expect state.awaits_feedback(by("ann", 1))
+  if each(true, false) {
+    state.feedback_ended.put(by("ann", 1), ())
+  } else {
+    _ = state.submissions.update(by("ann", 1), row => { row.may_await_feedback = false })
+  }
+
+  expect not state.awaits_feedback(by("ann", 1))
+}

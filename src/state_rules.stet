@@ -13,7 +13,7 @@ spec fn State.suites_follow(self, before: State) -> Bool {
 
 // A correction reaches every student in one change, and a change can only write so much. So one
 // that changes an assignment has to leave these rows alone, or a large course couldn't make it.
-spec fn State.has_same_large_rows(self, before: State) -> Bool {
+pub spec fn State.has_same_large_rows(self, before: State) -> Bool {
   identical(@submissions, before.submissions)
     and identical(@sources, before.sources)
     and identical(@outputs, before.outputs)

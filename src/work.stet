@@ -78,7 +78,7 @@ pub fn results(state: State, asked: Asked, number: Int) -> SubmissionReply {
   work = find_work(state, asked)
   (id, submission) = work.submission(state, number)
   found = state.assignment(id.assignment)
-  will_be_graded = state.counts(id) or submission.awaits_feedback
+  will_be_graded = state.counts(id) or state.awaits_feedback(id)
   sheet = sheets.sheet(found.suite.groups, submission.results, work.viewer.scope(found))
 
   // A group of hidden tests alone would look as if it had passed.

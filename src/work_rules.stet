@@ -57,7 +57,7 @@ pub spec fn is_true_of(
     and reply.counts
       == ((state.standings.row((id.assignment, id.student))?.latest else 0) == id.number)
     and (reply.progress == :replaced)
-      == (reply.progress != :done and not reply.counts and not submission.awaits_feedback)
+      == (reply.progress != :done and not reply.counts and not state.awaits_feedback(id))
     and sheets.sheet(assignment.suite.groups, submission.results, scope) returns _
     and shows_sheet(
       reply,
