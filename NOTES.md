@@ -10,7 +10,29 @@ SPEC.md is a brief, so these were decided here. Each could fairly go the other w
 - **What if a prerequisite fails only on a hidden test?** Skipping the visible tests that follow it
   would give that away. So those still run, though their group earns nothing.
 - **What if a submission breaks every runner?** It's retried for ever, ever less often, and has no
-  mark until a runner reports on it. Instructors can see it, but can't enter a verdict by hand.
+  mark until a runner reports on it. Instructors can see it, but can't enter a verdict by hand, and
+  nothing stops them releasing without that mark. If its student is removed, it's still retried but
+  no longer listed.
+- **Is a submission late if it arrives in time, but waits its turn past the deadline?** Yes. In the
+  largest course, one that was sent 150 ms early was refused behind a correction. The alternative
+  is to go by its arrival, or allow a few seconds, and hold `final` and release back by as much.
+- **Does moving the deadline earlier rule out what was sent after the new one?** No, it still
+  counts. The alternative is to fall back on the student's last submission before it.
+- **May the time that feedback takes depend on hidden jobs?** It does, since they share runners.
+  With one idle runner, a breakdown on a hidden test delayed the next feedback by 10 s, so a student
+  can signal hidden results to themselves. Separate runners for hidden tests would stop that.
+- **Should one student or runner be able to hold up the rest?** Five submissions that each break a
+  runner pause five runners for 10 s. And a runner that keeps claiming, as in a crash loop, can hold
+  every job for five minutes. The alternative is a limit on the jobs that each may have at once.
+- **Should a correction's list have students who had no mark yet?** It doesn't. Hidden tests run
+  last, so in a rush that can be everyone, and the list is empty though their feedback changed.
+- **What if a course's only instructor forgets their password?** Nobody can run the course again,
+  since there's no reset and the admin can't add an instructor. Letting the admin do so would also
+  let them into any course.
+- **May an account be named by an email address?** No. Nothing here can check whose it is, and an
+  instructor would be likely to trust it. The alternative is to send mail, or to accept that risk.
+- **Is old work ever removed?** No. Every submission's results stay in memory, at up to about 80 KB
+  each, so a server that's used term after term fills up, and then refuses writes.
 
 ## Rules that must always hold
 1. A runner's breakdown never counts as my failure.
@@ -66,7 +88,8 @@ Limits
 - A course has up to 2,000 people and 1,000 runner keys.
 - A suite has 1 to 100 groups and up to 500 tests. A group needs a test, is worth 0 to 1,000,000
   points in hundredths, and can only require groups that are listed before it.
-- A script has up to 64 KiB, and a whole suite's JSON up to 40 MB.
+- A script has up to 64 KiB, and a whole suite's JSON up to 40 MB. Fixing tests one at a time can
+  take a suite past that, and it then has to be made smaller to be put back whole.
 - A student can submit 500 times to an assignment, with up to 256 KiB each time.
 - A report has up to 16 MB, and the first 4,096 bytes of each output are kept.
 - Names of courses, assignments, groups and tests have 1 to 64 lower-case letters, digits, hyphens

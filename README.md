@@ -87,6 +87,8 @@ and `A` is `C/assignments/:assignment`.
 A runner's `verdict` is `passed`, `failed` or `runner_error`. It should report `failed` if the
 student's program doesn't compile, crashes or runs out of time, and `runner_error` only for its own
 troubles. Those tests are retried, as are any that it leaves out. A job that's over gets 404.
+A student's program can print anything, so cut each `output` to 4,096 bytes and make it valid UTF-8.
+A report that's too large or isn't valid is refused whole, and leaves the job open until it expires.
 Runners are trusted, and have to keep one job's files away from the next.
 
 ## What's proved and what's tested
@@ -108,7 +110,9 @@ the true outcome of each group and test, with its saved output. After every chan
 task for each test that's due, so a submission that counts has a mark once it has no tasks\*. A job
 starts with exactly the tests that are due: those with no current result whose prerequisites passed,
 where a visible test only waits for visible ones. Only tested: that a runner is then sent the right
-source and scripts.
+source and scripts, that a later report leaves a saved output alone, and that marks which are called
+`final` take in every submission that came in time. They can still change if the machine's clock is
+set back past the deadline before release.
 
 **3. Hidden tests.** Proved: before release, a student gets the same replies and refusals about
 submissions whatever the hidden results and outputs, the marks, the queue and other students' work
@@ -129,8 +133,9 @@ lists that are made from those changes, and that the largest course's correction
 **5. Turns.** Proved\*: a runner that isn't paused gets a job whenever one is waiting in its course.
 Feedback goes first, then regrading, then hidden tests. Within each, it's the student at the front
 of the line, with the submission that they sent latest. A change to a task moves only its own
-student, who goes to the back on joining a line or starting a job. Only tested: that a route which
-changes several tasks keeps a student's place, and the order of two submissions sent at one moment.
+student, who goes to the back on joining a line or starting a job. Only tested: that a submission's
+first run of its visible tests is the work that counts as feedback, that a route which changes
+several tasks keeps a student's place, and the order of two submissions sent at one moment.
 
 **6. Submissions.** Proved: no route accepts a submission after the deadline, removes one, changes
 its source or its time, or makes any but the last one count. A source is read back as it was sent.
