@@ -140,7 +140,7 @@ fn plan(edit state: State, id: SubmissionId, groups: Groups) {
   claim if is_visible_planned(old state, id, groups)
       and not (old state).queue.waits_ahead_of_hidden(task_of(id, true)) {
     state.queue.looks_like(old state.queue)
-      and state.awaits_feedback(id) == (old state).awaits_feedback(id)
+      and state.feedback_ended.row(id) == (old state).feedback_ended.row(id)
   }
 
   Submission { sent_at, results, .. } = state.submission(id)

@@ -46,7 +46,8 @@ pub spec fn submission_looks_alike(
 ) -> Bool {
   (first, second) = (one.submissions.row(id), other.submissions.row(id))
   first?.sent_at == second?.sent_at
-    and one.awaits_feedback(id) == other.awaits_feedback(id)
+    and first?.may_await_feedback == second?.may_await_feedback
+    and one.feedback_ended.row(id) == other.feedback_ended.row(id)
     and one.sources.row(id) == other.sources.row(id)
     and (if first is some(a) and second is some(b) {
       agree_on_visible(groups, a.results, b.results)
