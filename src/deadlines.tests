@@ -1,5 +1,6 @@
 // Submissions that reach a busy server around their deadline.
 import json
+import random
 import tasks
 import server/scenarios { Reply, TestClient, set_disk_fault, wait }
 import ./scenes { Class, open_course, with_server }
@@ -62,5 +63,53 @@ test "a crowd that submits in the last moment is all in time" {
     replies = tasks.map_index(800, i => { submit_at(deadline - 500ms, students[i % 2], homework) })
 
     expect replies.count(reply => reply.status() == 201) == 800
+  })
+}
+
+// The network takes up to this long to deliver a request.
+const in_transit = 3ms
+
+// Draws how slow the disk is, whether a correction is under way, and when each student starts and
+// ends their upload. All that may decide a reply is when the upload ended, and how long it waited.
+test "a submission is judged by when it arrived, whatever it waits for" (seed: u64) {
+  set_time_limit(2m)
+  var rng = random.new(seed)
+  sync_takes = 1ms * rng.below(4_000)
+  is_corrected = rng.below(4) > 0
+  uploads = List.filled_by(8, _ => (1ms * rng.below(1_200), 300ms * rng.below(2)))
+
+  with_server(() => {
+    class = open_course("cs1")
+    (ann, homework) = (class.add("ann"), class.assign())
+    deadline = due_soon(class, homework)
+    wait_until(deadline - 1s)
+    set_disk_fault(:slow(sync_takes), optional: true)
+    (_, replies) = tasks.all(
+      () => if is_corrected { make_large_correction(class, homework) },
+      () => tasks.map_index(uploads.size, i => {
+        (starts, takes) = uploads[i]
+        wait(starts)
+        sent = Clock.now().round_down(1ms) + takes
+        client = ann.with_slow_body(takes).with_timeout(1m)
+        reply = client.post("{homework}/submissions", `{"source":""}`)
+        (sent, reply, Clock.now())
+      }),
+    )
+
+    set_disk_fault(:ok)
+    var accepted = 0
+    for (sent, reply, answered) in replies {
+      if reply.status() == 201 {
+        expect sent <= sent_at(reply) <= min(sent + in_transit, deadline)
+        expect sent_at(ann.get("{homework}/submissions/ann/{reply.int_at("number")}"))
+          == sent_at(reply)
+        accepted += 1
+      } else {
+        expect reply.status() == 409 and reply.text_at("error") == "closed"
+        expect sent + in_transit > deadline or answered > deadline + 10s
+      }
+    }
+
+    expect ann.get("{homework}/submissions/ann").int_at("submissions.size") == accepted
   })
 }
