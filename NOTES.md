@@ -13,9 +13,6 @@ SPEC.md is a brief, so these were decided here. Each could fairly go the other w
   mark until a runner reports on it. Instructors can see it, but can't enter a verdict by hand, and
   nothing stops them releasing without that mark. If its student is removed, it's still retried but
   no longer listed.
-- **Is a submission late if it arrives in time, but waits its turn past the deadline?** Yes. In the
-  largest course, one that was sent 150 ms early was refused behind a correction. The alternative
-  is to go by its arrival, or allow a few seconds, and hold `final` and release back by as much.
 - **Does moving the deadline earlier rule out what was sent after the new one?** No, it still
   counts. The alternative is to fall back on the student's last submission before it.
 - **May the time that feedback takes depend on hidden jobs?** It does, since they share runners.
@@ -42,23 +39,26 @@ SPEC.md is a brief, so these were decided here. Each could fairly go the other w
 4. When I fix a test, only the results that it affects are rerun, and I'm told whose marks changed.
 5. I get my turn however much others submit, and my feedback goes ahead of regrading.
 6. Work that was accepted is never lost, and only I, my instructors and their runners can see it.
+7. If my submission arrives by the deadline, and the service gets to it within ten seconds of the
+   deadline, it isn't refused as late. If it arrives after the deadline, it's never accepted.
 
 ## Other rules
 Submissions
-- One that's saved at the very moment of the deadline is in time. Moving the deadline earlier
-  doesn't undo any.
+- One that arrives at the very moment of the deadline is in time. It's judged by the deadline as
+  that stands when it's saved. Moving the deadline earlier doesn't undo any.
+- A student's submissions are numbered in the order that they're saved, and the highest number
+  counts. If two overlap, that one may have the earlier `sent_at`.
 - A student who sent nothing has a mark of 0.
 - The list of marks waits for submissions that are being saved, so it's only `final` once it has
   them all. While the disk is failing, it's only `final` if the results have been released.
 - A replaced submission still has its visible tests run once, if it's among the student's five
   newest. Its hidden tests aren't run, and it isn't regraded. Its `progress` is `replaced` if that
   leaves tests without a result.
-- Release has to come after the deadline, and can't be undone. The deadline is then fixed, but tests
-  can still be corrected.
+- Release can't be undone. The deadline is then fixed, but tests can still be corrected.
 
 Turns
 - Each course serves first feedback, then reruns of visible tests, then hidden tests. Within each of
-  those, students take turns by the job, and a student's newest submission goes first.
+  those, students take turns by the job, and a student's latest `sent_at` goes first.
 - Students who join a line together, as after a correction, are in no set order.
 - A job has either visible tests or hidden ones, never both. Students can still see how long their
   feedback takes, which depends on how busy all kinds of job keep the runners.

@@ -84,6 +84,12 @@ and `A` is `C/assignments/:assignment`.
 | | `POST /jobs/:id/renew` | Keeps it for five more minutes, up to an hour in all |
 | | `POST /jobs/:id/report` | Ends it: `{"results": {name: {verdict, output}}}` |
 
+A submission arrives when the service has the whole of its request, and that's its `sent_at`. One
+that arrives after the deadline gets 409 `closed`. One that arrives in time may have to wait its turn
+to be saved, and is accepted if that comes up to ten seconds after the deadline. Past that, it gets
+409 `closed` too. So until more than ten seconds after the deadline, the marks aren't `final`, and
+release gets 409 `still_open`.
+
 A runner's `verdict` is `passed`, `failed` or `runner_error`. It should report `failed` if the
 student's program doesn't compile, crashes or runs out of time, and `runner_error` only for its own
 troubles. Those tests are retried, as are any that it leaves out. A job that's over gets 404.
@@ -137,11 +143,16 @@ student, who goes to the back on joining a line or starting a job. Only tested: 
 first run of its visible tests is the work that counts as feedback, that a route which changes
 several tasks keeps a student's place, and the order of two submissions sent at one moment.
 
-**6. Submissions.** Proved: no route accepts a submission after the deadline, removes one, changes
-its source or its time, or makes any but the last one count. A source is read back as it was sent.
+**6. Submissions.** Proved: no route removes a submission, changes its source or its time, or makes
+any but the last one count. A source is read back as it was sent.
 A student on the roster and their instructors can read their submissions, and no other account can.
 No route lets anyone but an instructor change an assignment, releases one early or takes a release
 back. Only tested: keeping courses apart on the other routes, and surviving crashes and disk faults.
+
+**7. Deadlines.** Proved: a student's submission is accepted just if it arrived by the deadline, its
+turn comes within ten seconds of that, the results aren't released and they have submissions left.
+Its arrival is saved as its `sent_at`, to the millisecond. No route saves one whose `sent_at` is
+late, or whose turn is. Only tested: that the time of arrival is read before any wait.
 
 Checked on every write, and not proved: only the admin opens a course, and only they or its
 instructors change its roster.

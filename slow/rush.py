@@ -6,6 +6,7 @@ Usage: slow/rush.py PROGRAM [STUDENTS [TESTS_PER_GROUP]]
 import http.client
 import json
 import os
+import resource
 import socket
 import subprocess
 import sys
@@ -13,6 +14,7 @@ import tempfile
 import threading
 import time
 from concurrent.futures import ThreadPoolExecutor
+from datetime import datetime, timezone
 
 PROGRAM = os.path.abspath(sys.argv[1])
 STUDENTS = int(sys.argv[2]) if len(sys.argv) > 2 else 1999
@@ -27,6 +29,9 @@ with socket.socket() as probe:
     PORT = probe.getsockname()[1]
 
 local = threading.local()
+
+# Every student is connected at once.
+resource.setrlimit(resource.RLIMIT_NOFILE, (resource.getrlimit(resource.RLIMIT_NOFILE)[1],) * 2)
 
 
 def call(token, method, path, body=None, source=None, status=None):
@@ -133,7 +138,35 @@ def rush():
     effects = timed("list changes", lambda: fresh_call(prof, "GET", HOMEWORK + "/corrections/3"))
     assert not effects["pending"] and len(effects["changed"]) == STUDENTS // 2
     timed("correct every test, with everything graded", lambda: replace_suite(3, "third"))
+    submit_in_the_last_moment(prof, tokens)
     end_everyones_wait(prof, tokens, keys)
+
+
+def submit_in_the_last_moment(prof, tokens):
+    """A correction holds up every student's submission, from just before the deadline until after."""
+
+    def send(connection, token, method, path, body):
+        headers = {"content-type": "application/json", "authorization": "Bearer " + token}
+        connection.request(method, HOMEWORK + path, json.dumps(body).encode(), headers)
+        return time.time()
+
+    connections = [http.client.HTTPConnection("127.0.0.1", PORT) for _ in range(STUDENTS + 1)]
+    for connection in connections:
+        connection.connect()
+    deadline = int(time.time()) + 2
+    moved = {"deadline": datetime.fromtimestamp(deadline, timezone.utc).isoformat()}
+    fresh_call(prof, "PUT", HOMEWORK + "/deadline", moved)
+
+    time.sleep(deadline - 0.2 - time.time())
+    send(connections[-1], prof, "PUT", "/tests/t0-1", {"script": "last"})
+    sent = [send(*each, "POST", "/submissions", {"source": ""}) for each in zip(connections, tokens)]
+    statuses = [connection.getresponse().status for connection in connections]
+    for connection in connections:
+        connection.close()
+
+    in_time = [status for status, at in zip(statuses, sent) if at < deadline - 0.02]
+    assert statuses[-1] == 200 and set(in_time) == {201}, (in_time.count(201), len(in_time))
+    print(f"{'':12}{len(in_time)} submitted in the last 0.2 s, behind a correction")
 
 
 def end_everyones_wait(prof, tokens, keys):

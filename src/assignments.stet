@@ -123,7 +123,7 @@ fn release(caller: SignedIn<Text>, request: Request, course: Str, assignment: St
   database.write(request, caller, (state, tx) => {
     (id, found) = access.instructor(state, tx.user_id, course).assignment(state, assignment)
     if found.is_open(tx.now) {
-      fail error.conflict("The deadline hasn't passed.", code: "still_open")
+      fail error.conflict("Wait until ten seconds after the deadline.", code: "still_open")
     }
 
     released = Assignment { ..found, is_released: true }

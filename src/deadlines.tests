@@ -7,7 +7,8 @@ import ./scenes { Class, open_course, with_server }
 
 with scenarios
 
-fn wait_until(time: Moment) { wait(time - Clock.now()) }
+// `wait` counts whole milliseconds.
+fn wait_until(time: Moment) { wait(time - Clock.now().round_down(1ms)) }
 
 // Moves the deadline to a moment from now, and returns it.
 fn due_soon(class: Class, homework: Str) -> Moment {
@@ -77,6 +78,7 @@ test "a submission is judged by when it arrived, whatever it waits for" (seed: u
   sync_takes = 1ms * rng.below(4_000)
   is_corrected = rng.below(4) > 0
   uploads = List.filled_by(8, _ => (1ms * rng.below(1_200), 300ms * rng.below(2)))
+  read_after = 1ms * rng.below(12_000)
 
   with_server(() => {
     class = open_course("cs1")
@@ -84,7 +86,7 @@ test "a submission is judged by when it arrived, whatever it waits for" (seed: u
     deadline = due_soon(class, homework)
     wait_until(deadline - 1s)
     set_disk_fault(:slow(sync_takes), optional: true)
-    (_, replies) = tasks.all(
+    (_, replies, marks) = tasks.all(
       () => if is_corrected { make_large_correction(class, homework) },
       () => tasks.map_index(uploads.size, i => {
         (starts, takes) = uploads[i]
@@ -94,6 +96,10 @@ test "a submission is judged by when it arrived, whatever it waits for" (seed: u
         reply = client.post("{homework}/submissions", `{"source":""}`)
         (sent, reply, Clock.now())
       }),
+      () => {
+        wait_until(deadline + read_after)
+        class.instructor.with_timeout(1m).get("{homework}/marks")
+      },
     )
 
     set_disk_fault(:ok)
@@ -111,5 +117,8 @@ test "a submission is judged by when it arrived, whatever it waits for" (seed: u
     }
 
     expect ann.get("{homework}/submissions/ann").int_at("submissions.size") == accepted
+
+    // Nothing is graded, so the marks can only be final if Ann is left with no submission.
+    expect marks.json_at("final") == "false" or accepted == 0
   })
 }

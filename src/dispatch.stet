@@ -30,14 +30,14 @@ pub fn add_submission(
   assignment: AssignmentId,
   student: Str,
   source: Str,
-  now: Moment,
+  sent_at: Moment,
 ) -> SubmissionId {
   claim result.assignment == assignment and result.student == student and state.counts(result)
   claim state.sources.row(result) is some(saved) and saved == source
   claim if (old state).is_numbered() and is_queued(old state) { is_queued(state) }
 
   id = SubmissionId { assignment, student, number: state.submitted(assignment, student) + 1 }
-  state.submissions.insert(id, Submission { sent_at: now })
+  state.submissions.insert(id, Submission { sent_at })
   state.sources.insert(id, source)
   state.standings.put((assignment, student), Standing { latest: id.number })
 

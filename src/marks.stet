@@ -29,8 +29,8 @@ fn list(caller: SignedIn<Text>, request: Request, course: Str, assignment: Str) 
 }
 
 // A read doesn't see a submission that came in time and is still being saved. So this makes an
-// empty change, which waits for those, and returns its time. Later reads have all that was sent
-// before then. It returns none if the store can't say, as when its disk is failing.
+// empty change, which waits for those, and returns its time. Later reads have all that had its
+// turn by then. It returns none if the store can't say, as when its disk is failing.
 fn wait_for_saves(caller: SignedIn<Text>) -> Moment? {
   database.change(caller, (_, tx) => some(tx.now)) catch e {
     if e.status < 500 { fail e }
@@ -52,7 +52,7 @@ fn all_marks(state: State, id: AssignmentId, saved_until: Moment?) -> Marks {
 
   claim if state.assignments.row(id) is some(found) {
     result.final
-      == (((saved_until is some(time) and time > found.deadline) or found.is_released)
+      == (((saved_until is some(time) and time > found.deadline + 10s) or found.is_released)
         and every each in result.marks { each.mark is not none })
   }
 

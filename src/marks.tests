@@ -1,6 +1,6 @@
 import random
 import tasks
-import server/scenarios { DiskFault, move_clock, set_disk_fault, wait }
+import server/scenarios { DiskFault, main_host, move_clock, set_disk_fault, wait }
 import ./scenes { hand_in, open_course, run_all, with_server }
 
 with scenarios
@@ -15,7 +15,7 @@ test "marks come from each student's last submission, and are final once all are
     expect class.instructor.get("{homework}/marks").json_at("final") == "false"
 
     _ = hand_in(ann, homework)
-    wait(1h, jumps: 2)
+    wait(61m, jumps: 2)
     waiting = class.instructor.get("{homework}/marks")
     expect waiting.json_at("marks.0.mark") == "null" and waiting.json_at("final") == "false"
 
@@ -35,7 +35,7 @@ test "release shows a student their hidden results and their mark, and closes th
     _ = run_all(class.add_runner(), failing: ["secret-edge"])
     expect class.instructor.post("{homework}/release", "").status() == 409
 
-    wait(1h, jumps: 2)
+    wait(61m, jumps: 2)
     expect ann.post("{homework}/release", "").status() == 403
     expect ann.get(results).text_at("groups.1.outcome") == "passed"
     expect class.instructor.post("{homework}/release", "").status() == 200
@@ -56,12 +56,12 @@ test "marks aren't final while a submission that came in time is being saved" {
     class = open_course("cs1")
     (ann, homework) = (class.add("ann"), class.assign())
     class.set_deadline(homework, "{Clock.now() + 1s}")
-    set_disk_fault(:slow(3s))
+    set_disk_fault(:slow(13s))
     (_, marks) = tasks.all(
-      () => hand_in(ann, homework),
+      () => hand_in(ann.with_timeout(1m), homework),
       () => {
-        wait(2s)
-        class.instructor.get("{homework}/marks")
+        wait(12s)
+        class.instructor.with_timeout(1m).get("{homework}/marks")
       },
     )
 
@@ -69,13 +69,14 @@ test "marks aren't final while a submission that came in time is being saved" {
   })
 }
 
-// Students submit on both sides of a deadline, while the instructor keeps fetching the marks.
+// Students submit on both sides of a deadline, while the instructor fetches the marks around then
+// and around ten seconds later.
 test "marks that are called final stay as they are" (seed: u64) {
   set_time_limit(2m)
   var rng = random.new(seed)
-  sync_takes = 1ms * rng.below(3_000)
+  sync_takes = 1ms * rng.below(3_000) + 10s * rng.below(2)
   submits_at = List.filled_by(3, _ => 1ms * rng.below(2_000))
-  reads_at = List.filled_by(8, _ => 1ms * rng.below(3_000))
+  reads_at = List.filled_by(16, i => 1ms * rng.below(3_000) + 10s * (i % 2))
 
   with_server(() => {
     class = open_course("cs1")
@@ -89,16 +90,16 @@ test "marks that are called final stay as they are" (seed: u64) {
     (_, lists) = tasks.all(
       () => tasks.map_index(submits_at.size, i => {
         wait(submits_at[i])
-        students[i % 2].post("{homework}/submissions", `{"source":""}`)
+        students[i % 2].with_timeout(1m).post("{homework}/submissions", `{"source":""}`)
       }),
       () => tasks.map_index(reads_at.size, i => {
         wait(reads_at[i])
-        class.instructor.get("{homework}/marks")
+        class.instructor.with_timeout(1m).get("{homework}/marks")
       }),
     )
 
     set_disk_fault(:ok)
-    wait(2s)
+    wait(12s)
     _ = run_all(runner, failing: ["lint"])
     settled = class.instructor.get("{homework}/marks")
     expect settled.json_at("final") == "true"
@@ -117,8 +118,40 @@ test "marks can be read while the disk is full or failing, and aren't final if i
     _ = run_all(class.add_runner())
     set_disk_fault(fault)
     expect ann.post("{homework}/submissions", `{"source":""}`).status() >= 500
-    move_clock(1h)
+    move_clock(61m)
     marks = class.instructor.get("{homework}/marks")
     expect marks.json_at("marks.0.mark") == "30.75" and marks.json_at("final") == final
+  })
+}
+
+test "marks are final, and can be released, from just over ten seconds after the deadline" {
+  with_server(() => {
+    class = open_course("cs1")
+    (ann, homework) = (class.add("ann"), class.assign())
+    main_host().set_clock_speed(0)  // The server's clock stands at this submission's `sent_at`.
+    class.set_deadline(homework, ann.get(hand_in(ann, homework)).text_at("sent_at"))
+    _ = run_all(class.add_runner())
+
+    move_clock(10s)
+    expect class.instructor.get("{homework}/marks").json_at("final") == "false"
+    refused = class.instructor.post("{homework}/release", "")
+    expect refused.status() == 409 and refused.text_at("error") == "still_open"
+
+    move_clock(1ms)
+    expect class.instructor.get("{homework}/marks").json_at("final") == "true"
+    expect class.instructor.post("{homework}/release", "").status() == 200
+  })
+}
+
+test "a deadline that's moved to an hour ago makes the marks final at once" {
+  with_server(() => {
+    class = open_course("cs1")
+    (ann, homework) = (class.add("ann"), class.assign())
+    _ = hand_in(ann, homework)
+    _ = run_all(class.add_runner())
+    class.set_deadline(homework, "{Clock.now() - 1h}")
+    marks = class.instructor.get("{homework}/marks")
+    expect marks.json_at("final") == "true" and marks.json_at("marks.0.mark") == "30.75"
+    expect class.instructor.post("{homework}/release", "").status() == 200
   })
 }

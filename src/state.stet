@@ -31,8 +31,13 @@ pub PersonIndexes is store.Indexes<(Text, Text), Person> {
 pub data AssignmentId is Ordered { course: Text, name: Text }
 pub data Assignment { title: Title, deadline: Moment, suite: Suite, is_released: Bool = false }
 
-// Whether it takes submissions. Release closes it for good, even if the clock is set back.
-pub fn Assignment.is_open(self, now: Moment) -> Bool { now <= @deadline and not @is_released }
+// For this long after the deadline, a submission that arrived in time can get its turn to be saved.
+const saving_window = 10s
+
+// Whether a submission could still be saved. Release ends that, even if the clock is set back.
+pub fn Assignment.is_open(self, now: Moment) -> Bool {
+  now <= @deadline + saving_window and not @is_released
+}
 
 pub data AssignmentIndexes { course: store.Index<Text> }
 
@@ -206,12 +211,12 @@ pub State is saved_state.Stored {
       if earlier?.is_released == true {
         later?.is_released == true
       } else {
-        later is some(saved) and (not saved.is_released or tx.now > saved.deadline)
+        later is some(saved) and (not saved.is_released or tx.now > saved.deadline + 10s)
       }
     })
 
     kept_released_in_time =
-      tx.keeps_rule("release comes after the deadline, and is for good", released_in_time)
+      tx.keeps_rule("release comes over 10 s after the deadline, and is for good", released_in_time)
     proved require kept_released_in_time
 
     history_stays = scripts.all_old_rows(before.scripts, _ => false)
@@ -221,11 +226,13 @@ pub State is saved_state.Stored {
       tx.keeps_rule("scripts, corrections and mark changes are never rewritten", history_stays)
     proved require kept_history_stays
 
-    sent_in_time = submissions.all_changes(before.submissions, (id, earlier, _) => {
+    sent_in_time = submissions.all_changes(before.submissions, (id, earlier, later) => {
       earlier is not none
         or (id.student == tx.user_id
           and before.assignments.get(id.assignment) is some(assignment)
-          and tx.now <= assignment.deadline
+          and later is some(saved)
+          and saved.sent_at <= assignment.deadline
+          and tx.now <= assignment.deadline + 10s
           and not assignment.is_released)
     })
 
@@ -234,7 +241,7 @@ pub State is saved_state.Stored {
     proved require kept_sent_in_time
 
     work_stays = submissions.all_changes(before.submissions, (_, earlier, later) => {
-      later is some(saved) and saved.sent_at == (earlier?.sent_at else tx.now)
+      later is some(saved) and saved.sent_at == (earlier?.sent_at else saved.sent_at)
     }) and sources.all_old_rows(before.sources, _ => false)
 
     kept_work_stays = tx.keeps_rule("a submission is never removed or rewritten", work_stays)

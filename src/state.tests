@@ -91,10 +91,10 @@ test "a result needs a live job for that version of that test, and is never chan
 
 test "a submission comes from its student by the deadline, and stays as it is" {
   late = deadline + 1ms
-  expect is_allowed("ann", deadline, make_edit: state => state.hand_in(2, deadline))
+  expect is_allowed("ann", deadline + 10s, make_edit: state => state.hand_in(2, deadline))
+  expect not is_allowed("ann", late + 10s, make_edit: state => state.hand_in(2, deadline))
   expect not is_allowed("ann", late, make_edit: state => state.hand_in(2, late))
   expect not is_allowed("prof", make_edit: state => state.hand_in(2, Moment.epoch()))
-  expect not is_allowed("ann", deadline, make_edit: state => state.hand_in(2, Moment.epoch()))
   expect not is_allowed("ann", deadline, make_edit: state => state.hand_in(1, deadline))
   expect not is_allowed("ann", make_edit: state => state.submissions.remove(by("ann", 1)))
   expect not is_allowed("ann", make_edit: state => state.sources.put(by("ann", 1), "better"))
@@ -114,10 +114,10 @@ test "a student's last submission is the one that counts" {
   expect not is_allowed("ann", now, twice, state => state.set_latest(1))
 }
 
-test "only an instructor releases, after the deadline and for good" {
-  late = deadline + 1ms
+test "only an instructor releases, over ten seconds after the deadline and for good" {
+  late = deadline + 10s + 1ms
   expect is_allowed("prof", late, make_edit: state => state.set_released(true))
-  expect not is_allowed("prof", deadline, make_edit: state => state.set_released(true))
+  expect not is_allowed("prof", deadline + 10s, make_edit: state => state.set_released(true))
   expect not is_allowed("ann", late, make_edit: state => state.set_released(true))
 
   var released = starting_state()

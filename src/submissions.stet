@@ -5,17 +5,19 @@ import server/http { Created, Reply, Request, Response, SignedIn }
 import server/verbs { Verbs }
 import ./access
 import ./dispatch
-import ./state { database }
+import ./state { AssignmentId, database, State, SubmissionId }
 import ./work { Asked, Receipt, Receipts, SourceReply, SubmissionReply }
 
 // A quota for each student and assignment.
 const max_submissions = 500
 
-// JSON can take six bytes to write one.
-const large_body = http.Options { max_body: 1_600_000 }
+// JSON can take six bytes to write one. The time limit is the usual one, but a route that sets it
+// gets a far larger pool of slots. In a rush the usual 512 fill with writers who wait their turn,
+// and a submission that had to wait for a slot would seem to have arrived later than it did.
+const for_submitting = http.Options { max_body: 1_600_000, time_limit: 30s }
 
 pub fn add_routes(edit router: http.Router<Text>) {
-  router.with(large_body, group => {
+  router.with(for_submitting, group => {
     group.write("POST /courses/:course/assignments/:assignment/submissions", submit)
   })
 
@@ -30,26 +32,57 @@ pub fn add_routes(edit router: http.Router<Text>) {
 type Source = Text where it.size <= 262_144, "can be at most 262,144 bytes"
 data NewSubmission is Json { source: Source }
 
+// The handler starts once the whole request is here. It reads the clock before it parses the body.
 fn submit(
   caller: SignedIn<Text>,
   request: Request,
   course: Str,
   assignment: Str,
-  new: NewSubmission,
+  body: http.Later<NewSubmission>,
 ) -> Response {
+  arrived_at = Clock.now()
+  new = body.read()
   database.write(request, caller, (state, tx) => {
-    (assignment_id, found) = access.student(state, tx.user_id, course).assignment(state, assignment)
-    if not found.is_open(tx.now) {
-      fail error.conflict("The deadline has passed.", code: "closed")
-    }
-
-    if state.submitted(assignment_id, tx.user_id) >= max_submissions {
-      fail error.conflict("You can submit {max_submissions} times.", code: "too_many")
-    }
-
-    id = dispatch.add_submission(edit state, assignment_id, tx.user_id, new.source, tx.now)
-    Created(Receipt { number: id.number, sent_at: tx.now, counts: true }).respond()
+    (id, _) = access.student(state, tx.user_id, course).assignment(state, assignment)
+    Created(accept(edit state, id, tx.user_id, new.source, arrived_at, tx.now)).respond()
   })
+}
+
+// Saves a submission whose turn has come `now`, or else refuses it.
+fn accept(
+  edit state: State,
+  assignment: AssignmentId,
+  student: Str,
+  source: Str,
+  arrived_at: Moment,
+  now: Moment,
+) -> Receipt {
+  claim if (old state).assignments.row(assignment) is some(found) {
+    succeeds
+      == (arrived_at <= found.deadline
+        and now <= found.deadline + 10s
+        and not found.is_released
+        and (old state).submitted(assignment, student) < 500)
+  }
+
+  claim if succeeds {
+    id = SubmissionId { assignment, student, number: result.number }
+    state.submissions.row(id)?.sent_at == result.sent_at
+      and result.sent_at == arrived_at.round_down(1ms)
+  }
+
+  found = state.assignment(assignment)
+  if arrived_at > found.deadline or not found.is_open(now) {
+    fail error.conflict("The deadline has passed.", code: "closed")
+  }
+
+  if state.submitted(assignment, student) >= max_submissions {
+    fail error.conflict("You can submit {max_submissions} times.", code: "too_many")
+  }
+
+  sent_at = arrived_at.round_down(1ms)  // like every other time that's saved
+  id = dispatch.add_submission(edit state, assignment, student, source, sent_at)
+  Receipt { number: id.number, sent_at, counts: true }
 }
 
 // Each GET only passes its inputs to work.stet, which privacy.stet's proof covers, so put any new

@@ -1,6 +1,8 @@
 import tasks
 import server/scenarios { power_loss, start, wait }
 import ./scenes { hand_in, open_course, with_server }
+import ./state { Assignment }
+import ./suite { Suite }
 
 with scenarios
 
@@ -62,4 +64,43 @@ test "a student can submit 500 times" {
     for _ in 0..500 { _ = hand_in(ann, homework) }
     expect ann.post("{homework}/submissions", `{"source":""}`).text_at("error") == "too_many"
   })
+}
+
+// ## The deadline, to the millisecond
+
+const noon = Moment.from_seconds(12 * 3_600)
+
+fn homework_id() -> AssignmentId { AssignmentId { course: "cs1", name: "hw" } }
+
+fn due_at_noon() -> State {
+  var state = State {}
+  state.assignments.put(homework_id(), Assignment { title: "HW", deadline: noon, suite: Suite {} })
+  state
+}
+
+fn send(edit state: State, student: Str, arrived_at: Moment, turn: Moment) -> Receipt {
+  accept(edit state, homework_id(), student, "code", arrived_at, turn)
+}
+
+test "a submission is in time if it arrives by the deadline, and late work gets no grace" {
+  var state = due_at_noon()
+  expect send(edit state, "ann", noon - 50ms, turn: noon + 200ms)
+    == Receipt { number: 1, sent_at: noon - 50ms, counts: true }
+  expect send(edit state, "bob", noon + each(1ms, 1us), turn: noon + 200ms) fails e
+    and e.code == "closed"
+}
+
+test "a submission's turn has to come within ten seconds of the deadline" {
+  var state = due_at_noon()
+  expect send(edit state, "ann", noon, turn: noon + 10s).sent_at == noon
+  expect send(edit state, "bob", noon, turn: noon + 10_001ms) fails e and e.code == "closed"
+  expect state.submissions.size() == 1 and state.sources.size() == 1
+  expect state.submitted(homework_id(), "bob") == 0
+}
+
+test "the submission that's saved last counts, even if it arrived first" {
+  var state = due_at_noon()
+  _ = send(edit state, "ann", noon - 1s, turn: noon)
+  expect send(edit state, "ann", noon - 2s, turn: noon).number == 2
+  expect state.submitted(homework_id(), "ann") == 2
 }
