@@ -1,6 +1,6 @@
 // Runners that break down.
-import server/scenarios { kill, start, wait }
-import ./scenes { claim_job, hand_in, open_course, run_all, try_claim, with_server }
+import server/scenarios { TestClient, kill, start, wait }
+import ./scenes { claim_job, Class, hand_in, open_course, run_all, try_claim, with_server }
 
 with scenarios
 
@@ -102,5 +102,50 @@ test "a correction retries a job that broke down, without waiting for its rest t
     expect try_claim(good) is none
     _ = class.fix(homework, "t")
     expect run_all(good) == ["by ann: t"]
+  })
+}
+
+// Twenty students, from s1 to s20, each submit once.
+fn fill_the_line(class: Class, homework: Str) -> List<TestClient> {
+  students = List.filled_by(20, i => class.add("s{i + 1}"))
+  for student in students { _ = hand_in(student, homework) }
+  students
+}
+
+test "a key holds at most 16 jobs, and gets another once it reports one" {
+  with_server(() => {
+    class = open_course("cs1")
+    (a, b, homework) =
+      (class.add_runner("a"), class.add_runner("b"), class.assign(groups: one_test))
+    _ = fill_the_line(class, homework)
+    held = List.filled_by(16, _ => claim_job(a))
+    for _ in 0..4 { expect try_claim(a) is none }
+    expect claim_job(b).source == "by s17"
+    expect class.instructor.get("{homework}/breakdowns").int_at("breakdowns.size") == 0
+
+    expect a.get(held[0].path).status() == 200
+    expect a.post("{held[0].path}/renew", "").status() == 200 and try_claim(a) is none
+    expect held[1].report(a) == 204
+    expect claim_job(a).source == "by s18" and try_claim(a) is none
+  })
+}
+
+test "a key's limit covers hidden jobs and all assignments, and lasts until its jobs expire" {
+  with_server(() => {
+    class = open_course("cs1")
+    (runner, shown) = (class.add_runner(), class.assign(groups: one_test))
+    secret = class.assign("secret", one_test.replace("false", "true"))
+    results = fill_the_line(class, secret)[..10].map(student => hand_in(student, shown))
+    for _ in 0..16 { _ = claim_job(runner) }
+    expect try_claim(runner) is none
+    kill()
+    start([])
+    expect try_claim(runner) is none
+
+    wait(5m, jumps: 2)
+    expect try_claim(runner) is not none
+    for path in results + List.filled_by(20, i => "{secret}/submissions/s{i + 1}/1") {
+      expect class.instructor.get(path).text_at("groups.0.outcome") == "pending"
+    }
   })
 }
