@@ -42,6 +42,11 @@ pub fn Task.job(self) -> Job? {
   if @stage is :running(job) { job } else { none }
 }
 
+// The runner that has its job. A job is over once it expires, even if its stage is yet to change.
+pub fn Task.holder(self, now: Moment) -> Text? {
+  if @stage is :running(job) and now < job.expires_at { job.runner } else { none }
+}
+
 // A course, a lane's name and a student.
 type Seat = (Text, Text, Text)
 
@@ -52,6 +57,7 @@ fn seat(id: TaskId, lane: Lane) -> Seat {
 data TaskIndexes {
   waiting: store.Index<(Text, Text, Text, Moment)>,  // by seat, and then by age
   job: store.Index<Text>,
+  runner: store.Index<Text>,
   broken: store.Index<AssignmentId>,
   ends: store.Due,  // when its job or its rest does
 }
@@ -66,6 +72,7 @@ TaskIndexes is store.Indexes<TaskId, Task> {
       }
       :running(job) => {
         @job.add_unique(job.id)
+        @runner.add(job.runner)
         @ends.add(job.expires_at)
       }
       :resting(until) => @ends.add(until)
@@ -95,6 +102,22 @@ pub fn Queue.get(self, id: TaskId) -> Task? { @tasks.get(id) }
 pub fn Queue.find_job(self, job_id: Str) -> (TaskId, Task)? { @tasks.find(it => it.job, job_id) }
 
 pub fn Queue.end_times(self) -> store.Times<TaskId> { @tasks.times(it => it.ends) }
+
+pub fn Queue.held_by(self, runner: Str, now: Moment) -> List<TaskId> {
+  claim every id: TaskId { result.has(id) == (@task(id)?.holder(now) == runner) }
+  claim every i in 0..result.size { every j in 0..i { result[j] != result[i] } }
+
+  given = @tasks.all_with_key(it => it.runner, runner).keys()
+  given.filter(id => @tasks.read(id, task => task.holder(now) == runner) == true)
+}
+
+// Whether `rule` is true of each runner that has been given a task since `before`.
+pub fn Queue.all_new_holders(self, before: Queue, now: Moment, rule: fn(Text) -> Bool) -> Bool {
+  @tasks.all_changes(before.tasks, (_, earlier, later) => {
+    runner = later?.holder(now) else return true
+    earlier?.holder(now) == runner or rule(runner)
+  })
+}
 
 // The tasks whose last job broke down.
 pub fn Queue.broken(self, assignment: AssignmentId) -> List<(TaskId, Task)> {

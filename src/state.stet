@@ -186,7 +186,7 @@ pub State is saved_state.Stored {
       sources,
       feedback_ended: _,
       outputs: _,
-      queue: _,
+      queue,
       paused_runners: _,
     } = after
 
@@ -279,6 +279,13 @@ pub State is saved_state.Stored {
     kept_from_runners =
       tx.keeps_rule("a result comes from the runner that was given its test", from_runners)
     proved require kept_from_runners
+
+    within_limit = queue.all_new_holders(before.queue, tx.now, runner => {
+      before.queue.held_by(runner, tx.now).size < 16
+    })
+
+    kept_within_limit = tx.keeps_rule("no key is given a job while it holds 16", within_limit)
+    proved require kept_within_limit
 
     // These are only proved, since testing them would mean reading rows that didn't change.
     if not tx.skips_proof {

@@ -175,3 +175,24 @@ test "a submission stops waiting for feedback, whether its row or `feedback_ende
 
   expect not state.awaits_feedback(by("ann", 1))
 }
+
+// Gives `runner` a job on Bo's submission `number`, until the deadline.
+fn State.give_job(edit self, runner: Str, number: Int) {
+  now = Moment.epoch()
+  job = Job { id: "{number}", runner, versions: Map(), started_at: now, expires_at: deadline }
+  task = Task { sent_at: now, lane: :feedback, stage: :running(job) }
+  @queue.put(TaskId(by("bo", number), :visible), task)
+}
+
+test "no key is given a job while it holds 16" {
+  var state = starting_state()
+  for number in 1..=15 { state.give_job("a", number) }
+  expect is_allowed("a", from: copy state, make_edit: edited => edited.give_job("a", 16))
+
+  state.give_job("a", 16)
+  state.give_job("b", 17)
+  expect is_allowed("b", from: copy state, make_edit: edited => edited.give_job("b", 18))
+  for number in [17, 18] {
+    expect not is_allowed("a", from: copy state, make_edit: edited => edited.give_job("a", number))
+  }
+}
