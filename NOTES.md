@@ -18,9 +18,8 @@ SPEC.md is a brief, so these were decided here. Each could fairly go the other w
 - **May the time that feedback takes depend on hidden jobs?** It does, since they share runners.
   With one idle runner, a breakdown on a hidden test delayed the next feedback by 10 s, so a student
   can signal hidden results to themselves. Separate runners for hidden tests would stop that.
-- **Should one student or runner be able to hold up the rest?** Five submissions that each break a
-  runner pause five runners for 10 s. And a runner that keeps claiming, as in a crash loop, can hold
-  every job for five minutes. The alternative is a limit on the jobs that each may have at once.
+- **Should one student be able to hold up the rest?** Five submissions that each break a runner
+  pause five runners for 10 s. The alternative is a limit on the jobs that each may have at once.
 - **Should a correction's list have students who had no mark yet?** It doesn't. Hidden tests run
   last, so in a rush that can be everyone, and the list is empty though their feedback changed.
 - **What if a course's only instructor forgets their password?** Nobody can run the course again,
@@ -41,6 +40,7 @@ SPEC.md is a brief, so these were decided here. Each could fairly go the other w
 6. Work that was accepted is never lost, and only I, my instructors and their runners can see it.
 7. If my submission arrives by the deadline, and the service gets to it within ten seconds of the
    deadline, it isn't refused as late. If it arrives after the deadline, it's never accepted.
+8. No runner's key is ever given a job while it holds 16.
 
 ## Other rules
 Submissions
@@ -65,6 +65,8 @@ Turns
 - A job that broke down is retried after 5 s, 20 s, 1 minute, then every 5 minutes, and from the
   tenth time every 30. A correction retries it at once.
 - A runner that reports a breakdown gets no job for 10 s.
+- A claim by a key that holds 16 jobs changes nothing, and isn't a breakdown. A key that holds more,
+  in old data, keeps them, and gets no more until it holds fewer than 16.
 
 Corrections
 - A test is known by its name, so renaming it reruns it, and moving it to another group doesn't.

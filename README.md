@@ -97,6 +97,10 @@ A student's program can print anything, so cut each `output` to 4,096 bytes and 
 A report that's too large or isn't valid is refused whole, and leaves the job open until it expires.
 Runners are trusted, and have to keep one job's files away from the next.
 
+A key holds at most 16 jobs at once, visible and hidden together, over all of its course's
+assignments, so a machine that runs more needs more keys. While it holds 16 its claims get 204, but
+it can still read, renew and report them. A job stops counting as soon as it's reported or expires.
+
 ## What's proved and what's tested
 
 The numbers are those of the rules in NOTES.md. The proofs are about calls that return, and take the
@@ -136,8 +140,8 @@ compared with their last, a change is saved just if the two differ. No correctio
 result, output or source. Only tested: that marks are compared after each report and correction, the
 lists that are made from those changes, and that the largest course's corrections fit in one change.
 
-**5. Turns.** Proved\*: a runner that isn't paused gets a job whenever one is waiting in its course.
-Feedback goes first, then regrading, then hidden tests. Within each, it's the student at the front
+**5. Turns.** Proved\*: a runner that isn't paused, and holds fewer than 16 jobs, gets one whenever
+any is waiting in its course. Feedback goes first, then regrading, then hidden tests. Within each, it's the student at the front
 of the line, with the submission that they sent latest. A change to a task moves only its own
 student, who goes to the back on joining a line or starting a job. Only tested: that a submission's
 first run of its visible tests is the work that counts as feedback, that a route which changes
@@ -153,6 +157,9 @@ back. Only tested: keeping courses apart on the other routes, and surviving cras
 turn comes within ten seconds of that, the results aren't released and they have submissions left.
 Its arrival is saved as its `sent_at`, to the millisecond. No route saves one whose `sent_at` is
 late, or whose turn is. Only tested: that the time of arrival is read before any wait.
+
+**8. A key's jobs.** Proved: no route gives a job to a key that already holds 16 which haven't
+expired, and a claim by such a key changes no task, line or pause.
 
 Checked on every write, and not proved: only the admin opens a course, and only they or its
 instructors change its roster.

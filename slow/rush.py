@@ -139,7 +139,7 @@ def rush():
     assert not effects["pending"] and len(effects["changed"]) == STUDENTS // 2
     timed("correct every test, with everything graded", lambda: replace_suite(3, "third"))
     submit_in_the_last_moment(prof, tokens)
-    end_everyones_wait(prof, tokens, keys)
+    end_everyones_wait(prof, tokens)
 
 
 def submit_in_the_last_moment(prof, tokens):
@@ -169,7 +169,7 @@ def submit_in_the_last_moment(prof, tokens):
     print(f"{'':12}{len(in_time)} submitted in the last 0.2 s, behind a correction")
 
 
-def end_everyones_wait(prof, tokens, keys):
+def end_everyones_wait(prof, tokens):
     """Every submission waits for its last group, with all its other results in. Then that's hidden."""
     path = COURSE + "/assignments/stuck"
     suite = [
@@ -188,9 +188,13 @@ def end_everyones_wait(prof, tokens, keys):
     fresh_call(prof, "POST", COURSE + "/assignments", {**homework, "groups": suite})
     together(lambda token: call(token, "POST", path + "/submissions", {"source": ""}), tokens * 5)
 
-    jobs = together(lambda _: call(keys[0], "POST", "/jobs")["id"], tokens * 5)
+    # Every first job is claimed before any is reported, which takes a key for each 16.
+    new_key = {"label": "lab", "password": PASSWORD}
+    count = len(tokens) * 5
+    keys = [call(prof, "POST", COURSE + "/runners", new_key)["key"] for _ in range(0, count, 16)]
+    jobs = together(lambda key: (key, call(key, "POST", "/jobs")["id"]), (keys * 16)[:count])
     passed = {test["name"]: {"verdict": "passed"} for group in suite[:-1] for test in group["tests"]}
-    together(lambda job: call(keys[0], "POST", f"/jobs/{job}/report", {"results": passed}), jobs)
+    together(lambda held: call(held[0], "POST", f"/jobs/{held[1]}/report", {"results": passed}), jobs)
     assert fresh_call(tokens[0], "GET", path + "/submissions/s0/1")["progress"] == "grading"
 
     for test in suite[-1]["tests"]:

@@ -21,6 +21,9 @@ const longest_job = 1h
 // A broken runner fails faster than a good one works. Without this pause it would take every job.
 const runner_pause = 10s
 
+// One in a crash loop never reports, so it's never paused. This keeps it from taking every job.
+const max_jobs_held = 16
+
 // A student's program decides how long its output is, so a long one is cut and not refused.
 const max_output_bytes = 4_096
 
@@ -178,7 +181,8 @@ fn schedule(edit queue: Queue, id: TaskId, sent_at: Moment, lane: Lane?) {
   }
 }
 
-// Gives `runner` all that the next task can run now. Returns none if nothing is waiting.
+// Gives `runner` all that the next task can run now. Returns none if nothing is waiting, or if
+// it may not have a job yet.
 pub fn start_job(edit state: State, course: Str, runner: Str, job_id: Str, now: Moment) -> Job? {
   claim if is_queued(old state)
       and (old state).queue.next(course) is some((id, _))
@@ -187,7 +191,7 @@ pub fn start_job(edit state: State, course: Str, runner: Str, job_id: Str, now: 
   }
 
   claim match (old state).queue.next(course) {
-    some((id, _)) if not is_paused(old state, runner, now) => result is some(job)
+    some((id, _)) if may_claim(old state, runner, now) => result is some(job)
       and job.runner == runner
       and state.queue.task(id)?.job() == job
       and has_all_due(job, old state, id)
@@ -197,6 +201,7 @@ pub fn start_job(edit state: State, course: Str, runner: Str, job_id: Str, now: 
   claim if is_queued(old state) { is_queued(state) }
 
   if state.paused_runners.get(runner) is some(until) and now < until { return none }
+  if state.queue.held_by(runner, now).size >= max_jobs_held { return none }
 
   (id, task) = try state.queue.next(course)
   groups = state.assignment(id.submission.assignment).suite.groups

@@ -1,6 +1,11 @@
 // Runners that break down.
+import json
+import tasks
 import server/scenarios { TestClient, kill, start, wait }
+import ./drafts
 import ./scenes { claim_job, Class, hand_in, open_course, run_all, try_claim, with_server }
+import ./state { Assignment }
+import ./suite { Suite }
 
 with scenarios
 
@@ -148,4 +153,39 @@ test "a key's limit covers hidden jobs and all assignments, and lasts until its 
       expect class.instructor.get(path).text_at("groups.0.outcome") == "pending"
     }
   })
+}
+
+test "claims that one key sends together get 16 jobs between them" {
+  set_time_limit(2m)
+  with_server(() => {
+    class = open_course("cs1")
+    runner = class.add_runner()
+    _ = fill_the_line(class, class.assign(groups: one_test))
+    for _ in 0..14 { _ = claim_job(runner) }
+    statuses = simulate(only: [], () => tasks.map_index(4, _ => runner.post("/jobs", "").status()))
+    expect statuses.sorted() == [201, 201, 204, 204]
+  })
+}
+
+test "a key that has over 16 jobs in old data gets none until enough have expired" {
+  var state = State {}
+  (homework, began) = (AssignmentId { course: "cs1", name: "hw" }, Moment.epoch())
+  suite = Suite {}.revised(drafts.to_groups(json.decode<List<drafts.GroupDraft>>(one_test)))
+  state.assignments.put(homework, Assignment { title: "HW", deadline: began, suite })
+  for i in 0..20 {
+    _ = add_submission(edit state, homework, "s{i}", "code", began)
+  }
+
+  for i in 0..18 {
+    (id, task) = state.queue.next("cs1") else panic("there's a task")
+    expires_at = began + 1s * (i + 1)
+    job = Job { id: "{i}", runner: "a", versions: Map(), started_at: began, expires_at }
+    state.queue.put(id, Task { ..task, stage: :running(job) })
+  }
+
+  // The third expires at 3 s. No timer runs here, so they all stay in the queue.
+  for now in [began, began + 2_999ms] { expect start_job(edit state, "cs1", "a", "j", now) is none }
+  expect state.queue.held_by("a", began).size == 18
+  expect start_job(edit state, "cs1", "a", "j", began + 3s) is not none
+  expect start_job(edit state, "cs1", "a", "k", began + 3s) is none
 }

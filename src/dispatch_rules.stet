@@ -79,8 +79,9 @@ spec fn is_reported(
     and output == output_of(report)
 }
 
-spec fn is_paused(state: State, runner: Text, now: Moment) -> Bool {
-  state.paused_runners.row(runner) is some(until) and now < until
+spec fn may_claim(state: State, runner: Text, now: Moment) -> Bool {
+  is_paused = state.paused_runners.row(runner) is some(until) and now < until
+  not is_paused and state.queue.held_by(runner, now).size < 16
 }
 
 // The job has the current version of each test that's due, and nothing else.

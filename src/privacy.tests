@@ -22,6 +22,7 @@ data World {
   submissions: List<(Size, Text)> = [],
   visible_jobs: List<Held> = [],
   hidden_jobs: List<Held> = [],
+  jobs_claimed: Int = 0,
   seen: List<Text> = [],
 }
 
@@ -56,13 +57,19 @@ fn World.submit(edit self, student: Size) {
 // Returns whether it got a visible job.
 fn World.claim_job(edit self) -> Bool {
   job = try_claim(@runner) else return false
+  held = Held { job, runner: @runner }
+
+  // That key may now be full, and how busy the runners are does show.
+  @jobs_claimed += 1
+  if @jobs_claimed % 16 == 0 { @runner = @class.add_runner() }
+
   if cases(@groups).any(each => each.hidden and job.tests.has(each.name)) {
-    @hidden_jobs.push(Held { job, runner: @runner })
+    @hidden_jobs.push(held)
     return false
   }
 
   @seen.push(job.summary())
-  @visible_jobs.push(Held { job, runner: @runner })
+  @visible_jobs.push(held)
   true
 }
 

@@ -105,7 +105,9 @@ pub fn Queue.end_times(self) -> store.Times<TaskId> { @tasks.times(it => it.ends
 
 pub fn Queue.held_by(self, runner: Str, now: Moment) -> List<TaskId> {
   claim every id: TaskId { result.has(id) == (@task(id)?.holder(now) == runner) }
-  claim every i in 0..result.size { every j in 0..i { result[j] != result[i] } }
+  claim every i in 0..result.size {
+    every j in 0..i { result[j] != result[i] }
+  }
 
   given = @tasks.all_with_key(it => it.runner, runner).keys()
   given.filter(id => @tasks.read(id, task => task.holder(now) == runner) == true)

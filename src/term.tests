@@ -63,7 +63,8 @@ fn Term.submit(edit self) {
 // Returns whether there was a job.
 fn Term.claim_job(edit self) -> Bool {
   runner = @rng.below(@runners.size)
-  allowed = if Clock.now() < @runners[runner].paused_until { [] } else { @model.next() }
+  is_full = @running.count(held => held.runner == runner) >= 16
+  allowed = if is_full or Clock.now() < @runners[runner].paused_until { [] } else { @model.next() }
   claimed = try_claim(@runners[runner].client)
   expect (claimed is none) == allowed.is_empty()
 
