@@ -155,3 +155,14 @@ test "a deadline that's moved to an hour ago makes the marks final at once" {
     expect class.instructor.post("{homework}/release", "").status() == 200
   })
 }
+
+test "once marks are final, setting the clock back lets no submission in" {
+  with_server(() => {
+    class = open_course("cs1")
+    (ann, homework) = (class.add("ann"), class.assign())
+    move_clock(61m)
+    expect class.instructor.get("{homework}/marks").json_at("final") == "true"
+    move_clock(-5m)
+    expect ann.post("{homework}/submissions", `{"source":""}`).status() == 409
+  })
+}
