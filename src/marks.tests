@@ -1,6 +1,8 @@
 import random
 import tasks
-import server/scenarios { DiskFault, main_host, move_clock, set_disk_fault, wait }
+import server/scenarios {
+  DiskFault, main_host, move_clock, power_loss, set_disk_fault, start, wait,
+}
 import ./scenes { hand_in, open_course, run_all, with_server }
 
 with scenarios
@@ -164,5 +166,48 @@ test "once marks are final, setting the clock back lets no submission in" {
     expect class.instructor.get("{homework}/marks").json_at("final") == "true"
     move_clock(-5m)
     expect ann.post("{homework}/submissions", `{"source":""}`).status() == 409
+  })
+}
+
+// The clock jumps to either side of the deadline, the server restarts, and the instructor changes
+// the assignment. Ann tries to submit after each step.
+test "once marks are final, only moving the deadline lets a submission in" (seed: u64) {
+  set_time_limit(2m)
+  var rng = random.new(seed)
+  with_server(() => {
+    class = open_course("cs1")
+    (ann, runner, homework) = (class.add("ann"), class.add_runner(), class.assign())
+    var deadline = Clock.now().round_down(1s) + 30m, is_past = false, is_final = false
+    class.set_deadline(homework, "{deadline}")
+    for step in 0..16 {
+      match rng.below(8) {
+        0..=2 => {
+          move_clock(if is_past { -1h } else { 1h })
+          is_past = not is_past
+        }
+        3 => {
+          power_loss()
+          start([])
+        }
+        4 => _ = class.fix(homework, "adds", "version {step}")
+        5 => class.set_deadline(homework, "{deadline}")
+        6 => {
+          deadline += 1s
+          class.set_deadline(homework, "{deadline}")
+          is_final = false
+        }
+        else => {}
+      }
+
+      if rng.below(2) == 0 {
+        _ = run_all(runner)
+        listed = class.instructor.get("{homework}/marks").json_at("final")
+        is_final = is_final or is_past
+        expect listed == "{is_final}"
+      }
+
+      status = ann.post("{homework}/submissions", `{"source":""}`).status()
+      expect status == if is_past or is_final { 409 } else { 201 }
+    }
   })
 }
