@@ -41,6 +41,8 @@ SPEC.md is a brief, so these were decided here. Each could fairly go the other w
 7. If my submission arrives by the deadline, and the service gets to it within ten seconds of the
    deadline, it isn't refused as late. If it arrives after the deadline, it's never accepted.
 8. No runner's key is ever given a job while it holds 16.
+9. Once marks are called `final`, no further submission is accepted, unless an instructor moves the
+   deadline before release.
 
 ## Other rules
 Submissions
@@ -50,7 +52,10 @@ Submissions
   counts. If two overlap, that one may have the earlier `sent_at`.
 - A student who sent nothing has a mark of 0.
 - The list of marks waits for submissions that are being saved, so it's only `final` once it has
-  them all. While the disk is failing, it's only `final` if the results have been released.
+  them all.
+- Listing the marks over ten seconds after the deadline closes the assignment, even if the clock is
+  later set back. If the clock was fast, moving the deadline opens it again. While the disk is full
+  or failing, marks are only `final` if it was already closed or released.
 - A replaced submission still has its visible tests run once, if it's among the student's five
   newest. Its hidden tests aren't run, and it isn't regraded. Its `progress` is `replaced` if that
   leaves tests without a result.

@@ -120,9 +120,7 @@ the true outcome of each group and test, with its saved output. After every chan
 task for each test that's due, so a submission that counts has a mark once it has no tasks\*. A job
 starts with exactly the tests that are due: those with no current result whose prerequisites passed,
 where a visible test only waits for visible ones. Only tested: that a runner is then sent the right
-source and scripts, that a later report leaves a saved output alone, and that marks which are called
-`final` take in every submission that came in time. They can still change if the machine's clock is
-set back past the deadline before release.
+source and scripts, and that a later report leaves a saved output alone.
 
 **3. Hidden tests.** Proved: before release, a student gets the same replies and refusals about
 submissions whatever the hidden results and outputs, the marks, the queue and other students' work
@@ -154,12 +152,17 @@ No route lets anyone but an instructor change an assignment, releases one early 
 back. Only tested: keeping courses apart on the other routes, and surviving crashes and disk faults.
 
 **7. Deadlines.** Proved: a student's submission is accepted just if it arrived by the deadline, its
-turn comes within ten seconds of that, the results aren't released and they have submissions left.
-Its arrival is saved as its `sent_at`, to the millisecond. No route saves one whose `sent_at` is
+turn comes within ten seconds of that, the assignment isn't closed or released and they have
+submissions left. Its arrival is saved as its `sent_at`, to the millisecond. No route saves one whose `sent_at` is
 late, or whose turn is. Only tested: that the time of arrival is read before any wait.
 
 **8. A key's jobs.** Proved: no route gives a job to a key that already holds 16 which haven't
 expired, and a claim by such a key changes no task, line or pause.
+
+**9. Final marks.** Proved: marks are `final` just when all are known and the assignment is saved as
+closed or released. No route then adds a submission, or opens it again without moving its deadline,
+whatever the clock says. None closes or releases it until over ten seconds after the deadline. Only
+tested: that listing the marks then closes it.
 
 Checked on every write, and not proved: only the admin opens a course, and only they or its
 instructors change its roster.

@@ -23,7 +23,7 @@ pub fn add_routes(edit router: http.Router<Text>) {
 data Summary is Json { name: Text, title: Text, deadline: Moment, revision: Int, released: Bool }
 
 fn summary(id: AssignmentId, assignment: Assignment) -> Summary {
-  Assignment { title, deadline, suite, is_released } = assignment
+  Assignment { title, deadline, suite, is_released, .. } = assignment
   Summary { name: id.name, title, deadline, revision: suite.revision, released: is_released }
 }
 
@@ -112,7 +112,8 @@ fn move_deadline(
       fail error.conflict("Its results have been released.", code: "released")
     }
 
-    moved = Assignment { ..found, deadline: new.deadline }
+    is_closed = found.is_closed and new.deadline == found.deadline
+    moved = Assignment { ..found, deadline: new.deadline, is_closed }
     state.assignments.put(id, moved)
     http.json_of(200, summary(id, moved))
   })

@@ -4,11 +4,11 @@ import server/http { Request, SignedIn }
 import server/verbs { Verbs }
 import ./access
 import ./grading
-import ./state { AssignmentId, database, State, SubmissionId }
+import ./state { Assignment, AssignmentId, database, State, SubmissionId }
 import ./suite { Groups, Points }
 
 pub fn add_routes(edit router: http.Router<Text>) {
-  // It saves nothing, but it takes a turn among the changes.
+  // It may save that the assignment is closed.
   router.write("GET /courses/:course/assignments/:assignment/marks", list)
 }
 
@@ -16,29 +16,34 @@ pub fn add_routes(edit router: http.Router<Text>) {
 data MarkReply { student: Text, submission: Int?, mark: Points? }
 MarkReply is Json { writes_null = true }
 
-// `final` means that only a correction or a later deadline could change the marks.
+// `final` means that only a correction or moving the deadline could change the marks.
 data Marks is Json { revision: Int, final: Bool, marks: List<MarkReply> }
 
 fn list(caller: SignedIn<Text>, request: Request, course: Str, assignment: Str) -> Marks {
   _ = access.instructor(database.state(), caller.id, course)  // Others mustn't hold up writers.
-  saved_until = wait_for_saves(caller)
+  close_if_over(caller, course, assignment)
   database.read(request, state => {
     (id, _) = access.instructor(state, caller.id, course).assignment(state, assignment)
-    all_marks(state, id, saved_until)
+    all_marks(state, id)
   })
 }
 
-// A read doesn't see a submission that came in time and is still being saved. So this makes an
-// empty change, which waits for those, and returns its time. Later reads have all that had its
-// turn by then. It returns none if the store can't say, as when its disk is failing.
-fn wait_for_saves(caller: SignedIn<Text>) -> Moment? {
-  database.change(caller, (_, tx) => some(tx.now)) catch e {
+// The clock can't show that marks are final, since it can be set back, and a read doesn't see a
+// submission that's still being saved. So this saves that no more can be. If the store can't, as
+// when its disk is failing, the marks are still listed.
+fn close_if_over(caller: SignedIn<Text>, course: Str, assignment: Str) {
+  database.change(caller, (state, tx) => {
+    (id, found) = access.instructor(state, tx.user_id, course).assignment(state, assignment)
+    if found.is_open(tx.now) or found.is_closed or found.is_released { return }
+
+    tx.allow_when_full()
+    state.assignments.put(id, Assignment { ..found, is_closed: true })
+  }) catch e {
     if e.status < 500 { fail e }
-    none
   }
 }
 
-fn all_marks(state: State, id: AssignmentId, saved_until: Moment?) -> Marks {
+fn all_marks(state: State, id: AssignmentId) -> Marks {
   // Each student on the roster has a line, which is right under the current suite.
   claim if state.is_numbered() and state.assignments.row(id) is some(found) {
     students = state.students(id.course)
@@ -52,7 +57,7 @@ fn all_marks(state: State, id: AssignmentId, saved_until: Moment?) -> Marks {
 
   claim if state.assignments.row(id) is some(found) {
     result.final
-      == (((saved_until is some(time) and time > found.deadline + 10s) or found.is_released)
+      == ((found.is_closed or found.is_released)
         and every each in result.marks { each.mark is not none })
   }
 
@@ -62,8 +67,7 @@ fn all_marks(state: State, id: AssignmentId, saved_until: Moment?) -> Marks {
     MarkReply { student: name, submission, mark }
   })
 
-  is_closed = if saved_until is some(time) { not found.is_open(time) } else { found.is_released }
-  final = is_closed and marks.all(each => each.mark is not none)
+  final = (found.is_closed or found.is_released) and marks.all(each => each.mark is not none)
   Marks { revision: found.suite.revision, final, marks }
 }
 

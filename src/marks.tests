@@ -1,7 +1,7 @@
 import random
 import tasks
 import server/scenarios {
-  DiskFault, main_host, move_clock, power_loss, set_disk_fault, start, wait,
+  becomes_true, DiskFault, main_host, move_clock, power_loss, set_disk_fault, start, wait,
 }
 import ./scenes { hand_in, open_course, run_all, with_server }
 
@@ -111,18 +111,28 @@ test "marks that are called final stay as they are" (seed: u64) {
   })
 }
 
-test "marks can be read while the disk is full or failing, and aren't final if it's failing" {
-  (fault, final) = each((DiskFault.full, "true"), (DiskFault.error, "false"))
+test "marks can be read while the disk is full or failing, and are only final if they were before" {
+  (fault, was_final) = (each(DiskFault.full, DiskFault.error), each(false, true))
   with_server(() => {
     class = open_course("cs1")
     (ann, homework) = (class.add("ann"), class.assign())
     _ = hand_in(ann, homework)
     _ = run_all(class.add_runner())
-    set_disk_fault(fault)
-    expect ann.post("{homework}/submissions", `{"source":""}`).status() >= 500
     move_clock(61m)
+    if was_final {
+      expect class.instructor.get("{homework}/marks").json_at("final") == "true"
+    }
+
+    set_disk_fault(fault)
+    expect class.instructor.put("{homework}/tests/adds", `{"script":""}`).status() >= 500
     marks = class.instructor.get("{homework}/marks")
-    expect marks.json_at("marks.0.mark") == "30.75" and marks.json_at("final") == final
+    expect marks.json_at("marks.0.mark") == "30.75" and marks.json_at("final") == "{was_final}"
+
+    set_disk_fault(:ok)
+    expect becomes_true(
+      1m,
+      () => class.instructor.get("{homework}/marks").json_at("final") == "true",
+    )
   })
 }
 

@@ -29,14 +29,22 @@ pub PersonIndexes is store.Indexes<(Text, Text), Person> {
 }
 
 pub data AssignmentId is Ordered { course: Text, name: Text }
-pub data Assignment { title: Title, deadline: Moment, suite: Suite, is_released: Bool = false }
+
+// `is_closed` records that the time to save submissions has been seen to be over.
+pub data Assignment {
+  title: Title,
+  deadline: Moment,
+  suite: Suite,
+  is_closed: Bool = false,
+  is_released: Bool = false,
+}
 
 // For this long after the deadline, a submission that arrived in time can get its turn to be saved.
 const saving_window = 10s
 
-// Whether a submission could still be saved. Release ends that, even if the clock is set back.
+// Whether a submission could still be saved. Closing or release ends that, whatever the clock says.
 pub fn Assignment.is_open(self, now: Moment) -> Bool {
-  now <= @deadline + saving_window and not @is_released
+  now <= @deadline + saving_window and not @is_closed and not @is_released
 }
 
 pub data AssignmentIndexes { course: store.Index<Text> }
@@ -207,11 +215,27 @@ pub State is saved_state.Stored {
       tx.keeps_rule("only an instructor changes an assignment", own_assignments)
     proved require kept_own_assignments
 
+    closed_in_time = assignments.all_changes(before.assignments, (_, earlier, later) => {
+      saved = later else return false
+      if earlier?.is_closed == true and earlier?.deadline == saved.deadline {
+        saved.is_closed
+      } else {
+        not saved.is_closed or tx.now > saved.deadline + 10s
+      }
+    })
+
+    kept_closed_in_time = tx.keeps_rule(
+      "closing comes over 10 s after the deadline, and lasts until that moves",
+      closed_in_time,
+    )
+    proved require kept_closed_in_time
+
     released_in_time = assignments.all_changes(before.assignments, (_, earlier, later) => {
       if earlier?.is_released == true {
         later?.is_released == true
       } else {
-        later is some(saved) and (not saved.is_released or tx.now > saved.deadline + 10s)
+        later is some(saved)
+          and (not saved.is_released or saved.is_closed or tx.now > saved.deadline + 10s)
       }
     })
 
@@ -233,6 +257,7 @@ pub State is saved_state.Stored {
           and later is some(saved)
           and saved.sent_at <= assignment.deadline
           and tx.now <= assignment.deadline + 10s
+          and not assignment.is_closed
           and not assignment.is_released)
     })
 

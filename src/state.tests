@@ -196,3 +196,23 @@ test "no key is given a job while it holds 16" {
     expect not is_allowed("a", from: copy state, make_edit: edited => edited.give_job("a", number))
   }
 }
+
+fn State.set_closed(edit self, is_closed: Bool, due: Moment = deadline) {
+  _ = @assignments.update(homework(), found => {
+    (found.is_closed, found.deadline) = (is_closed, due)
+  })
+}
+
+test "closing comes over ten seconds after the deadline, and stops submissions until that moves" {
+  expect is_allowed("prof", deadline + 10_001ms, make_edit: state => state.set_closed(true))
+  expect not is_allowed("prof", deadline + 10s, make_edit: state => state.set_closed(true))
+
+  var closed = starting_state()
+  closed.set_closed(true)
+  expect not is_allowed("ann", from: copy closed, make_edit: state => state.hand_in(2, deadline))
+  expect not is_allowed("prof", from: copy closed, make_edit: state => state.set_closed(false))
+  expect is_allowed("prof", from: copy closed, make_edit: state => state.set_released(true))
+  later = deadline + 1h
+  expect is_allowed("prof", from: copy closed, make_edit: state => state.set_closed(false, later))
+  expect not is_allowed("prof", from: closed, make_edit: state => state.set_closed(true, later))
+}

@@ -61,6 +61,7 @@ fn accept(
     succeeds
       == (arrived_at <= found.deadline
         and now <= found.deadline + 10s
+        and not found.is_closed
         and not found.is_released
         and (old state).submitted(assignment, student) < 500)
   }
