@@ -1,34 +1,7 @@
 # Notes
 
 ## Open questions
-SPEC.md is a brief, so these were decided here. Each could fairly go the other way.
-
-- **Which submission counts?** The last one sent by the deadline, and not the best. Late ones are
-  refused, and nobody has a deadline of their own.
-- **Do points belong to a group or to a test?** To a group, which earns all of them or none. For
-  partial credit, use smaller groups.
-- **What if a prerequisite fails only on a hidden test?** Skipping the visible tests that follow it
-  would give that away. So those still run, though their group earns nothing.
-- **What if a submission breaks every runner?** It's retried for ever, ever less often, and has no
-  mark until a runner reports on it. Instructors can see it, but can't enter a verdict by hand, and
-  nothing stops them releasing without that mark. If its student is removed, it's still retried but
-  no longer listed.
-- **Does moving the deadline earlier rule out what was sent after the new one?** No, it still
-  counts. The alternative is to fall back on the student's last submission before it.
-- **May the time that feedback takes depend on hidden jobs?** It does, since they share runners.
-  With one idle runner, a breakdown on a hidden test delayed the next feedback by 10 s, so a student
-  can signal hidden results to themselves. Separate runners for hidden tests would stop that.
-- **Should one student be able to hold up the rest?** Five submissions that each break a runner
-  pause five runners for 10 s. The alternative is a limit on the jobs that each may have at once.
-- **Should a correction's list have students who had no mark yet?** It doesn't. Hidden tests run
-  last, so in a rush that can be everyone, and the list is empty though their feedback changed.
-- **What if a course's only instructor forgets their password?** Nobody can run the course again,
-  since there's no reset and the admin can't add an instructor. Letting the admin do so would also
-  let them into any course.
-- **May an account be named by an email address?** No. Nothing here can check whose it is, and an
-  instructor would be likely to trust it. The alternative is to send mail, or to accept that risk.
-- **Is old work ever removed?** No. Every submission's results stay in memory, at up to about 80 KB
-  each, so a server that's used term after term fills up, and then refuses writes.
+None.
 
 ## Rules that must always hold
 1. A runner's breakdown never counts as my failure.
@@ -46,8 +19,9 @@ SPEC.md is a brief, so these were decided here. Each could fairly go the other w
 
 ## Other rules
 Submissions
+- A student's last submission counts, and not their best. Nobody has a deadline of their own.
 - One that arrives at the very moment of the deadline is in time. It's judged by the deadline as
-  that stands when it's saved. Moving the deadline earlier doesn't undo any.
+  that stands when it's saved. Moving the deadline earlier doesn't undo any, and they still count.
 - A student's submissions are numbered in the order that they're saved, and the highest number
   counts. If two overlap, that one may have the earlier `sent_at`.
 - A student who sent nothing has a mark of 0.
@@ -59,17 +33,30 @@ Submissions
 - A replaced submission still has its visible tests run once, if it's among the student's five
   newest. Its hidden tests aren't run, and it isn't regraded. Its `progress` is `replaced` if that
   leaves tests without a result.
-- Release can't be undone. The deadline is then fixed, but tests can still be corrected.
+- Release is allowed while marks are missing, and can't be undone. The deadline is then fixed, but
+  tests can still be corrected.
+- Old work is never removed. Every submission's results stay in memory, at up to about 80 KB each,
+  so a server that's used term after term fills up, and then refuses writes.
+
+Marks
+- Points belong to a group, which earns all of them or none.
+- If a prerequisite fails only on a hidden test, the visible tests that follow it still run, since
+  skipping them would give that away. Their group earns nothing.
 
 Turns
 - Each course serves first feedback, then reruns of visible tests, then hidden tests. Within each of
   those, students take turns by the job, and a student's latest `sent_at` goes first.
 - Students who join a line together, as after a correction, are in no set order.
 - A job has either visible tests or hidden ones, never both. Students can still see how long their
-  feedback takes, which depends on how busy all kinds of job keep the runners.
+  feedback takes, which depends on how busy all kinds of job keep the runners. So a student can
+  signal hidden results to themselves, as by breaking a runner on a hidden test.
 - A job that broke down is retried after 5 s, 20 s, 1 minute, then every 5 minutes, and from the
   tenth time every 30. A correction retries it at once.
-- A runner that reports a breakdown gets no job for 10 s.
+- A submission that breaks every runner is retried for ever, and has no mark until a runner reports
+  on it. Instructors can see it, but can't enter a verdict by hand. If its student is removed, it's
+  still retried but no longer listed.
+- A runner that reports a breakdown gets no job for 10 s. There's no limit on one student's jobs,
+  so five submissions that each break a runner pause five runners.
 - A claim by a key that holds 16 jobs changes nothing, and isn't a breakdown. A key that holds more,
   in old data, keeps them, and gets no more until it holds fewer than 16.
 
@@ -79,7 +66,8 @@ Corrections
   reruns it. To rerun a test after mending a runner, change its script, as by adding a comment.
 - A verdict on a test that was corrected while it ran is dropped.
 - A correction's list compares a submission's last mark before it with its first mark after. It
-  leaves out a student who had no mark yet, or who submitted again before being regraded.
+  leaves out a student who had no mark yet, or who submitted again before being regraded. Hidden
+  tests run last, so in a rush that can be everyone.
 - If corrections overlap, a change that spans several is listed under each, with the revisions that
   it compares.
 
@@ -89,6 +77,8 @@ People
 - An account's name can't be an email address, which is any name with an @ after its first
   character.
 - A course always has an instructor. When one is removed or made a student, their runner keys end.
+- The admin can't add an instructor to a course that's open, so if its only one forgets their
+  password, nobody can run it again.
 - A removed student's work is kept, and shows again if they're put back.
 
 Limits

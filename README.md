@@ -12,7 +12,8 @@ The service never runs any code. A submission and a test's script are text that 
     ADMIN_NAME=root ADMIN_PASSWORD='a long password' tmp/main
 
 It listens on `HOST` (127.0.0.1) and `PORT` (8080), and keeps its data in the folder `DATA` (data).
-The admin only opens courses. This takes one submission from start to finish:
+The admin only opens courses. Give each course a second instructor, since a lost password can't be
+reset. This takes one submission from start to finish:
 
 ```sh
 call() { curl -s -X "$2" "127.0.0.1:8080$3" ${1:+-H "Authorization: Bearer $1"} ${4:+--json "$4"}; }
@@ -85,10 +86,10 @@ and `A` is `C/assignments/:assignment`.
 | | `POST /jobs/:id/report` | Ends it: `{"results": {name: {verdict, output}}}` |
 
 A submission arrives when the service has the whole of its request, and that's its `sent_at`. One
-that arrives after the deadline gets 409 `closed`. One that arrives in time may have to wait its turn
-to be saved, and is accepted if that comes up to ten seconds after the deadline. Past that, it gets
-409 `closed` too. So until more than ten seconds after the deadline, the marks aren't `final`, and
-release gets 409 `still_open`.
+that arrives after the deadline gets 409 `closed`. One that arrives in time may have to wait its
+turn to be saved, and is accepted if that comes up to ten seconds after the deadline. Past that, it
+gets 409 `closed` too. So until more than ten seconds after the deadline, the marks aren't `final`,
+and release gets 409 `still_open`.
 
 A runner's `verdict` is `passed`, `failed` or `runner_error`. It should report `failed` if the
 student's program doesn't compile, crashes or runs out of time, and `runner_error` only for its own
@@ -139,22 +140,24 @@ result, output or source. Only tested: that marks are compared after each report
 lists that are made from those changes, and that the largest course's corrections fit in one change.
 
 **5. Turns.** Proved\*: a runner that isn't paused, and holds fewer than 16 jobs, gets one whenever
-any is waiting in its course. Feedback goes first, then regrading, then hidden tests. Within each, it's the student at the front
-of the line, with the submission that they sent latest. A change to a task moves only its own
-student, who goes to the back on joining a line or starting a job. Only tested: that a submission's
-first run of its visible tests is the work that counts as feedback, that a route which changes
-several tasks keeps a student's place, and the order of two submissions sent at one moment.
+any is waiting in its course. Feedback goes first, then regrading, then hidden tests. Within each,
+it's the student at the front of the line, with the submission that they sent latest. A change to a
+task moves only its own student, who goes to the back on joining a line or starting a job. Only
+tested: that a submission's first run of its visible tests is the work that counts as feedback, that
+a route which changes several tasks keeps a student's place, and the order of two submissions sent
+at one moment.
 
 **6. Submissions.** Proved: no route removes a submission, changes its source or its time, or makes
-any but the last one count. A source is read back as it was sent.
-A student on the roster and their instructors can read their submissions, and no other account can.
-No route lets anyone but an instructor change an assignment, releases one early or takes a release
-back. Only tested: keeping courses apart on the other routes, and surviving crashes and disk faults.
+any but the last one count. A source is read back as it was sent. A student on the roster and their
+instructors can read their submissions, and no other account can. No route lets anyone but an
+instructor change an assignment, releases one early or takes a release back. Only tested: keeping
+courses apart on the other routes, and surviving crashes and disk faults.
 
 **7. Deadlines.** Proved: a student's submission is accepted just if it arrived by the deadline, its
 turn comes within ten seconds of that, the assignment isn't closed or released and they have
-submissions left. Its arrival is saved as its `sent_at`, to the millisecond. No route saves one whose `sent_at` is
-late, or whose turn is. Only tested: that the time of arrival is read before any wait.
+submissions left. Its arrival is saved as its `sent_at`, to the millisecond. No route saves one
+whose `sent_at` is late, or whose turn is. Only tested: that the time of arrival is read before any
+wait.
 
 **8. A key's jobs.** Proved: no route gives a job to a key that already holds 16 which haven't
 expired, and a claim by such a key changes no task, line or pause.
