@@ -91,6 +91,11 @@ turn to be saved, and is accepted if that comes up to ten seconds after the dead
 gets 409 `closed` too. So until more than ten seconds after the deadline, the marks aren't `final`,
 and release gets 409 `still_open`.
 
+The service has a request once it has read it. In a rush on four cores that mostly took about a
+millisecond, and up to 70 ms while it was reading megabytes of others. It can only hold so many
+submissions at once: three for each MiB of memory, and fewer than three for each eight files that it
+may open (`ulimit -Hn`). Any more arrive when there's room, so allow 8,000 files for a full course.
+
 A runner's `verdict` is `passed`, `failed` or `runner_error`. It should report `failed` if the
 student's program doesn't compile, crashes or runs out of time, and `runner_error` only for its own
 troubles. Those tests are retried, as are any that it leaves out. A job that's over gets 404.
