@@ -103,8 +103,13 @@ pub fn Queue.find_job(self, job_id: Str) -> (TaskId, Task)? { @tasks.find(it => 
 
 pub fn Queue.end_times(self) -> store.Times<TaskId> { @tasks.times(it => it.ends) }
 
+// The tasks whose jobs count against a runner's limit.
 pub fn Queue.held_by(self, runner: Str, now: Moment) -> List<TaskId> {
-  claim every id: TaskId { result.has(id) == (@task(id)?.holder(now) == runner) }
+  claim every id: TaskId {
+    result.has(id)
+      == (@task(id)?.job() is some(job) and job.runner == runner and now < job.expires_at)
+  }
+
   claim every i in 0..result.size {
     every j in 0..i { result[j] != result[i] }
   }
