@@ -7,36 +7,50 @@ None.
 1. A runner's breakdown never counts as my failure.
 2. My final mark is the exact sum of the points that I earned under the current version of every
    test.
-3. Before release, I can't see a hidden test's result, or anything that reveals one.
+3. Until results are released to me, I can't see a hidden test's result, or anything that reveals
+   one. Once they are, no submission of mine is accepted.
 4. When I fix a test, only the results that it affects are rerun, and I'm told whose marks changed.
 5. I get my turn however much others submit, and my feedback goes ahead of regrading.
 6. Work that was accepted is never lost, and only I, my instructors and their runners can see it.
-7. If my submission arrives by the deadline, and the service gets to it within ten seconds of the
-   deadline, it isn't refused as late. If it arrives after the deadline, it's never accepted.
+7. If my submission arrives by my own deadline, and the service gets to it within ten seconds of
+   that, it isn't refused as late. If it arrives after my own deadline, it's never accepted.
 8. No runner's key is ever given a job while it holds 16.
-9. Once marks are called `final`, no further submission is accepted, unless an instructor moves the
-   deadline before release.
+9. Once my mark is called `final`, no further submission of mine is accepted, unless an instructor
+   moves my own deadline before results are released to me.
+10. My extension changes nobody else's deadline, and no reply to another student shows it.
 
 ## Other rules
 Submissions
-- A student's last submission counts, and not their best. Nobody has a deadline of their own.
-- One that arrives at the very moment of the deadline is in time. It's judged by the deadline as
-  that stands when it's saved. Moving the deadline earlier doesn't undo any, and they still count.
+- A student's last submission counts, and not their best.
+- One that arrives at the very moment of the student's own deadline is in time. It's judged by that
+  deadline as it stands when it's saved. Moving the deadline earlier, or shortening or withdrawing
+  an extension, doesn't undo any, and they still count.
 - A student's submissions are numbered in the order that they're saved, and the highest number
   counts. If two overlap, that one may have the earlier `sent_at`.
 - A student who sent nothing has a mark of 0.
 - The list of marks waits for submissions that are being saved, so it's only `final` once it has
   them all.
-- Listing the marks over ten seconds after the deadline closes the assignment, even if the clock is
-  later set back. If the clock was fast, moving the deadline opens it again. While the disk is full
-  or failing, marks are only `final` if it was already closed or released.
+- Listing the marks over ten seconds after the deadline closes the assignment to everyone who has no
+  extension, and to each student whose own time is over, even if the clock is later set back. If
+  the clock was fast, moving the deadline opens it again to those whose own deadline that moves.
+  While the disk is full or failing, a mark is only `final` if it was already closed or released.
 - A replaced submission still has its visible tests run once, if it's among the student's five
   newest. Its hidden tests aren't run, and it isn't regraded. Its `progress` is `replaced` if that
   leaves tests without a result.
-- Release is allowed while marks are missing, and can't be undone. The deadline is then fixed, but
-  tests can still be corrected.
+- Release is allowed while marks are missing, and can't be undone. The first one fixes the
+  assignment's deadline, but tests can still be corrected.
 - Old work is never removed. Every submission's results stay in memory, at up to about 80 KB each,
   so a server that's used term after term fills up, and then refuses writes.
+
+Extensions
+- A student's own deadline is the later of the assignment's and their extension. Their time is over
+  once that's more than ten seconds past, or the assignment is closed to them.
+- An extension may be to a time that has passed. One that leaves the student's own deadline where it
+  was doesn't undo `final`.
+- Removing a student, or making them an instructor, ends their extensions in that course for good.
+- A release with `hold_back` leaves out the students whose time isn't over, and only a later release
+  reaches them. That includes one who is off the roster just then, since their extension has ended.
+- A release's body may also be just `false`. One that can't be read gets 400, and releases nothing.
 
 Marks
 - Points belong to a group, which earns all of them or none.
