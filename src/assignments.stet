@@ -4,7 +4,7 @@ import format
 import json { Json }
 import server/http { Created, Reply, Request, Response, SignedIn }
 import server/verbs { Verbs }
-import ./access
+import ./access { Viewer }
 import ./drafts { GroupDraft }
 import ./state { Assignment, AssignmentId, database, Name, State, Title }
 import ./suite { Group, Points, Suite }
@@ -20,11 +20,26 @@ pub fn add_routes(edit router: http.Router<Text>) {
   router.write("POST /courses/:course/assignments/:assignment/release", release)
 }
 
-data Summary is Json { name: Text, title: Text, deadline: Moment, revision: Int, released: Bool }
+// Only a student has a `my_deadline`.
+data Summary is Json {
+  name: Text,
+  title: Text,
+  deadline: Moment,
+  my_deadline: Moment? = none,
+  revision: Int,
+  released: Bool,
+}
 
 fn summary(id: AssignmentId, assignment: Assignment) -> Summary {
   Assignment { title, deadline, suite, is_released, .. } = assignment
   Summary { name: id.name, title, deadline, revision: suite.revision, released: is_released }
+}
+
+fn summary_for(viewer: Viewer, state: State, id: AssignmentId, assignment: Assignment) -> Summary {
+  if viewer.role == :instructor { return summary(id, assignment) }
+
+  allowance = state.allowance(id, viewer.account)
+  Summary { ..summary(id, assignment), my_deadline: assignment.deadline_for(allowance) }
 }
 
 data NewAssignment is Json { name: Name, title: Title, deadline: Moment, groups: List<GroupDraft> }
@@ -70,7 +85,7 @@ fn list(caller: SignedIn<Text>, request: Request, course: Str) -> Summaries {
   database.read(request, state => {
     viewer = access.viewer(state, caller.id, course)
     rows = state.assignments.all_with_key(it => it.course, viewer.course)
-    Summaries { assignments: rows.map(row => summary(row.key(), row.value())) }
+    Summaries { assignments: rows.map(row => summary_for(viewer, state, row.key(), row.value())) }
   })
 }
 
@@ -80,9 +95,10 @@ data Outline is Json { summary: format.Flat<Summary>, groups: List<GroupOutline>
 // Students read this, so it has no scripts and doesn't name the hidden tests.
 fn show(caller: SignedIn<Text>, request: Request, course: Str, assignment: Str) -> Outline {
   database.read(request, state => {
-    (id, found) = access.viewer(state, caller.id, course).assignment(state, assignment)
+    viewer = access.viewer(state, caller.id, course)
+    (id, found) = viewer.assignment(state, assignment)
     Outline {
-      summary: format.Flat(summary(id, found)),
+      summary: format.Flat(summary_for(viewer, state, id, found)),
       groups: found.suite.groups.map(group => outline(found.suite, group)),
     }
   })

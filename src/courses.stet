@@ -5,6 +5,7 @@ import server/http { Created, Reply, Request, Response, SignedIn, Staff }
 import server/saved_state { Tx }
 import server/verbs { Verbs }
 import ./access
+import ./extensions
 import ./runners
 import ./state { Course, database, Name, Person, Role, State, Title }
 
@@ -78,6 +79,7 @@ fn enroll(
       step_down(state, edit tx, viewer.course, member.id)
     }
 
+    if wanted.role != :student { extensions.end_all(edit state, viewer.course, member.id) }
     state.people.put((viewer.course, member.id), Person { name: member.name, role: wanted.role })
     http.json_of(200, PersonReply { name: member.name, role: wanted.role })
   })
@@ -92,6 +94,7 @@ fn remove(caller: SignedIn<Text>, request: Request, course: Str, person: Str) ->
       step_down(state, edit tx, viewer.course, member.id)
     }
 
+    extensions.end_all(edit state, viewer.course, member.id)
     state.people.remove((viewer.course, member.id))
     http.empty(204)
   })

@@ -14,6 +14,7 @@ import ./accounts
 import ./assignments
 import ./corrections
 import ./courses
+import ./extensions
 import ./jobs
 import ./mark_changes
 import ./marks
@@ -26,6 +27,7 @@ fn add_routes(edit router: http.Router<Text>) {
   accounts.add_routes(edit router)
   courses.add_routes(edit router)
   assignments.add_routes(edit router)
+  extensions.add_routes(edit router)
   submissions.add_routes(edit router)
   runners.add_routes(edit router)
   jobs.add_routes(edit router)

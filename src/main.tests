@@ -8,7 +8,7 @@ import ./scenes { claim_job, Class, hand_in, log_in, open_course, run_all, sign_
 
 with scenarios
 
-// A course that has been through grading, corrections, a breakdown and a release.
+// A course that has been through grading, corrections, a breakdown, an extension and a release.
 fn set_up_course(name: Str) -> Customer {
   class = open_course(name)
   (student, runner) = (class.add("{name}-student"), class.add_runner("{name}-runner"))
@@ -18,6 +18,8 @@ fn set_up_course(name: Str) -> Customer {
   _ = class.rewrite(homework, "0.25", "1")
   _ = class.fix(homework, "adds", "{name} script")
   _ = hand_in(student, homework)
+  longer = `{"deadline":"2027-03-02T10:00:00Z"}`
+  expect class.instructor.put("{homework}/extensions/{student.name}", longer).status() == 200
 
   finished = class.assign("{name}-old")
   expect class.instructor.put("{finished}/deadline", `{"deadline":"2027-01-01T00:00:00Z"}`).status()

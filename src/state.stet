@@ -53,6 +53,23 @@ pub AssignmentIndexes is store.Indexes<AssignmentId, Assignment> {
   fn add_keys(edit self, id: AssignmentId, _assignment: Assignment) { @course.add(id.course) }
 }
 
+// What sets one student apart from the rest of the class in an assignment.
+pub data Allowance { extension: Moment? = none }
+
+// By course and account id.
+pub data AllowanceIndexes { student: store.Index<(Text, Text)> }
+
+pub AllowanceIndexes is store.Indexes<(AssignmentId, Text), Allowance> {
+  fn add_keys(edit self, key: (AssignmentId, Text), _allowance: Allowance) {
+    @student.add((key.0.course, key.1))
+  }
+}
+
+// A student's own deadline.
+pub fn Assignment.deadline_for(self, allowance: Allowance) -> Moment {
+  max(@deadline, allowance.extension else @deadline)
+}
+
 // `changed_tests` are those that got a new version.
 pub data Correction { author: Text, made_at: Moment, changed_tests: List<Text> }
 
@@ -80,6 +97,10 @@ pub type State {
   // By course and account id.
   pub people: store.Table<(Text, Text), Person, store.InMemory, PersonIndexes> = store.Table(),
   pub assignments: store.Table<AssignmentId, Assignment, store.InMemory, AssignmentIndexes> =
+    store.Table(),
+
+  // By assignment and student. Only those who have ever had an extension have a row.
+  pub allowances: store.Table<(AssignmentId, Text), Allowance, store.InMemory, AllowanceIndexes> =
     store.Table(),
 
   // Every version of every test, by assignment, name and version.
@@ -143,6 +164,10 @@ pub fn State.assignment(self, id: AssignmentId) -> Assignment {
   @assignments.get(id) else panic("an assignment is never removed")
 }
 
+pub fn State.allowance(self, id: AssignmentId, student: Str) -> Allowance {
+  @allowances.get((id, student)) else Allowance {}
+}
+
 pub fn State.script(self, id: AssignmentId, name: Str, version: Int) -> Text {
   @scripts.get((id, name, version)) else panic("a script is saved with its version")
 }
@@ -186,6 +211,7 @@ pub State is saved_state.Stored {
       courses,
       people,
       assignments,
+      allowances,
       scripts,
       corrections,
       mark_changes,
@@ -214,6 +240,13 @@ pub State is saved_state.Stored {
     kept_own_assignments =
       tx.keeps_rule("only an instructor changes an assignment", own_assignments)
     proved require kept_own_assignments
+
+    own_allowances = allowances.all_changes(before.allowances, ((id, _), _, _) => {
+      before.role(id.course, tx.user_id) == :instructor
+    })
+
+    kept_own_allowances = tx.keeps_rule("only an instructor changes an allowance", own_allowances)
+    proved require kept_own_allowances
 
     closed_in_time = assignments.all_changes(before.assignments, (_, earlier, later) => {
       saved = later else return false

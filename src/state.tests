@@ -216,3 +216,11 @@ test "closing comes over ten seconds after the deadline, and stops submissions u
   expect is_allowed("prof", from: copy closed, make_edit: state => state.set_closed(false, later))
   expect not is_allowed("prof", from: closed, make_edit: state => state.set_closed(true, later))
 }
+
+fn State.allow(edit self, allowance: Allowance) { @allowances.put((homework(), "ann"), allowance) }
+
+test "only an instructor gives an extension" {
+  longer = Allowance { extension: deadline + 1h }
+  expect is_allowed("prof", make_edit: state => state.allow(longer))
+  expect not is_allowed("ann", make_edit: state => state.allow(longer))
+}

@@ -1,0 +1,142 @@
+import json
+import server/scenarios { kill, main_host, move_clock, Reply, start, TestClient }
+import ./scenes { Class, hand_in, open_course, run_all, sign_up, with_server }
+
+with scenarios
+
+const two_groups = """
+  [\{"name": "open", "points": 10, "tests": [\{"name": "adds", "script": "", "hidden": false}]},
+   \{"name": "shut", "points": 5, "tests": [\{"name": "secret", "script": "", "hidden": true}]}]
+  """
+
+// A time on the day that every scene starts, such as "14:00:00".
+fn at(time: Str) -> Moment { json.decode<Moment>("\"2027-03-01T{time}Z\"") }
+
+// The server's clock stands still between these calls.
+fn set_clock(time: Str) {
+  move_clock(at(time) - main_host().run_function(() => Clock.now()))
+}
+
+// Three students, and an assignment that's due at 12:00:00.
+data Day {
+  class: Class,
+  homework: Text,
+  runner: TestClient,
+  ann: TestClient,
+  bob: TestClient,
+  cy: TestClient,
+}
+
+fn with_day(scene: fn(Day)) {
+  with_server(() => {
+    class = open_course("cs1")
+    (cy, ann, bob) = (class.add("cy"), class.add("ann"), class.add("bob"))
+    (homework, runner) = (class.assign(groups: two_groups), class.add_runner())
+    class.set_deadline(homework, "{at("12:00:00")}")
+    main_host().set_clock_speed(0)
+    scene(Day { class, homework, runner, ann, bob, cy })
+  })
+}
+
+// The status, with the code if it's a conflict.
+fn outcome(reply: Reply) -> Text {
+  if reply.status() == 409 { "409 {reply.text_at("error")}" } else { "{reply.status()}" }
+}
+
+fn until(time: Str) -> Text { json.object().put("deadline", at(time)).finish() }
+
+fn Day.extend(self, name: Str, time: Str) -> Text {
+  outcome(@class.instructor.put("{@homework}/extensions/{name}", until(time)))
+}
+
+fn Day.withdraw(self, name: Str) -> Text {
+  outcome(@class.instructor.delete("{@homework}/extensions/{name}"))
+}
+
+fn Day.move_deadline(self, time: Str) -> Text {
+  outcome(@class.instructor.put("{@homework}/deadline", until(time)))
+}
+
+fn Day.extensions(self) -> List<(Text, Moment)> {
+  body = @class.instructor.get("{@homework}/extensions").body
+  json.decode_strict<Extensions>(body).extensions.map(each => (each.student, each.deadline))
+}
+
+fn Day.enroll(self, name: Str, role: Str = "student") {
+  body = json.object().put("role", role).finish()
+  expect @class.instructor.put("{@class.path}/people/{name}", body).status() == 200
+}
+
+fn Day.remove(self, name: Str) {
+  expect @class.instructor.delete("{@class.path}/people/{name}").status() == 204
+}
+
+// The list of assignments has to say the same as the assignment does.
+fn Day.seen_by(self, student: TestClient, field: Str) -> Text {
+  value = student.get(@homework).json_at(field)
+  expect student.get("{@class.path}/assignments").json_at("assignments.0.{field}") == value
+  value
+}
+
+fn Day.deadline_of(self, student: TestClient) -> Moment {
+  json.decode<Moment>(@seen_by(student, "my_deadline"))
+}
+
+// ## Giving time
+
+test "an extension is an instructor's to give, to a student, for later than the deadline" {
+  with_day(day => {
+    expect day.extend("ann", "12:00:00") == "409 not_later"
+    path = "{day.homework}/extensions"
+    given = day.class.instructor.put("{path}/ann", until("12:00:00.001"))
+    expect given.status() == 200
+    expect json.decode_strict<Extension>(given.body)
+      == Extension { student: "ann", deadline: at("12:00:00.001") }
+
+    stranger = sign_up("dee")
+    for name in ["cs1-prof", "dee", "nobody"] {
+      expect day.extend(name, "14:00:00") == "404" and day.extend(name, "11:00:00") == "404"
+      expect day.withdraw(name) == "404"
+    }
+
+    expect day.withdraw("bob") == "404"
+    for (caller, status) in [(day.ann, 403), (stranger, 404)] {
+      expect caller.get(path).status() == status and caller.delete("{path}/ann").status() == status
+      expect caller.put("{path}/ann", until("14:00:00")).status() == status
+    }
+
+    expect day.withdraw("ann") == "204" and day.withdraw("ann") == "404"
+  })
+}
+
+test "a student's deadline is the later of the assignment's and their extension" {
+  with_day(day => {
+    expect day.extend("cy", "15:00:00") == "200"
+    expect day.extend("cy", "13:00:00") == "200" and day.extend("ann", "14:00:00") == "200"
+    expect day.move_deadline("13:30:00") == "200"
+    expect day.deadline_of(day.cy) == at("13:30:00")
+    expect day.extensions() == [("ann", at("14:00:00")), ("cy", at("13:00:00"))]
+
+    expect day.move_deadline("12:00:00") == "200"
+    expect day.deadline_of(day.cy) == at("13:00:00")
+    expect not day.class.instructor.get(day.homework).contains("my_deadline")
+  })
+}
+
+test "a student who is removed or made an instructor loses their extensions in that course" {
+  is_removed = each(true, false)
+  with_day(day => {
+    other_class = open_course("cs2")
+    second = Day { ..day, homework: day.class.assign("second") }
+    elsewhere = Day { ..day, class: other_class, homework: other_class.assign() }
+    elsewhere.enroll("ann")
+    for one in [day, second, elsewhere] { expect one.extend("ann", "14:00:00") == "200" }
+    expect day.extend("bob", "13:00:00") == "200"
+
+    day.enroll("bob")
+    if is_removed { day.remove("ann") } else { day.enroll("ann", "instructor") }
+    day.enroll("ann")
+    expect day.extensions() == [("bob", at("13:00:00"))] and second.extensions() == []
+    expect elsewhere.extensions() == [("ann", at("14:00:00"))]
+  })
+}
