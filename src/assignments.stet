@@ -143,6 +143,10 @@ fn release(caller: SignedIn<Text>, request: Request, course: Str, assignment: St
       fail error.conflict("Wait until ten seconds after the deadline.", code: "still_open")
     }
 
+    if state.allowances.all().under(id).values().any(each => found.is_open_to(each, tx.now)) {
+      fail error.conflict("A student's extension isn't over.", code: "still_open")
+    }
+
     released = Assignment { ..found, is_released: true }
     state.assignments.put(id, released)
     http.json_of(200, summary(id, released))

@@ -12,9 +12,12 @@ const two_groups = """
 // A time on the day that every scene starts, such as "14:00:00".
 fn at(time: Str) -> Moment { json.decode<Moment>("\"2027-03-01T{time}Z\"") }
 
-// The server's clock stands still between these calls.
+fn server_time() -> Moment { main_host().run_function(() => Clock.now()).round_down(1ms) }
+
+// The server's clock stands still between these calls, partway through that millisecond.
 fn set_clock(time: Str) {
-  move_clock(at(time) - main_host().run_function(() => Clock.now()))
+  move_clock(at(time) - server_time())
+  expect server_time() == at(time)
 }
 
 // Three students, and an assignment that's due at 12:00:00.
@@ -69,6 +72,17 @@ fn Day.enroll(self, name: Str, role: Str = "student") {
 
 fn Day.remove(self, name: Str) {
   expect @class.instructor.delete("{@class.path}/people/{name}").status() == 204
+}
+
+// Every test passes, and is run at once.
+fn Day.submit(self, student: TestClient) -> Text {
+  reply = student.post("{@homework}/submissions", `{"source":""}`)
+  _ = run_all(@runner)
+  outcome(reply)
+}
+
+fn Day.release(self, body: Str = "") -> Text {
+  outcome(@class.instructor.post("{@homework}/release", body))
 }
 
 // The list of assignments has to say the same as the assignment does.
@@ -138,5 +152,43 @@ test "a student who is removed or made an instructor loses their extensions in t
     day.enroll("ann")
     expect day.extensions() == [("bob", at("13:00:00"))] and second.extensions() == []
     expect elsewhere.extensions() == [("ann", at("14:00:00"))]
+  })
+}
+
+// ## Submitting
+
+// submissions.tests has one that arrives at exactly 14:00:00, and has its turn ten seconds later.
+test "only the student who has an extension can submit after the deadline" {
+  with_day(day => {
+    unextended = (day.bob.get(day.homework).body, day.bob.get("{day.class.path}/assignments").body)
+    expect day.extend("ann", "14:00:00") == "200"
+    expect unextended
+      == (day.bob.get(day.homework).body, day.bob.get("{day.class.path}/assignments").body)
+    for (student, own) in [(day.ann, "14:00:00"), (day.bob, "12:00:00")] {
+      expect json.decode<Moment>(day.seen_by(student, "deadline")) == at("12:00:00")
+      expect day.deadline_of(student) == at(own)
+    }
+
+    set_clock("13:00:00")
+    expect day.submit(day.ann) == "201" and day.submit(day.bob) == "409 closed"
+    set_clock("13:59:59.999")
+    expect day.submit(day.ann) == "201"
+    set_clock("14:00:00.001")
+    expect day.submit(day.ann) == "409 closed"
+  })
+}
+
+test "a plain release waits until every student's time is over" {
+  with_day(day => {
+    expect day.extend("ann", "14:00:00") == "200"
+    set_clock("14:00:10")
+    expect day.release() == "409 still_open"
+    set_clock("14:00:10.001")
+    expect day.release() == "200"
+
+    set_clock("13:00:00")
+    expect day.submit(day.ann) == "409 closed" and day.release() == "200"
+    expect day.extend("ann", "11:00:00") == "409 released" and day.withdraw("bob") == "409 released"
+    expect day.extend("cs1-prof", "14:00:00") == "404"
   })
 }

@@ -42,7 +42,8 @@ pub data Assignment {
 // For this long after the deadline, a submission that arrived in time can get its turn to be saved.
 const saving_window = 10s
 
-// Whether a submission could still be saved. Closing or release ends that, whatever the clock says.
+// Whether it's open to a student who has no extension. Closing or release ends that, whatever the
+// clock says.
 pub fn Assignment.is_open(self, now: Moment) -> Bool {
   now <= @deadline + saving_window and not @is_closed and not @is_released
 }
@@ -68,6 +69,17 @@ pub AllowanceIndexes is store.Indexes<(AssignmentId, Text), Allowance> {
 // A student's own deadline.
 pub fn Assignment.deadline_for(self, allowance: Allowance) -> Moment {
   max(@deadline, allowance.extension else @deadline)
+}
+
+// Whether a student's time has ended, whatever the clock says. The assignment's own closing doesn't
+// reach a student who has an extension.
+pub fn Assignment.is_closed_to(self, allowance: Allowance) -> Bool {
+  @is_released or (@is_closed and allowance.extension is none)
+}
+
+// Whether a submission of theirs could still be saved. If not, their time is over.
+pub fn Assignment.is_open_to(self, allowance: Allowance, now: Moment) -> Bool {
+  now <= @deadline_for(allowance) + saving_window and not @is_closed_to(allowance)
 }
 
 // `changed_tests` are those that got a new version.
@@ -288,14 +300,11 @@ pub State is saved_state.Stored {
         or (id.student == tx.user_id
           and before.assignments.get(id.assignment) is some(assignment)
           and later is some(saved)
-          and saved.sent_at <= assignment.deadline
-          and tx.now <= assignment.deadline + 10s
-          and not assignment.is_closed
-          and not assignment.is_released)
+          and is_in_time(assignment, before.allowance(id.assignment, id.student), saved, tx.now))
     })
 
     kept_sent_in_time =
-      tx.keeps_rule("a submission comes from its student, by the deadline", sent_in_time)
+      tx.keeps_rule("a submission comes from its student, by their deadline", sent_in_time)
     proved require kept_sent_in_time
 
     work_stays = submissions.all_changes(before.submissions, (_, earlier, later) => {
@@ -355,6 +364,14 @@ pub State is saved_state.Stored {
       proved require if before.queue.is_lined_up() { after.queue.is_lined_up() }
     }
   }
+}
+
+// This doesn't ask Assignment's methods, or a mistake there would change the rule too.
+fn is_in_time(assignment: Assignment, allowance: Allowance, sent: Submission, now: Moment) -> Bool {
+  deadlines = [assignment.deadline, allowance.extension else assignment.deadline]
+  deadlines.any(deadline => sent.sent_at <= deadline and now <= deadline + 10s)
+    and (allowance.extension is not none or not assignment.is_closed)
+    and not assignment.is_released
 }
 
 // No result is removed, and each new one is for a version in a job that the caller holds.

@@ -224,3 +224,16 @@ test "only an instructor gives an extension" {
   expect is_allowed("prof", make_edit: state => state.allow(longer))
   expect not is_allowed("ann", make_edit: state => state.allow(longer))
 }
+
+test "a submission comes by its student's own deadline" {
+  two = deadline + 2h
+  var state = starting_state()
+  state.set_closed(each(false, true))
+  state.allowances.put((homework(), "bo"), Allowance { extension: two + 1h })
+  expect not is_allowed("ann", two, copy state, edited => edited.hand_in(2, two))
+
+  state.allow(Allowance { extension: two })
+  expect is_allowed("ann", two + 10s, copy state, edited => edited.hand_in(2, two))
+  expect not is_allowed("ann", two + 10_001ms, copy state, edited => edited.hand_in(2, two))
+  expect not is_allowed("ann", two + 1ms, state, edited => edited.hand_in(2, two + 1ms))
+}

@@ -1,4 +1,5 @@
-// What `State.rules` proves of every change without testing it. None of this runs.
+// What `State.rules` proves of every change without testing it, and the terms that claims about a
+// student's time use. None of this runs.
 part of state
 
 // A suite only changes by moving on one revision, so no route can void a result that a correction
@@ -34,6 +35,22 @@ pub spec fn State.is_numbered(self) -> Bool {
     and every key: (AssignmentId, Text) {
       if @standings.row(key) is some(standing) { standing.latest >= 1 }
     }
+}
+
+// The next few don't ask Assignment's methods, or a mistake there would change the rules too.
+pub spec fn State.own_deadline(self, id: AssignmentId, student: Text) -> Moment? {
+  usual = (try @assignments.row(id)).deadline
+  if @allowances.row((id, student))?.extension is some(longer) and longer > usual {
+    longer
+  } else {
+    usual
+  }
+}
+
+// It's saved that the student can't submit.
+pub spec fn State.has_ended_for(self, id: AssignmentId, student: Text) -> Bool {
+  found = @assignments.row(id) else return false
+  found.is_released or (found.is_closed and @allowances.row((id, student))?.extension is none)
 }
 
 pub proof fn new_state_is_valid() {

@@ -57,12 +57,11 @@ fn accept(
   arrived_at: Moment,
   now: Moment,
 ) -> Receipt {
-  claim if (old state).assignments.row(assignment) is some(found) {
+  claim if (old state).own_deadline(assignment, student) is some(deadline) {
     succeeds
-      == (arrived_at <= found.deadline
-        and now <= found.deadline + 10s
-        and not found.is_closed
-        and not found.is_released
+      == (arrived_at <= deadline
+        and now <= deadline + 10s
+        and not (old state).has_ended_for(assignment, student)
         and (old state).submitted(assignment, student) < 500)
   }
 
@@ -72,8 +71,8 @@ fn accept(
       and result.sent_at == arrived_at.round_down(1ms)
   }
 
-  found = state.assignment(assignment)
-  if arrived_at > found.deadline or not found.is_open(now) {
+  (found, allowance) = (state.assignment(assignment), state.allowance(assignment, student))
+  if arrived_at > found.deadline_for(allowance) or not found.is_open_to(allowance, now) {
     fail error.conflict("The deadline has passed.", code: "closed")
   }
 

@@ -1,7 +1,7 @@
 import tasks
 import server/scenarios { power_loss, start, wait }
 import ./scenes { hand_in, open_course, with_server }
-import ./state { Assignment }
+import ./state { Allowance, Assignment }
 import ./suite { Suite }
 
 with scenarios
@@ -96,6 +96,22 @@ test "a submission's turn has to come within ten seconds of the deadline" {
   expect send(edit state, "bob", noon, turn: noon + 10_001ms) fails e and e.code == "closed"
   expect state.submissions.size() == 1 and state.sources.size() == 1
   expect state.submitted(homework_id(), "bob") == 0
+}
+
+test "the rules on arrival and the ten seconds go by a student's own deadline" {
+  var state = due_at_noon()
+  two = noon + 2h
+  state.allowances.put((homework_id(), "ann"), Allowance { extension: two })
+  expect send(edit state, "ann", two, turn: two + 10s).sent_at == two
+  expect send(edit state, "ann", two + 1ms, turn: two + 1ms) fails e and e.code == "closed"
+  expect send(edit state, "ann", two, turn: two + 10_001ms) fails e and e.code == "closed"
+  expect send(edit state, "bob", noon, turn: noon + 10_001ms) fails e and e.code == "closed"
+}
+
+test "an extension that the deadline has overtaken takes no time away" {
+  var state = due_at_noon()
+  state.allowances.put((homework_id(), "ann"), Allowance { extension: noon - 1h })
+  expect send(edit state, "ann", noon, turn: noon + 10s).sent_at == noon
 }
 
 test "the submission that's saved last counts, even if it arrived first" {
