@@ -6,7 +6,7 @@ import server/http { Created, Reply, Request, Response, SignedIn }
 import server/verbs { Verbs }
 import ./access { Viewer }
 import ./drafts { GroupDraft }
-import ./state { Assignment, AssignmentId, database, Name, State, Title }
+import ./state { Allowance, Assignment, AssignmentId, database, Name, State, Title }
 import ./suite { Group, Points, Suite }
 
 // For the routes that carry every script of a suite.
@@ -131,6 +131,12 @@ fn move_deadline(
     is_closed = found.is_closed and new.deadline == found.deadline
     moved = Assignment { ..found, deadline: new.deadline, is_closed }
     state.assignments.put(id, moved)
+    for (key, allowance) in state.allowances.all().under(id).to_list() {
+      if allowance.is_closed and moved.deadline_for(allowance) != found.deadline_for(allowance) {
+        state.allowances.put(key, Allowance { ..allowance, is_closed: false })
+      }
+    }
+
     http.json_of(200, summary(id, moved))
   })
 }

@@ -85,5 +85,8 @@ pub fn end_all(edit state: State, course: Str, account: Str) {
 }
 
 fn set(edit state: State, id: AssignmentId, student: Str, extension: Moment?) {
-  state.allowances.put((id, student), Allowance { extension })
+  (found, earlier) = (state.assignment(id), state.allowance(id, student))
+  var later = Allowance { ..earlier, extension }
+  if found.deadline_for(later) != found.deadline_for(earlier) { later.is_closed = false }
+  state.allowances.put((id, student), later)
 }

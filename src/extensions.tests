@@ -1,5 +1,7 @@
 import json
-import server/scenarios { kill, main_host, move_clock, Reply, start, TestClient }
+import server/scenarios {
+  DiskFault, set_disk_fault, kill, main_host, move_clock, Reply, start, TestClient,
+}
 import ./scenes { Class, hand_in, open_course, run_all, sign_up, with_server }
 
 with scenarios
@@ -83,6 +85,21 @@ fn Day.submit(self, student: TestClient) -> Text {
 
 fn Day.release(self, body: Str = "") -> Text {
   outcome(@class.instructor.post("{@homework}/release", body))
+}
+
+// Each student's mark, and whether it's final or released. Then whether the whole list is final.
+fn Day.marks(self) -> Text {
+  listed = @class.instructor.get("{@homework}/marks")
+  lines = List.filled_by(listed.int_at("marks.size"), i => {
+    var line = "{listed.text_at("marks.{i}.student")} {listed.json_at("marks.{i}.mark")}"
+    for flag in ["final", "released"] {
+      if json.decode<Bool>(listed.json_at("marks.{i}.{flag}")) { line.add(" {flag}") }
+    }
+
+    line
+  })
+
+  "{lines.join(", ")}: {if json.decode<Bool>(listed.json_at("final")) { "final" } else { "open" }}"
 }
 
 // The list of assignments has to say the same as the assignment does.
@@ -190,5 +207,91 @@ test "a plain release waits until every student's time is over" {
     expect day.submit(day.ann) == "409 closed" and day.release() == "200"
     expect day.extend("ann", "11:00:00") == "409 released" and day.withdraw("bob") == "409 released"
     expect day.extend("cs1-prof", "14:00:00") == "404"
+  })
+}
+
+// ## Final marks
+
+test "a new extension undoes final for that student alone, until their time is over" {
+  with_day(day => {
+    expect day.submit(day.bob) == "201"
+    set_clock("12:30:00")
+    expect day.marks() == "ann 0.00 final, bob 15.00 final, cy 0.00 final: final"
+
+    expect day.extend("ann", "14:00:00") == "200"
+    expect day.marks() == "ann 0.00, bob 15.00 final, cy 0.00 final: open"
+    expect day.submit(day.bob) == "409 closed"
+    set_clock("13:00:00")
+    expect day.submit(day.ann) == "201"
+
+    set_clock("14:00:10")
+    expect day.marks() == "ann 15.00, bob 15.00 final, cy 0.00 final: open"
+    set_clock("14:00:10.001")
+    expect day.marks() == "ann 15.00 final, bob 15.00 final, cy 0.00 final: final"
+  })
+}
+
+test "withdrawing an extension undoes no submission, and ends the student's time at once" {
+  with_day(day => {
+    expect day.extend("ann", "14:00:00") == "200"
+    set_clock("12:30:00")
+    expect day.submit(day.ann) == "201"
+    set_clock("13:00:00")
+    expect day.withdraw("ann") == "204"
+
+    expect day.ann.get("{day.homework}/submissions/ann/1").json_at("counts") == "true"
+    expect day.marks() == "ann 15.00 final, bob 0.00 final, cy 0.00 final: final"
+    expect day.submit(day.ann) == "409 closed" and day.release() == "200"
+  })
+}
+
+// Ann's extension was to 14:00, her line was final, and the clock has been set back.
+fn with_ann_final(scene: fn(Day)) {
+  with_day(day => {
+    expect day.extend("ann", "14:00:00") == "200"
+    set_clock("15:00:00")
+    expect day.marks().ends_with(": final")
+    set_clock("11:00:00")
+    scene(day)
+  })
+}
+
+test "a final mark outlasts every change that leaves the student's own deadline where it was" {
+  with_ann_final(day => {
+    expect day.extend("ann", "14:00:00") == "200" and day.submit(day.ann) == "409 closed"
+    expect day.move_deadline("13:00:00") == "200" and day.submit(day.ann) == "409 closed"
+    expect day.marks() == "ann 0.00 final, bob 0.00, cy 0.00: open"
+
+    expect day.move_deadline("14:00:00") == "200" and day.submit(day.ann) == "409 closed"
+    expect day.withdraw("ann") == "204" and day.submit(day.ann) == "409 closed"
+    day.remove("ann")
+    day.enroll("ann")
+    expect day.submit(day.ann) == "409 closed" and day.submit(day.bob) == "201"
+  })
+}
+
+test "moving a student's own deadline lets them in again, even once it's moved back" {
+  by_extension = each(true, false)
+  with_ann_final(day => {
+    if by_extension {
+      expect day.extend("ann", "13:00:00") == "200" and day.extend("ann", "14:00:00") == "200"
+    } else {
+      expect day.move_deadline("14:30:00") == "200" and day.move_deadline("12:00:00") == "200"
+    }
+
+    expect day.submit(day.ann) == "201"
+  })
+}
+
+test "while the disk is full or failing, an extension that has run out isn't called final" {
+  fault = each(DiskFault.full, DiskFault.error)
+  with_day(day => {
+    expect day.extend("ann", "14:00:00") == "200"
+    set_clock("13:00:00")
+    listed = day.marks()
+    set_disk_fault(fault)
+    expect day.class.instructor.put("{day.homework}/tests/adds", `{"script":"x"}`).status() >= 500
+    set_clock("15:00:00")
+    expect day.marks() == listed and listed == "ann 0.00, bob 0.00 final, cy 0.00 final: open"
   })
 }

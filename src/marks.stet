@@ -4,19 +4,19 @@ import server/http { Request, SignedIn }
 import server/verbs { Verbs }
 import ./access
 import ./grading
-import ./state { Assignment, AssignmentId, database, State, SubmissionId }
+import ./state { Allowance, Assignment, AssignmentId, database, State, SubmissionId }
 import ./suite { Groups, Points }
 
 pub fn add_routes(edit router: http.Router<Text>) {
-  // It may save that the assignment is closed.
+  // It may save that the assignment is closed, to everyone or to some students.
   router.write("GET /courses/:course/assignments/:assignment/marks", list)
 }
 
 // `mark` is none while it's being worked out. A student who sent nothing has no `submission`.
-data MarkReply { student: Text, submission: Int?, mark: Points? }
+data MarkReply { student: Text, submission: Int?, mark: Points?, final: Bool, released: Bool }
 MarkReply is Json { writes_null = true }
 
-// `final` means that only a correction or moving the deadline could change the marks.
+// `final` means that only a correction or moving a deadline could change the marks.
 data Marks is Json { revision: Int, final: Bool, marks: List<MarkReply> }
 
 fn list(caller: SignedIn<Text>, request: Request, course: Str, assignment: Str) -> Marks {
@@ -34,10 +34,17 @@ fn list(caller: SignedIn<Text>, request: Request, course: Str, assignment: Str) 
 fn close_if_over(caller: SignedIn<Text>, course: Str, assignment: Str) {
   database.change(caller, (state, tx) => {
     (id, found) = access.instructor(state, tx.user_id, course).assignment(state, assignment)
-    if found.is_open(tx.now) or found.is_closed or found.is_released { return }
-
     tx.allow_when_full()
-    state.assignments.put(id, Assignment { ..found, is_closed: true })
+    if not (found.is_open(tx.now) or found.is_closed or found.is_released) {
+      state.assignments.put(id, Assignment { ..found, is_closed: true })
+    }
+
+    for (key, allowance) in state.allowances.all().under(id).to_list() {
+      if allowance.extension is none or found.is_closed_to(allowance) { continue }
+      if not found.is_open_to(allowance, tx.now) {
+        state.allowances.put(key, Allowance { ..allowance, is_closed: true })
+      }
+    }
   }) catch e {
     if e.status < 500 { fail e }
   }
@@ -56,18 +63,29 @@ fn all_marks(state: State, id: AssignmentId) -> Marks {
   }
 
   claim if state.assignments.row(id) is some(found) {
+    students = state.students(id.course)
+    result.marks.size == students.size and every at in 0..students.size {
+      line = result.marks[at]
+      line.final == (line.mark is not none and state.has_ended_for(id, students[at].0))
+        and line.released == found.is_released
+    }
+  }
+
+  claim if state.assignments.row(id) is some(found) {
     result.final
       == ((found.is_closed or found.is_released)
-        and every each in result.marks { each.mark is not none })
+        and every each in result.marks { each.mark is not none and each.final })
   }
 
   found = state.assignment(id)
   marks = state.students(id.course).map(((account, name)) => {
     (submission, mark) = current_mark(state, id, found.suite.groups, account)
-    MarkReply { student: name, submission, mark }
+    allowance = state.allowance(id, account)
+    final = mark is not none and found.is_closed_to(allowance)
+    MarkReply { student: name, submission, mark, final, released: found.is_released }
   })
 
-  final = (found.is_closed or found.is_released) and marks.all(each => each.mark is not none)
+  final = (found.is_closed or found.is_released) and marks.all(each => each.final)
   Marks { revision: found.suite.revision, final, marks }
 }
 

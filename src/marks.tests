@@ -23,8 +23,10 @@ test "marks come from each student's last submission, and are final once all are
 
     _ = run_all(runner, failing: ["secret-large"])
     marks = class.instructor.get("{homework}/marks")
-    expect marks.json_at("marks.0") == `{"student":"ann","submission":2,"mark":10.25}`
-    expect marks.json_at("marks.1") == `{"student":"bo","submission":null,"mark":0.00}`
+    expect marks.json_at("marks.0")
+      == `{"student":"ann","submission":2,"mark":10.25,"final":true,"released":false}`
+    expect marks.json_at("marks.1")
+      == `{"student":"bo","submission":null,"mark":0.00,"final":true,"released":false}`
     expect marks.json_at("final") == "true" and ann.get("{homework}/marks").status() == 403
   })
 }

@@ -54,8 +54,10 @@ pub AssignmentIndexes is store.Indexes<AssignmentId, Assignment> {
   fn add_keys(edit self, id: AssignmentId, _assignment: Assignment) { @course.add(id.course) }
 }
 
-// What sets one student apart from the rest of the class in an assignment.
-pub data Allowance { extension: Moment? = none }
+// What sets one student apart from the rest of the class in an assignment. `is_closed` records
+// that their own time has been seen to be over. It lasts until their own deadline moves, which
+// neither a change to the extension nor one to the assignment's deadline has to do.
+pub data Allowance { extension: Moment? = none, is_closed: Bool = false }
 
 // By course and account id.
 pub data AllowanceIndexes { student: store.Index<(Text, Text)> }
@@ -74,7 +76,7 @@ pub fn Assignment.deadline_for(self, allowance: Allowance) -> Moment {
 // Whether a student's time has ended, whatever the clock says. The assignment's own closing doesn't
 // reach a student who has an extension.
 pub fn Assignment.is_closed_to(self, allowance: Allowance) -> Bool {
-  @is_released or (@is_closed and allowance.extension is none)
+  @is_released or allowance.is_closed or (@is_closed and allowance.extension is none)
 }
 
 // Whether a submission of theirs could still be saved. If not, their time is over.
@@ -275,6 +277,18 @@ pub State is saved_state.Stored {
     )
     proved require kept_closed_in_time
 
+    closed_in_own_time = allowances.all_changes(before.allowances, ((id, _), earlier, later) => {
+      saved = later else return false
+      not saved.is_closed
+        or earlier?.is_closed == true
+        or (tx.now - 10s > (saved.extension else return false)
+          and assignments.read(id, found => tx.now - 10s > found.deadline) == true)
+    })
+
+    kept_closed_in_own_time =
+      tx.keeps_rule("a student's closing comes over 10 s after their deadline", closed_in_own_time)
+    proved require kept_closed_in_own_time
+
     released_in_time = assignments.all_changes(before.assignments, (_, earlier, later) => {
       if earlier?.is_released == true {
         later?.is_released == true
@@ -357,6 +371,7 @@ pub State is saved_state.Stored {
     // These are only proved, since testing them would mean reading rows that didn't change.
     if not tx.skips_proof {
       proved require after.suites_follow(before)
+      proved require after.endings_last(before)
       proved require identical(assignments, before.assignments) or after.has_same_large_rows(before)
       proved require if before.has_unique_test_names() { after.has_unique_test_names() }
       proved require if before.is_numbered() { after.is_numbered() }
@@ -371,6 +386,7 @@ fn is_in_time(assignment: Assignment, allowance: Allowance, sent: Submission, no
   deadlines = [assignment.deadline, allowance.extension else assignment.deadline]
   deadlines.any(deadline => sent.sent_at <= deadline and now <= deadline + 10s)
     and (allowance.extension is not none or not assignment.is_closed)
+    and not allowance.is_closed
     and not assignment.is_released
 }
 

@@ -237,3 +237,16 @@ test "a submission comes by its student's own deadline" {
   expect not is_allowed("ann", two + 10_001ms, copy state, edited => edited.hand_in(2, two))
   expect not is_allowed("ann", two + 1ms, state, edited => edited.hand_in(2, two + 1ms))
 }
+
+test "a student's closing comes over ten seconds after their deadline, and stops their submissions" {
+  two = deadline + 2h
+  closed = Allowance { extension: two, is_closed: true }
+  expect is_allowed("prof", two + 10_001ms, make_edit: state => state.allow(closed))
+  expect not is_allowed("prof", two + 10s, make_edit: state => state.allow(closed))
+  overtaken = Allowance { ..closed, extension: deadline - 1m }
+  expect not is_allowed("prof", deadline + 10s, make_edit: state => state.allow(overtaken))
+
+  var state = starting_state()
+  state.allow(closed)
+  expect not is_allowed("ann", from: state, make_edit: edited => edited.hand_in(2, deadline))
+}

@@ -50,7 +50,20 @@ pub spec fn State.own_deadline(self, id: AssignmentId, student: Text) -> Moment?
 // It's saved that the student can't submit.
 pub spec fn State.has_ended_for(self, id: AssignmentId, student: Text) -> Bool {
   found = @assignments.row(id) else return false
-  found.is_released or (found.is_closed and @allowances.row((id, student))?.extension is none)
+  own = @allowances.row((id, student))
+  found.is_released or own?.is_closed == true or (found.is_closed and own?.extension is none)
+}
+
+// Only moving a student's own deadline gives them more time once theirs has ended.
+spec fn State.endings_last(self, before: State) -> Bool {
+  every id: AssignmentId {
+    every student: Text {
+      if before.has_ended_for(id, student)
+          and @own_deadline(id, student) == before.own_deadline(id, student) {
+        @has_ended_for(id, student)
+      }
+    }
+  }
 }
 
 pub proof fn new_state_is_valid() {
