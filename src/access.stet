@@ -5,7 +5,7 @@ import server/http
 import server/members
 import ./grading { Scope }
 import ./queue { Job, Task, TaskId }
-import ./state { Assignment, AssignmentId, Role, State }
+import ./state { Allowance, Assignment, AssignmentId, Role, State }
 import ./suite { Test }
 
 // Someone who is on a course's roster.
@@ -59,10 +59,10 @@ pub fn Viewer.check_may_read_work(self, of_student: Str) {
 }
 
 // Which tests' results the viewer may see.
-pub fn Viewer.scope(self, of: Assignment) -> Scope {
-  claim (result == :visible) == (@role == :student and not of.is_released)
+pub fn Viewer.scope(self, of: Assignment, own: Allowance) -> Scope {
+  claim (result == :visible) == (@role == :student and (not of.is_released or own.is_held_back))
 
-  if @role == :instructor or of.is_released { :all } else { :visible }
+  if @role == :instructor or of.is_released_to(own) { :all } else { :visible }
 }
 
 // A runner's key belongs to one course.

@@ -39,7 +39,11 @@ fn summary_for(viewer: Viewer, state: State, id: AssignmentId, assignment: Assig
   if viewer.role == :instructor { return summary(id, assignment) }
 
   allowance = state.allowance(id, viewer.account)
-  Summary { ..summary(id, assignment), my_deadline: assignment.deadline_for(allowance) }
+  Summary {
+    ..summary(id, assignment),
+    my_deadline: assignment.deadline_for(allowance),
+    released: assignment.is_released_to(allowance),
+  }
 }
 
 data NewAssignment is Json { name: Name, title: Title, deadline: Moment, groups: List<GroupDraft> }
@@ -141,20 +145,46 @@ fn move_deadline(
   })
 }
 
-// Hidden tests stay secret for as long as anyone could still submit.
-fn release(caller: SignedIn<Text>, request: Request, course: Str, assignment: Str) -> Response {
-  database.write(request, caller, (state, tx) => {
-    (id, found) = access.instructor(state, tx.user_id, course).assignment(state, assignment)
-    if found.is_open(tx.now) {
-      fail error.conflict("Wait until ten seconds after the deadline.", code: "still_open")
-    }
+data ReleaseOptions is Json { hold_back: Bool = false }
+data Released is Json { summary: format.Flat<Summary>, held_back: List<Text> }
 
-    if state.allowances.all().under(id).values().any(each => found.is_open_to(each, tx.now)) {
+fn release(
+  caller: SignedIn<Text>,
+  request: Request,
+  course: Str,
+  assignment: Str,
+  raw: http.Body,
+  body: http.Later<ReleaseOptions>,
+) -> Response {
+  _ = access.instructor(database.state(), caller.id, course)
+  hold_back = raw.bytes.trim() is not "" | "false" and body.read().hold_back
+  database.write(request, caller, (state, tx) => {
+    (id, _) = access.instructor(state, tx.user_id, course).assignment(state, assignment)
+    release_results(edit state, id, hold_back, tx.now)
+    held =
+      state.students(id.course).filter(((account, _)) => state.allowance(id, account).is_held_back)
+    http.json_of(200, Released {
+      summary: format.Flat(summary(id, state.assignment(id))),
+      held_back: held.map(((_, name)) => name),
+    })
+  })
+}
+
+// Hidden tests stay secret from a student for as long as they could still submit.
+fn release_results(edit state: State, id: AssignmentId, hold_back: Bool, now: Moment) {
+  found = state.assignment(id)
+  if found.is_open(now) {
+    fail error.conflict("Wait until ten seconds after the deadline.", code: "still_open")
+  }
+
+  for (key, allowance) in state.allowances.all().under(id).to_list() {
+    is_held_back = found.is_open_to(allowance, now)
+    if is_held_back and not hold_back {
       fail error.conflict("A student's extension isn't over.", code: "still_open")
     }
 
-    released = Assignment { ..found, is_released: true }
-    state.assignments.put(id, released)
-    http.json_of(200, summary(id, released))
-  })
+    state.allowances.put(key, Allowance { ..allowance, is_held_back })
+  }
+
+  state.assignments.put(id, Assignment { ..found, is_released: true })
 }

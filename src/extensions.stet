@@ -70,7 +70,7 @@ fn withdraw(
 fn unreleased_student(state: State, tx: Tx, id: AssignmentId, name: Str) -> (Text, Text) {
   member = error.found(tx.members.by_name(name))
   if state.role(id.course, member.id) != :student { fail error.not_found() }
-  if state.assignment(id).is_released {
+  if state.assignment(id).is_released_to(state.allowance(id, member.id)) {
     fail error.conflict("Their results have been released.", code: "released")
   }
 

@@ -83,8 +83,23 @@ fn Day.submit(self, student: TestClient) -> Text {
   outcome(reply)
 }
 
+const hold_back = `{"hold_back":true}`
+
+// Returns who is held back, or else the refusal.
 fn Day.release(self, body: Str = "") -> Text {
-  outcome(@class.instructor.post("{@homework}/release", body))
+  reply = @class.instructor.post("{@homework}/release", body)
+  if reply.status() == 200 { reply.json_at("held_back") } else { outcome(reply) }
+}
+
+// Whether the student is shown their first submission's hidden result and mark. It's both or
+// neither.
+fn Day.has_results(self, student: TestClient) -> Bool {
+  sheet = student.get("{@homework}/submissions/{student.name}/1")
+  is_released = json.decode<Bool>(@seen_by(student, "released"))
+  expect sheet.text_at("groups.0.outcome") == "passed"
+  expect sheet.contains("secret") == is_released and sheet.contains("mark") == is_released
+  if is_released { expect sheet.json_at("mark") == "15.00" }
+  is_released
 }
 
 // Each student's mark, and whether it's final or released. Then whether the whole list is final.
@@ -201,10 +216,10 @@ test "a plain release waits until every student's time is over" {
     set_clock("14:00:10")
     expect day.release() == "409 still_open"
     set_clock("14:00:10.001")
-    expect day.release() == "200"
+    expect day.release() == "[]"
 
     set_clock("13:00:00")
-    expect day.submit(day.ann) == "409 closed" and day.release() == "200"
+    expect day.submit(day.ann) == "409 closed" and day.release() == "[]"
     expect day.extend("ann", "11:00:00") == "409 released" and day.withdraw("bob") == "409 released"
     expect day.extend("cs1-prof", "14:00:00") == "404"
   })
@@ -241,7 +256,7 @@ test "withdrawing an extension undoes no submission, and ends the student's time
 
     expect day.ann.get("{day.homework}/submissions/ann/1").json_at("counts") == "true"
     expect day.marks() == "ann 15.00 final, bob 0.00 final, cy 0.00 final: final"
-    expect day.submit(day.ann) == "409 closed" and day.release() == "200"
+    expect day.submit(day.ann) == "409 closed" and day.release() == "[]"
   })
 }
 
@@ -293,5 +308,103 @@ test "while the disk is full or failing, an extension that has run out isn't cal
     expect day.class.instructor.put("{day.homework}/tests/adds", `{"script":"x"}`).status() >= 500
     set_clock("15:00:00")
     expect day.marks() == listed and listed == "ann 0.00, bob 0.00 final, cy 0.00 final: open"
+  })
+}
+
+// ## Holding students back
+
+test "a release can hold back the students whose time isn't over, until a later one" {
+  with_day(day => {
+    expect day.extend("cy", "16:00:00") == "200" and day.extend("ann", "14:00:00") == "200"
+    for student in [day.ann, day.bob, day.cy] { expect day.submit(student) == "201" }
+    set_clock("12:00:10")
+    expect day.release(hold_back) == "409 still_open"
+
+    set_clock("13:00:00")
+    for plain in ["", "\{}", `{"hold_back":false}`, "false"] {
+      expect day.release(plain) == "409 still_open"
+    }
+
+    expect not day.has_results(day.bob)
+    expect day.release(hold_back) == `["ann","cy"]`
+    expect day.seen_by(day.class.instructor, "released") == "true"
+    expect day.has_results(day.bob) and not day.has_results(day.ann)
+    expect day.submit(day.ann) == "201" and day.submit(day.bob) == "409 closed"
+    expect day.extend("bob", "14:00:00") == "409 released"
+    expect day.move_deadline("14:00:00") == "409 released"
+    expect day.extend("ann", "14:30:00") == "200"
+
+    kill()
+    start([])
+    set_clock("15:00:00")
+    expect day.marks() == "ann 15.00 final, bob 15.00 final released, cy 15.00: open"
+    expect not day.has_results(day.ann)
+    expect day.release() == "409 still_open" and not day.has_results(day.ann)
+    expect day.release(hold_back) == `["cy"]`
+    expect day.has_results(day.ann) and not day.has_results(day.cy)
+    expect day.withdraw("ann") == "409 released"
+
+    set_clock("16:00:10.001")
+    expect day.release() == "[]"
+    expect day.marks()
+      == "ann 15.00 final released, bob 15.00 final released, cy 15.00 final released: final"
+  })
+}
+
+// Ann's extension is to 14:00, and it's 13:00.
+fn with_ann_held_back(scene: fn(Day)) {
+  with_day(day => {
+    expect day.extend("ann", "14:00:00") == "200"
+    set_clock("12:30:00")
+    expect day.submit(day.ann) == "201"
+    set_clock("13:00:00")
+    expect day.release(hold_back) == `["ann"]`
+    scene(day)
+  })
+}
+
+test "a student stays held back when they're removed and put back, and a newcomer never is" {
+  with_ann_held_back(day => {
+    day.remove("ann")
+    day.enroll("ann")
+    expect day.extensions() == [] and day.deadline_of(day.ann) == at("12:00:00")
+    expect day.submit(day.ann) == "409 closed" and not day.has_results(day.ann)
+    expect day.extend("ann", "14:00:00") == "200" and day.submit(day.ann) == "201"
+
+    set_clock("13:30:00")
+    dee = day.class.add("dee")
+    expect day.extend("dee", "14:00:00") == "409 released"
+      and day.seen_by(dee, "released") == "true"
+  })
+}
+
+test "a later release reaches a student who is off the roster" {
+  with_ann_held_back(day => {
+    day.remove("ann")
+    expect day.release() == "[]"
+    day.enroll("ann")
+    expect day.has_results(day.ann) and day.extend("ann", "14:00:00") == "409 released"
+  })
+}
+
+test "setting the clock back takes no release back" {
+  with_ann_held_back(day => {
+    set_clock("15:00:00")
+    expect day.release(hold_back) == "[]"
+    set_clock("13:00:00")
+    expect day.release(hold_back) == "[]" and day.has_results(day.ann)
+    expect day.submit(day.ann) == "409 closed"
+  })
+}
+
+test "a release whose body can't be read releases nothing" {
+  with_day(day => {
+    set_clock("13:00:00")
+    for bad in [`{"hold_back":"yes"}`, `{"holdback":true}`, "true", "\{"] {
+      expect day.release(bad) == "400"
+      expect day.ann.post("{day.homework}/release", bad).status() == 403
+    }
+
+    expect day.seen_by(day.ann, "released") == "false"
   })
 }

@@ -62,12 +62,12 @@ fn all_marks(state: State, id: AssignmentId) -> Marks {
       }
   }
 
-  claim if state.assignments.row(id) is some(found) {
+  claim if state.assignments.row(id) is not none {
     students = state.students(id.course)
     result.marks.size == students.size and every at in 0..students.size {
       line = result.marks[at]
       line.final == (line.mark is not none and state.has_ended_for(id, students[at].0))
-        and line.released == found.is_released
+        and line.released == state.has_released_to(id, students[at].0)
     }
   }
 
@@ -82,7 +82,7 @@ fn all_marks(state: State, id: AssignmentId) -> Marks {
     (submission, mark) = current_mark(state, id, found.suite.groups, account)
     allowance = state.allowance(id, account)
     final = mark is not none and found.is_closed_to(allowance)
-    MarkReply { student: name, submission, mark, final, released: found.is_released }
+    MarkReply { student: name, submission, mark, final, released: found.is_released_to(allowance) }
   })
 
   final = (found.is_closed or found.is_released) and marks.all(each => each.final)

@@ -24,10 +24,11 @@ fn answer(state: State, asked: Asked, get: Get) -> Answer {
 }
 
 // The two states agree on what the student may know. They can differ in everything else: hidden
-// results and outputs, marks, the queue, breakdowns, and all of every other student's work.
+// results and outputs, marks, the queue, breakdowns, and every other student's work and extension.
 pub spec fn look_alike(one: State, other: State, assignment: AssignmentId, student: Text) -> Bool {
   identical(one.people, other.people)
     and identical(one.assignments, other.assignments)
+    and one.allowances.row((assignment, student)) == other.allowances.row((assignment, student))
     and one.submitted(assignment, student) == other.submitted(assignment, student)
     and every id: SubmissionId {
       if id.assignment == assignment
@@ -59,15 +60,19 @@ pub spec fn submission_looks_alike(
     }
 }
 
-// Before release, anyone but an instructor gets the same reply or refusal from both states. This
-// doesn't ask access.stet who may see what, or a mistake there would change the rule too.
+// Until results are released to them, anyone but an instructor gets the same reply or refusal from
+// both states. This doesn't ask access.stet who may see what, or a mistake there would change the
+// rule too.
 pub fn secrets_change_no_reply(one: State, other: State, asked: Asked, get: Get) -> ProofOnly<Bool>
     fails nothing {
   claim result
 
   assignment = AssignmentId { course: asked.course, name: asked.assignment }
   if one.people.get((asked.course, asked.reader))?.role == :instructor { return proof_only(true) }
-  if one.assignments.get(assignment)?.is_released == true { return proof_only(true) }
+  if one.assignments.get(assignment)?.is_released == true
+      and not one.allowance(assignment, asked.reader).is_held_back {
+    return proof_only(true)
+  }
 
   (first, second) = (answer(one, asked, get), answer(other, asked, get))
   spec alike = look_alike(one, other, assignment, asked.reader)

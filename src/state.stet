@@ -54,10 +54,16 @@ pub AssignmentIndexes is store.Indexes<AssignmentId, Assignment> {
   fn add_keys(edit self, id: AssignmentId, _assignment: Assignment) { @course.add(id.course) }
 }
 
-// What sets one student apart from the rest of the class in an assignment. `is_closed` records
-// that their own time has been seen to be over. It lasts until their own deadline moves, which
-// neither a change to the extension nor one to the assignment's deadline has to do.
-pub data Allowance { extension: Moment? = none, is_closed: Bool = false }
+// What sets one student apart from the rest of the class in an assignment.
+pub data Allowance {
+  extension: Moment? = none,
+
+  // Their time has been seen to be over. This lasts until their own deadline moves.
+  is_closed: Bool = false,
+
+  // The assignment's results are released, but not to them.
+  is_held_back: Bool = false,
+}
 
 // By course and account id.
 pub data AllowanceIndexes { student: store.Index<(Text, Text)> }
@@ -73,10 +79,16 @@ pub fn Assignment.deadline_for(self, allowance: Allowance) -> Moment {
   max(@deadline, allowance.extension else @deadline)
 }
 
-// Whether a student's time has ended, whatever the clock says. The assignment's own closing doesn't
-// reach a student who has an extension.
+pub fn Assignment.is_released_to(self, allowance: Allowance) -> Bool {
+  @is_released and not allowance.is_held_back
+}
+
+// Whether a student's time has ended, whatever the clock says. Unless they have an extension, it
+// ends with the assignment's, even if they're held back.
 pub fn Assignment.is_closed_to(self, allowance: Allowance) -> Bool {
-  @is_released or allowance.is_closed or (@is_closed and allowance.extension is none)
+  @is_released_to(allowance)
+    or allowance.is_closed
+    or (allowance.extension is none and (@is_closed or @is_released))
 }
 
 // Whether a submission of theirs could still be saved. If not, their time is over.
@@ -302,6 +314,16 @@ pub State is saved_state.Stored {
       tx.keeps_rule("release comes over 10 s after the deadline, and is for good", released_in_time)
     proved require kept_released_in_time
 
+    held_back_from_start = allowances.all_changes(before.allowances, ((id, _), earlier, later) => {
+      later?.is_held_back != true
+        or earlier?.is_held_back == true
+        or before.assignments.read(id, found => found.is_released) == false
+    })
+
+    kept_held_back_from_start =
+      tx.keeps_rule("nobody is held back once results are released to them", held_back_from_start)
+    proved require kept_held_back_from_start
+
     history_stays = scripts.all_old_rows(before.scripts, _ => false)
       and corrections.all_old_rows(before.corrections, _ => false)
       and mark_changes.all_old_rows(before.mark_changes, _ => false)
@@ -372,6 +394,7 @@ pub State is saved_state.Stored {
     if not tx.skips_proof {
       proved require after.suites_follow(before)
       proved require after.endings_last(before)
+      proved require after.releases_are_safe(before, tx.now)
       proved require identical(assignments, before.assignments) or after.has_same_large_rows(before)
       proved require if before.has_unique_test_names() { after.has_unique_test_names() }
       proved require if before.is_numbered() { after.is_numbered() }
@@ -385,9 +408,9 @@ pub State is saved_state.Stored {
 fn is_in_time(assignment: Assignment, allowance: Allowance, sent: Submission, now: Moment) -> Bool {
   deadlines = [assignment.deadline, allowance.extension else assignment.deadline]
   deadlines.any(deadline => sent.sent_at <= deadline and now <= deadline + 10s)
-    and (allowance.extension is not none or not assignment.is_closed)
+    and (allowance.extension is not none or not (assignment.is_closed or assignment.is_released))
+    and (allowance.is_held_back or not assignment.is_released)
     and not allowance.is_closed
-    and not assignment.is_released
 }
 
 // No result is removed, and each new one is for a version in a job that the caller holds.

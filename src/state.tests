@@ -250,3 +250,22 @@ test "a student's closing comes over ten seconds after their deadline, and stops
   state.allow(closed)
   expect not is_allowed("ann", from: state, make_edit: edited => edited.hand_in(2, deadline))
 }
+
+test "a student who is held back can submit, and nobody is held back after their release" {
+  (late, held) = (deadline + 1m, Allowance { extension: deadline + 2h, is_held_back: true })
+  expect is_allowed("prof", late, make_edit: state => {
+    state.set_released(true)
+    state.allow(held)
+  })
+
+  var state = starting_state()
+  state.set_released(true)
+  state.allow(Allowance { ..held, is_held_back: false })
+  expect not is_allowed("prof", late, copy state, edited => edited.allow(held))
+  expect not is_allowed("ann", late, copy state, edited => edited.hand_in(2, late))
+
+  state.allow(held)
+  expect is_allowed("ann", late, copy state, edited => edited.hand_in(2, late))
+  state.allow(Allowance { ..held, extension: none })
+  expect not is_allowed("ann", from: state, make_edit: edited => edited.hand_in(2, deadline))
+}

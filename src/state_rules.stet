@@ -47,11 +47,35 @@ pub spec fn State.own_deadline(self, id: AssignmentId, student: Text) -> Moment?
   }
 }
 
+pub spec fn State.has_released_to(self, id: AssignmentId, student: Text) -> Bool {
+  @assignments.row(id)?.is_released == true and @allowances.row((id, student))?.is_held_back != true
+}
+
 // It's saved that the student can't submit.
 pub spec fn State.has_ended_for(self, id: AssignmentId, student: Text) -> Bool {
   found = @assignments.row(id) else return false
   own = @allowances.row((id, student))
-  found.is_released or own?.is_closed == true or (found.is_closed and own?.extension is none)
+  @has_released_to(id, student)
+    or own?.is_closed == true
+    or (own?.extension is none and (found.is_closed or found.is_released))
+}
+
+pub spec fn State.is_over_for(self, id: AssignmentId, student: Text, now: Moment) -> Bool {
+  @has_ended_for(id, student)
+    or (@own_deadline(id, student) is some(deadline) and now > deadline + 10s)
+}
+
+// Results only reach a student whose time is over. No release is taken back.
+spec fn State.releases_are_safe(self, before: State, now: Moment) -> Bool {
+  every id: AssignmentId {
+    every student: Text {
+      if before.has_released_to(id, student) {
+        @has_released_to(id, student)
+      } else {
+        not @has_released_to(id, student) or before.is_over_for(id, student, now)
+      }
+    }
+  }
 }
 
 // Only moving a student's own deadline gives them more time once theirs has ended.

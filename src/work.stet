@@ -79,7 +79,8 @@ pub fn results(state: State, asked: Asked, number: Int) -> SubmissionReply {
   (id, submission) = work.submission(state, number)
   found = state.assignment(id.assignment)
   will_be_graded = state.counts(id) or state.awaits_feedback(id)
-  sheet = sheets.sheet(found.suite.groups, submission.results, work.viewer.scope(found))
+  scope = work.viewer.scope(found, state.allowance(id.assignment, work.viewer.account))
+  sheet = sheets.sheet(found.suite.groups, submission.results, scope)
 
   // A group of hidden tests alone would look as if it had passed.
   groups = sheet.groups.filter(group => not group.tests.is_empty())

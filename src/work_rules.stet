@@ -36,11 +36,7 @@ spec fn lists_all(reply: Receipts, state: State, assignment: AssignmentId, stude
 
 spec fn scope_for(state: State, reader: Text, assignment: AssignmentId) -> Scope {
   is_instructor = state.people.row((assignment.course, reader))?.role == :instructor
-  if is_instructor or state.assignments.row(assignment)?.is_released == true {
-    :all
-  } else {
-    :visible
-  }
+  if is_instructor or state.has_released_to(assignment, reader) { :all } else { :visible }
 }
 
 // The reply is the submission's sheet under the current suite, with what each test printed.
