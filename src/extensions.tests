@@ -1,6 +1,8 @@
 import json
+import random
+import tasks
 import server/scenarios {
-  DiskFault, set_disk_fault, kill, main_host, move_clock, Reply, start, TestClient,
+  DiskFault, set_disk_fault, kill, main_host, move_clock, power_loss, Reply, start, TestClient,
 }
 import ./scenes { Class, hand_in, open_course, run_all, sign_up, with_server }
 
@@ -406,5 +408,169 @@ test "a release whose body can't be read releases nothing" {
     }
 
     expect day.seen_by(day.ann, "released") == "false"
+  })
+}
+
+// ## Any order of events
+
+// A student, in a plain model that's written from the ticket and NOTES.md. `is_final` is what the
+// last list of marks promised them, which lasts until their own deadline moves.
+data Pupil {
+  client: TestClient,
+  extension: Moment? = none,
+  is_final: Bool = false,
+  is_released: Bool = false,
+}
+
+// `is_closed` means that the assignment's own ten seconds have been seen to be over.
+data Walk {
+  day: Day,
+  pupils: List<Pupil>,
+  deadline: Moment = at("12:00:00"),
+  now: Moment = at("11:00:00"),
+  is_closed: Bool = false,
+  is_released: Bool = false,
+}
+
+fn Walk.own(self, pupil: Pupil) -> Moment { max(@deadline, pupil.extension else @deadline) }
+
+fn Walk.is_over(self, pupil: Pupil) -> Bool {
+  pupil.is_released
+    or pupil.is_final
+    or @now > @own(pupil) + 10s
+    or (@is_closed and @own(pupil) == @deadline)
+}
+
+// While the store is open, its time stands still through a step back of up to a minute from its
+// last change. So this makes a change.
+fn Walk.jump(edit self, time: Str) {
+  set_clock(time)
+  _ = @day.class.add_runner()
+  if not @now - 1m <= at(time) < @now { @now = at(time) }
+}
+
+fn Walk.extend(edit self, who: Size, time: Str) {
+  reply = @day.extend(@pupils[who].client.name, time)
+  if @pupils[who].is_released {
+    expect reply == "409 released"
+  } else if at(time) <= @deadline {
+    expect reply == "409 not_later"
+  } else {
+    expect reply == "200"
+    @pupils[who].extension = at(time)
+  }
+}
+
+fn Walk.withdraw(edit self, who: Size) {
+  edit pupil = @pupils[who]
+  reply = @day.withdraw(pupil.client.name)
+  if pupil.is_released {
+    expect reply == "409 released"
+  } else {
+    expect reply == if pupil.extension.take() is none { "404" } else { "204" }
+  }
+}
+
+fn Walk.move_deadline(edit self, time: Str) {
+  expect @day.move_deadline(time) == if @is_released { "409 released" } else { "200" }
+  if not @is_released and at(time) != @deadline { (@deadline, @is_closed) = (at(time), false) }
+}
+
+fn Walk.release(edit self, holds_back: Bool) {
+  reply = @day.release(if holds_back { hold_back } else { "" })
+  waiting = @pupils.filter(pupil => not @is_over(pupil)).map(pupil => pupil.client.name)
+  if (not @is_closed and @now <= @deadline + 10s) or (not holds_back and not waiting.is_empty()) {
+    expect reply == "409 still_open"
+    return
+  }
+
+  expect reply == json.encode(waiting)
+  (@is_closed, @is_released) = (true, true)
+  for edit pupil in @pupils { pupil.is_released = not waiting.has(pupil.client.name) }
+}
+
+fn Walk.list_marks(edit self) {
+  if @now > @deadline + 10s { @is_closed = true }
+  for who in 0..@pupils.size { @pupils[who].is_final = @is_over(@pupils[who]) }
+  lines = @pupils.map(pupil => {
+    final = if pupil.is_final { " final" } else { "" }
+    "{pupil.client.name} 15.00{final}{if pupil.is_released { " released" } else { "" }}"
+  })
+
+  is_final = @is_closed and @pupils.all(pupil => pupil.is_final)
+  expect @day.marks() == "{lines.join(", ")}: {if is_final { "final" } else { "open" }}"
+}
+
+fn Walk.check(self) {
+  for pupil in @pupils {
+    expect @day.deadline_of(pupil.client) == @own(pupil)
+    expect @day.has_results(pupil.client) == pupil.is_released
+    is_in_time = @now < @own(pupil) and not @is_over(pupil)
+    expect @day.submit(pupil.client) == if is_in_time { "201" } else { "409 closed" }
+  }
+
+  expect @day.extensions() == @pupils.filter_map(pupil => (pupil.client.name, try pupil.extension))
+}
+
+// There are few deadlines, so that they often tie, and the clock jumps back as often as forward.
+test "deadlines, final marks and releases agree with a plain model" (seed: u64) {
+  set_time_limit(5m)
+  var rng = random.new(seed)
+  with_day(day => {
+    var walk = Walk { day, pupils: [Pupil { client: day.ann }, Pupil { client: day.bob }] }
+    day.remove("cy")
+    set_clock("11:00:00")
+    for pupil in walk.pupils { expect day.submit(pupil.client) == "201" }
+    for step in 0..40 {
+      (who, hour) = (rng.below(2), 12 + rng.below(3))
+      earlier = walk.pupils.map(pupil => walk.own(pupil))
+      match rng.below(20) {
+        0..=4 => walk.jump(["{hour - 1}:30:00", "{hour}:00:10", "{hour}:00:10.001"][rng.below(3)])
+        5..=8 => walk.extend(who, "{hour}:00:00")
+        9 => walk.withdraw(who)
+        10 => {
+          name = walk.pupils[who].client.name
+          if rng.below(2) == 0 { day.remove(name) } else { day.enroll(name, "instructor") }
+          day.enroll(name)
+          walk.pupils[who].extension = none
+        }
+        11..=13 => walk.move_deadline("{hour}:00:00")
+        14 => {
+          power_loss()
+          start([])
+          walk.now = server_time()
+        }
+        15..=17 if step >= 20 => walk.release(holds_back: rng.below(3) > 0)
+        else => walk.list_marks()
+      }
+
+      for each in 0..walk.pupils.size {
+        if walk.own(walk.pupils[each]) != earlier[each] { walk.pupils[each].is_final = false }
+      }
+
+      walk.check()
+    }
+  })
+}
+
+test "a submission that races a withdrawal, a release and the marks is counted or refused" {
+  with_ann_held_back(day => {
+    instructor = day.class.instructor
+    (sent, _, released, listed) = simulate(
+      only: [],
+      () => tasks.all(
+        () => day.ann.post("{day.homework}/submissions", `{"source":""}`),
+        () => day.withdraw("ann"),
+        () => day.release(hold_back),
+        () => instructor.get("{day.homework}/marks"),
+      ),
+    )
+
+    // Nothing has graded the new one, so a line that has it can't be final.
+    expect outcome(sent) is "201" | "409 closed"
+    expect sent.status() == 409 or listed.json_at("marks.0.final") == "false"
+    expect day.ann.get("{day.homework}/submissions/ann").int_at("submissions.size")
+      == if sent.status() == 201 { 2 } else { 1 }
+    expect day.has_results(day.ann) == (released == "[]") and day.submit(day.ann) == "409 closed"
   })
 }

@@ -3,11 +3,22 @@
 import json { Json }
 import ./edits { Case, cases, Group, Points }
 
+// An extension outlasts the term, so the time of those who are `extended` is never over.
 pub data Homework {
   groups: List<Group>,
   revision: Int = 1,
   is_closed: Bool = false,
   is_released: Bool = false,
+  extended: Set<Size> = Set(),
+  held_back: Set<Size> = Set(),
+}
+
+pub fn Homework.is_over_for(self, student: Size) -> Bool {
+  @is_closed and not @extended.has(student)
+}
+
+pub fn Homework.is_released_to(self, student: Size) -> Bool {
+  @is_released and not @held_back.has(student)
 }
 
 // How a submission's visible tests, or its hidden ones, are getting on.
@@ -130,7 +141,7 @@ pub data View is Json {
 
 pub fn Model.view(self, at: Size, by_instructor: Bool) -> View {
   (work, homework) = (@works[at], @homeworks[@works[at].homework])
-  sees_all = by_instructor or homework.is_released
+  sees_all = by_instructor or homework.is_released_to(work.student)
   var groups = List<GroupView>()
   for group in homework.groups {
     own = group.tests.filter(each => sees_all or not each.hidden)

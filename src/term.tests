@@ -1,5 +1,5 @@
-// Runs a random term's worth of submissions, breakdowns, corrections, releases and crashes on the
-// real server, and compares it after each step with the plain model in model.tests.
+// Runs a random term's worth of submissions, breakdowns, corrections, extensions, releases and
+// crashes on the real server, and compares it after each step with the plain model in model.tests.
 import json
 import random
 import server/scenarios { kill, start, TestClient, wait }
@@ -52,7 +52,7 @@ fn Term.submit(edit self) {
   (homework, student) = (@some_homework(), max(@rng.below(5) - 2, 0))
   body = json.object().put("source", "{@model.works.size}").finish()
   reply = @students[student].post("{@paths[homework]}/submissions", body)
-  expect reply.status() == if @model.homeworks[homework].is_closed { 409 } else { 201 }
+  expect reply.status() == if @model.homeworks[homework].is_over_for(student) { 409 } else { 201 }
   if reply.status() != 201 { return }
 
   number = @model.works.count(work => work.homework == homework and work.student == student) + 1
@@ -137,16 +137,34 @@ fn Term.correct(edit self) {
   }
 }
 
+// Gives a student an extension, or withdraws the one that they have.
+fn Term.extend(edit self) {
+  (homework, student) = (@some_homework(), @rng.below(@students.size))
+  path = "{@paths[homework]}/extensions/{@students[student].name}"
+  edit found = @model.homeworks[homework]
+  if found.is_released_to(student) {
+    expect @class.instructor.delete(path).status() == 409
+  } else if found.extended.has(student) {
+    expect @class.instructor.delete(path).status() == 204
+    _ = found.extended.swap_remove(student)
+  } else {
+    expect @class.instructor.put(path, `{"deadline":"2029-01-01T00:00:00Z"}`).status() == 200
+    found.extended.add(student)
+  }
+}
+
 // Ends an assignment's submissions, or releases it if they've ended.
 fn Term.close(edit self, homework: Size) {
   edit found = @model.homeworks[homework]
-  status = @class.instructor.post("{@paths[homework]}/release", "").status()
+  body = if found.extended.is_empty() { "" } else { `{"hold_back":true}` }
+  status = @class.instructor.post("{@paths[homework]}/release", body).status()
   expect status == if found.is_closed { 200 } else { 409 }
   if not found.is_closed {
     @class.set_deadline(@paths[homework], "2027-01-01T00:00:00Z")
   }
 
   (found.is_released, found.is_closed) = (found.is_closed, true)
+  if found.is_released { found.held_back = found.extended }
 }
 
 // Every job expires, and every rest ends.
@@ -194,7 +212,8 @@ fn Term.check_sheet(self, at: Size) {
 
 fn Term.check_marks(self, homework: Size) {
   listed = @class.instructor.get("{@paths[homework]}/marks")
-  var final = @model.homeworks[homework].is_closed
+  found = @model.homeworks[homework]
+  var final = found.is_closed
   for student in 0..@students.size {
     expected: Points? = if @model.latest(homework, student) is some(at) {
       @model.mark(@model.works[at])
@@ -203,7 +222,10 @@ fn Term.check_marks(self, homework: Size) {
     }
 
     expect listed.json_at("marks.{student}.mark") == json.encode(expected)
-    final = final and expected is not none
+    is_line_final = expected is not none and found.is_over_for(student)
+    expect listed.json_at("marks.{student}.final") == "{is_line_final}"
+    expect listed.json_at("marks.{student}.released") == "{found.is_released_to(student)}"
+    final = final and is_line_final
   }
 
   expect listed.json_at("final") == "{final}"
@@ -231,7 +253,7 @@ test "the server agrees with a plain model" (seed: u64) with scenarios {
   with_server(() => {
     var term = Term(seed)
     for step in 0..100 {
-      match if step < 3 { 0 } else { term.rng.below(52) } {
+      match if step < 3 { 0 } else { term.rng.below(54) } {
         0..=4 => term.submit()
         5..=10 => term.correct()
         11..=14 => term.report(breaks_down: true)
@@ -243,6 +265,7 @@ test "the server agrees with a plain model" (seed: u64) with scenarios {
         }
         19..=21 if step >= 60 => term.close(term.some_homework())
         19..=38 => _ = term.claim_job()
+        39 | 40 => term.extend()
         else => term.report()
       }
 
