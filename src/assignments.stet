@@ -36,6 +36,12 @@ fn summary(id: AssignmentId, assignment: Assignment) -> Summary {
 }
 
 fn summary_for(viewer: Viewer, state: State, id: AssignmentId, assignment: Assignment) -> Summary {
+  claim if viewer.role == :student and state.assignments.row(id) == assignment {
+    result.deadline == assignment.deadline
+      and result.my_deadline == state.own_deadline(id, viewer.account)
+      and result.released == state.has_released_to(id, viewer.account)
+  }
+
   if viewer.role == :instructor { return summary(id, assignment) }
 
   allowance = state.allowance(id, viewer.account)
@@ -172,18 +178,48 @@ fn release(
 
 // Hidden tests stay secret from a student for as long as they could still submit.
 fn release_results(edit state: State, id: AssignmentId, hold_back: Bool, now: Moment) {
+  claim if (old state).assignments.row(id) is some(found) {
+    succeeds
+      == ((now > found.deadline + 10s or found.is_closed or found.is_released)
+        and (hold_back or every student: Text { (old state).is_over_for(id, student, now) }))
+  }
+
+  claim if succeeds {
+    every student: Text {
+      state.has_released_to(id, student) == (old state).is_over_for(id, student, now)
+    }
+  }
+
+  claim if succeeds {
+    state.endings_last(old state) and state.releases_are_safe(old state, now)
+  }
+
   found = state.assignment(id)
   if found.is_open(now) {
     fail error.conflict("Wait until ten seconds after the deadline.", code: "still_open")
   }
 
-  for (key, allowance) in state.allowances.all().under(id).to_list() {
-    is_held_back = found.is_open_to(allowance, now)
-    if is_held_back and not hold_back {
-      fail error.conflict("A student's extension isn't over.", code: "still_open")
+  rows = state.allowances.all().under(id).to_list()
+  if not hold_back and rows.first_where(row => found.is_open_to(row.1, now)) is some((key, _)) {
+    prove not state.is_over_for(id, key.1, now)
+    fail error.conflict("A student's extension isn't over.", code: "still_open")
+  }
+
+  for done, (key, allowance) in rows {
+    invariant every other: (AssignmentId, Text) {
+      state.allowances.row(other) == match (old state).allowances.row(other) {
+        some(was) if rows[..done].has((other, was)) =>
+          some(Allowance { ..was, is_held_back: found.is_open_to(was, now) })
+        else => (old state).allowances.row(other)
+      }
     }
 
+    is_held_back = found.is_open_to(allowance, now)
     state.allowances.put(key, Allowance { ..allowance, is_held_back })
+  }
+
+  prove every student: Text {
+    if (old state).allowances.row((id, student)) is some(was) { rows.has(((id, student), was)) }
   }
 
   state.assignments.put(id, Assignment { ..found, is_released: true })

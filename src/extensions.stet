@@ -79,12 +79,24 @@ fn unreleased_student(state: State, tx: Tx, id: AssignmentId, name: Str) -> (Tex
 
 // For someone who stops being a student of the course.
 pub fn end_all(edit state: State, course: Str, account: Str) {
+  claim state.endings_last(old state)
+
   for (id, _) in state.allowances.all_with_key(it => it.student, (course, account)).keys() {
+    invariant state.endings_last(old state)
+    invariant every key: (AssignmentId, Text) {
+      state.allowances.row(key) == (old state).allowances.row(key)
+        or state.allowances.row(key)?.extension is none
+    }
+
     set(edit state, id, account, none)
   }
 }
 
 fn set(edit state: State, id: AssignmentId, student: Str, extension: Moment?) {
+  claim state.allowances.row((id, student))?.extension == extension
+  claim state.allowances.differs_only_at(old state.allowances, (id, student))
+  claim identical(state, State { ..old state, allowances: state.allowances })
+
   (found, earlier) = (state.assignment(id), state.allowance(id, student))
   var later = Allowance { ..earlier, extension }
   if found.deadline_for(later) != found.deadline_for(earlier) { later.is_closed = false }

@@ -66,7 +66,7 @@ pub spec fn State.is_over_for(self, id: AssignmentId, student: Text, now: Moment
 }
 
 // Results only reach a student whose time is over. No release is taken back.
-spec fn State.releases_are_safe(self, before: State, now: Moment) -> Bool {
+pub spec fn State.releases_are_safe(self, before: State, now: Moment) -> Bool {
   every id: AssignmentId {
     every student: Text {
       if before.has_released_to(id, student) {
@@ -79,7 +79,7 @@ spec fn State.releases_are_safe(self, before: State, now: Moment) -> Bool {
 }
 
 // Only moving a student's own deadline gives them more time once theirs has ended.
-spec fn State.endings_last(self, before: State) -> Bool {
+pub spec fn State.endings_last(self, before: State) -> Bool {
   every id: AssignmentId {
     every student: Text {
       if before.has_ended_for(id, student)
