@@ -139,6 +139,7 @@ def rush():
     assert not effects["pending"] and len(effects["changed"]) == STUDENTS // 2
     timed("correct every test, with everything graded", lambda: replace_suite(3, "third"))
     submit_in_the_last_moment(prof, tokens)
+    extend_everyone(prof, tokens)
     end_everyones_wait(prof, tokens)
 
 
@@ -167,6 +168,29 @@ def submit_in_the_last_moment(prof, tokens):
     in_time = [status for status, at in zip(statuses, sent) if at < deadline - 0.02]
     assert statuses[-1] == 200 and set(in_time) == {201}, (in_time.count(201), len(in_time))
     print(f"{'':12}{len(in_time)} submitted in the last 0.2 s, behind a correction")
+
+
+def extend_everyone(prof, tokens):
+    """Every student has an extension that runs out, and then one that holds back their results."""
+
+    def extend(deadline):
+        paths = [f"{HOMEWORK}/extensions/s{number}" for number in range(STUDENTS)]
+        together(lambda path: call(prof, "PUT", path, {"deadline": deadline}), paths)
+
+    def send(what, method, path, body=None):
+        return timed(what, lambda: fresh_call(prof, method, HOMEWORK + path, body))
+
+    fresh_call(prof, "PUT", HOMEWORK + "/deadline", {"deadline": "2020-01-01T00:00:00Z"})
+    timed("give everyone an extension", lambda: extend("2020-01-02T00:00:00Z"))
+    assert len(send("list extensions", "GET", "/extensions")["extensions"]) == STUDENTS
+    send("list marks, which ends everyone's time", "GET", "/marks")
+    send("move the deadline past every extension", "PUT", "/deadline", {"deadline": "2020-01-03T00:00:00Z"})
+
+    extend("2100-01-01T00:00:00Z")
+    assert len(send("hold everyone back", "POST", "/release", {"hold_back": True})["held_back"]) == STUDENTS
+    together(lambda token: call(token, "POST", HOMEWORK + "/submissions", {"source": ""}), tokens)
+    extend("2020-01-04T00:00:00Z")
+    assert send("release to everyone", "POST", "/release")["held_back"] == []
 
 
 def end_everyones_wait(prof, tokens):
