@@ -65,31 +65,46 @@ and `A` is `C/assignments/:assignment`.
 | Anyone | `GET /healthz` | Says whether it's up |
 | Signed in | `POST /logout`, `GET /courses` | Ends the session, or lists your courses |
 | Admin | `POST /courses` | Opens a course: `{name, title, instructor}` |
-| In the course | `GET C/assignments`, `GET A` | Deadlines, groups and the names of visible tests |
+| In the course | `GET C/assignments`, `GET A` | Deadlines, groups and the names of visible tests. A student also gets `my_deadline` |
 | Student | `POST A/submissions` | Submits `{source}` |
 | That student, or an instructor | `GET A/submissions/:student` | Lists their submissions |
-| | `GET A/submissions/:student/:number` | Results. Hidden ones and the `mark` are for instructors until release |
+| | `GET A/submissions/:student/:number` | Results. Hidden ones and the `mark` are for instructors until they're released to that student |
 | | `GET A/submissions/:student/:number/source` | What was sent |
 | Instructor | `GET C/people`, `PUT` or `DELETE C/people/:name` | The roster. `role` is `student` or `instructor` |
 | | `GET` or `POST C/runners`, `DELETE C/runners/:id` | Runners' keys: `{label, password}`. The password can be left out just after logging in |
 | | `POST C/assignments` | Sets an assignment, as above |
-| | `PUT A/deadline` | Moves the `{deadline}` |
+| | `PUT A/deadline` | Moves the `{deadline}`, and changes no extension |
+| | `PUT` or `DELETE A/extensions/:student` | Gives one student a later `{deadline}`, or withdraws it |
+| | `GET A/extensions` | Each `student` and their `deadline`, past ones included |
 | | `PUT A/tests/:test` | Fixes one test's `{script}` |
 | | `GET` or `PUT A/groups` | The whole suite, `{revision, groups}`. Edit the groups and put it back. It's refused if the revision has moved on |
 | | `GET A/corrections`, `GET A/corrections/:revision` | Whose marks `changed`, and who is still `pending` |
-| | `GET A/marks` | Every mark, which is null until it's known, and whether they're `final` |
+| | `GET A/marks` | Every mark, which is null until it's known, and whether it's `final` and `released`. Also whether the whole list is `final` |
 | | `GET A/breakdowns` | The work that runners have broken down on |
-| | `POST A/release` | Shows students their hidden results and marks |
+| | `POST A/release` | Shows students their hidden results and marks. It may take `{"hold_back": true}`, and says who is `held_back` |
 | Runner | `POST /jobs` | Claims a job, `{id, expires_at}`. 204 means to ask again later |
 | | `GET /jobs/:id` | Its `source`, and its `tests`, each with a `name`, `version` and `script` |
 | | `POST /jobs/:id/renew` | Keeps it for five more minutes, up to an hour in all |
 | | `POST /jobs/:id/report` | Ends it: `{"results": {name: {verdict, output}}}` |
 
 A submission arrives when the service has the whole of its request, and that's its `sent_at`. One
-that arrives after the deadline gets 409 `closed`. One that arrives in time may have to wait its
-turn to be saved, and is accepted if that comes up to ten seconds after the deadline. Past that, it
-gets 409 `closed` too. So until more than ten seconds after the deadline, the marks aren't `final`,
-and release gets 409 `still_open`.
+that arrives after the student's own deadline gets 409 `closed`. One that arrives in time may have
+to wait its turn to be saved, and is accepted if that comes up to ten seconds after that deadline.
+Past that, their time is over, and it gets 409 `closed` too. Until then, their mark isn't `final`.
+The whole list is `final` once every mark is, and the assignment's own ten seconds have passed.
+
+A student's own deadline is the later of the assignment's and their extension. An extension can be
+given after the deadline, which undoes `final` for that student alone. It gets 409 `not_later`
+unless it's later than the assignment's deadline. Once results are released to the student, giving
+or withdrawing one gets 409 `released`.
+
+A release gets 409 `still_open` until the assignment's ten seconds have passed and every student's
+time is over. With `hold_back`, it only waits for the first of those, and leaves out the students
+whose time isn't over. They see `released` as false, and can go on submitting. They stay held back
+until you release again once their time is over.
+
+**Classmates could pass released results to a held-back student,** including what the hidden tests
+printed, and the service can't stop that. If it matters, wait and release to everyone at once.
 
 The service has a request once it has read it. In a rush on four cores that mostly took about a
 millisecond, and up to 70 ms while it was reading megabytes of others. It can only hold so many
@@ -128,13 +143,17 @@ starts with exactly the tests that are due: those with no current result whose p
 where a visible test only waits for visible ones. Only tested: that a runner is then sent the right
 source and scripts, and that a later report leaves a saved output alone.
 
-**3. Hidden tests.** Proved: before release, a student gets the same replies and refusals about
-submissions whatever the hidden results and outputs, the marks, the queue and other students' work
-are. That includes `progress` and which groups are listed. Starting, renewing, reporting or timing
-out a hidden job changes none of those replies, no visible task and nobody's place in line for
-one\*. Nor does hidden work decide whose visible tests go next\*. Only tested, by playing the same
-random term in two courses: that this adds up over many steps and corrections, and that the other
-routes tell students nothing. Not hidden: how long feedback takes, and that a correction was made.
+**3. Hidden tests.** Proved: no route releases results to a student whose time isn't over, takes a
+release back, or saves a submission of theirs after it. A release reaches every student whose time
+is over, and gets `still_open` just as described above. Until results are released to them, a
+student gets the same replies and refusals about submissions whatever the hidden results and
+outputs, the marks, the queue and other students' work are. That includes `progress` and which
+groups are listed. Starting, renewing, reporting or timing out a hidden job changes none of those
+replies, no visible task and nobody's place in line for one\*. Nor does hidden work decide whose
+visible tests go next\*. Only tested, by playing the same random term in two courses: that this adds
+up over many steps and corrections, and that the other routes tell students nothing. The names in
+`held_back` are only tested too, as is that nothing but a release ends holding back. Not hidden: how
+long feedback takes, and that a correction was made.
 
 **4. Corrections.** Proved: a suite has the groups, points, prerequisites and tests that were sent,
 and no two tests share a name\*. On every route, a test gets a new version exactly when it's new,
@@ -155,22 +174,29 @@ at one moment.
 **6. Submissions.** Proved: no route removes a submission, changes its source or its time, or makes
 any but the last one count. A source is read back as it was sent. A student on the roster and their
 instructors can read their submissions, and no other account can. No route lets anyone but an
-instructor change an assignment, releases one early or takes a release back. Only tested: keeping
-courses apart on the other routes, and surviving crashes and disk faults.
+instructor change an assignment or an extension, releases one early or takes a release back. Only
+tested: keeping courses apart on the other routes, and surviving crashes and disk faults.
 
-**7. Deadlines.** Proved: a student's submission is accepted just if it arrived by the deadline, its
-turn comes within ten seconds of that, the assignment isn't closed or released and they have
-submissions left. Its arrival is saved as its `sent_at`, to the millisecond. No route saves one
-whose `sent_at` is late, or whose turn is. Only tested: that the time of arrival is read before any
-wait.
+**7. Deadlines.** Proved: a student's submission is accepted just if it arrived by their own
+deadline, its turn comes within ten seconds of that, the assignment isn't closed or released to them
+and they have submissions left. Its arrival is saved as its `sent_at`, to the millisecond. No route
+saves one whose `sent_at` is late, or whose turn is. Only tested: that the time of arrival is read
+before any wait.
 
 **8. A key's jobs.** Proved: no route gives a job to a key that already holds 16 which haven't
 expired, and a claim by such a key changes no task, line or pause.
 
-**9. Final marks.** Proved: marks are `final` just when all are known and the assignment is saved as
-closed or released. No route then adds a submission, or opens it again without moving its deadline,
-whatever the clock says. None closes or releases it until over ten seconds after the deadline. Only
-tested: that listing the marks then closes it.
+**9. Final marks.** Proved: a student's mark is `final` just when it's known and the assignment is
+saved as closed or released to them. No route then adds a submission of theirs, or opens it to them
+again without moving their own deadline, whatever the clock says. The list is `final` just when
+every mark is and the assignment itself is closed or released. No route closes or releases it until
+over ten seconds after its deadline, or closes an extension until over ten seconds after that. Only
+tested: that listing the marks then closes them, and that moving a deadline opens them again.
+
+**10. Extensions.** Proved: setting a student's extension changes nothing that's saved about anyone
+else. A student is shown the assignment's deadline, their own, and whether results are released to
+them. Only tested: the routes' refusals, the list of extensions, that moving the deadline changes
+none, that leaving the course ends them, and that no reply to another student shows one.
 
 Checked on every write, and not proved: only the admin opens a course, and only they or its
 instructors change its roster.
@@ -179,9 +205,11 @@ Except where they speak of every route or change, the proofs stop at the functio
 call. That a handler passes on the real caller and request, and sends what it gets back, is only
 tested. For that, src/term.tests plays random terms beside a plain model. It compares each job, and
 whose turn it was, and after each step the marks and one sheet. At the end it compares every sheet,
-and the lists of changed marks.
+and the lists of changed marks. src/extensions.tests does the same for deadlines, extensions and
+releases, with a clock that jumps both ways.
 
 `slow/rush.py tmp/main` plays a deadline rush at the limits, with 1,999 students, 500 tests and
 five submissions each, to two assignments. On four cores it took 1,500 submissions and 400 jobs a
 second, and used 1.3 GB. A correction took 0.4 s, or up to 1 s if it ended everyone's wait for
-feedback. Other writes wait for a correction, and one that needs over 2 s is refused.
+feedback. Other writes wait for a correction, and one that needs over 2 s is refused. With an
+extension for every student, listing the marks or releasing them took under 0.1 s.
