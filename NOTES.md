@@ -1,7 +1,12 @@
 # Notes
 
 ## Open questions
-None.
+- **Who should reset an account that's used in other people's courses?** Whoever makes a code can use
+  it, and an instructor can enroll any account. So a code for every student would let any instructor
+  read any course's work and hidden results, against rules 3, 6 and 10. For now those accounts get
+  no code (see Passwords). The cost is that a student with work in two courses, even a past one, can
+  only be helped by someone who instructs both. The admin could be trusted with those resets, or
+  each course could have to approve one.
 
 ## Rules that must always hold
 1. A runner's breakdown never counts as my failure.
@@ -18,6 +23,8 @@ None.
 9. Once my mark is called `final`, no further submission of mine is accepted, unless an instructor
    moves my own deadline before results are released to me.
 10. My extension changes nobody else's deadline, and no reply to another student shows it.
+11. A reset code changes only its own student's password, and at most once.
+12. Once my password is reset, neither my old password nor an earlier session gets into my account.
 
 ## Other rules
 Submissions
@@ -87,13 +94,25 @@ Corrections
 
 People
 - Anyone can make an account, and an instructor enrolls it by name, so they should check whose it
-  is. Accounts can't be renamed or deleted, and there's no route to change or reset a password.
+  is. Accounts can't be renamed or deleted, and a password can only be changed with a reset code.
 - An account's name can't be an email address, which is any name with an @ after its first
   character.
 - A course always has an instructor. When one is removed or made a student, their runner keys end.
 - The admin can't add an instructor to a course that's open, so if its only one forgets their
   password, nobody can run it again.
 - A removed student's work is kept, and shows again if they're put back.
+
+Passwords
+- An account has one code at a time, so a newer one from any course ends it. It also ends for good
+  when its student or its maker loses their role in its course. Giving either the role that they
+  already have, or changing their role in another course, doesn't end it.
+- A code no longer works at the very moment of its `expires_at`. That goes by the clock, so setting
+  the clock back revives one that has only expired.
+- An instructor gets 403 `used_elsewhere`, and no code, for the admin's account. They also get it if
+  there's a course that they don't instruct where the account is an instructor, has submitted work
+  (even if it has since been removed) or is their classmate. If that comes about after a code was
+  made, the code gets 403 `bad_code` for as long as it lasts.
+- A bad code is refused before the password is looked at.
 
 Limits
 - A course has up to 2,000 people and 1,000 runner keys.
