@@ -19,6 +19,7 @@ import ./jobs
 import ./mark_changes
 import ./marks
 import ./privacy
+import ./resets
 import ./runners
 import ./state { admin_role, database }
 import ./submissions
@@ -26,6 +27,7 @@ import ./submissions
 fn add_routes(edit router: http.Router<Text>) {
   accounts.add_routes(edit router)
   courses.add_routes(edit router)
+  resets.add_routes(edit router)
   assignments.add_routes(edit router)
   extensions.add_routes(edit router)
   submissions.add_routes(edit router)

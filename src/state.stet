@@ -117,6 +117,10 @@ pub data MarkChange { submission: Int, before: Mark, after: Mark }
 // `last_mark` is only kept to tell what a correction changed, and may be out of date.
 pub data Standing { latest: Int, last_mark: Mark? = none }
 
+// Lets a student choose a new password. `maker` is the account id of one of the course's
+// instructors. Only the code's hash is saved.
+pub data ResetCode { hash: [u8; 32], course: Text, maker: Text, expires_at: Moment }
+
 pub type State {
   pub courses: store.Table<Text, Course> = store.Table(),
 
@@ -153,6 +157,9 @@ pub type State {
 
   // When each runner that has reported a breakdown may claim again.
   pub paused_runners: store.Table<Text, Moment> = store.Table(),
+
+  // By the student's account id, so a newer code replaces the last.
+  pub reset_codes: store.Table<Text, ResetCode> = store.Table(),
 }
 
 pub State is store.Tables
@@ -248,6 +255,7 @@ pub State is saved_state.Stored {
       outputs: _,
       queue,
       paused_runners: _,
+      reset_codes,
     } = after
 
     by_admin = courses.all_changes(before.courses, (_, _, _) => tx.role >= admin_role)
@@ -389,6 +397,18 @@ pub State is saved_state.Stored {
 
     kept_within_limit = tx.keeps_rule("no key is given a job while it holds 16", within_limit)
     proved require kept_within_limit
+
+    from_instructors = reset_codes.all_changes(before.reset_codes, (student, _, later) => {
+      code = later else return true
+      code.maker == tx.user_id
+        and before.role(code.course, code.maker) == :instructor
+        and before.role(code.course, student) == :student
+        and code.expires_at == tx.now + 24h
+    })
+
+    kept_from_instructors =
+      tx.keeps_rule("a reset code comes from its student's instructor, for a day", from_instructors)
+    proved require kept_from_instructors
 
     // These are only proved, since testing them would mean reading rows that didn't change.
     if not tx.skips_proof {

@@ -269,3 +269,21 @@ test "a student who is held back can submit, and nobody is held back after their
   state.allow(Allowance { ..held, extension: none })
   expect not is_allowed("ann", from: state, make_edit: edited => edited.hand_in(2, deadline))
 }
+
+test "a reset code comes from its student's instructor, for a day" {
+  expires_at = Moment.epoch() + 24h
+  good = ResetCode { hash: [0; 32], course: "cs1", maker: "prof", expires_at }
+  expect is_allowed("prof", make_edit: state => state.reset_codes.put("ann", good))
+  expect not is_allowed("", make_edit: state => state.reset_codes.put("ann", good))
+  for other in ["prof", "stranger"] {
+    expect not is_allowed("prof", make_edit: state => state.reset_codes.put(other, good))
+  }
+
+  for bad in [
+    ResetCode { ..good, maker: "ann" },
+    ResetCode { ..good, course: "cs2" },
+    ResetCode { ..good, expires_at: expires_at + 1ms },
+  ] {
+    expect not is_allowed(bad.maker, make_edit: state => state.reset_codes.put("ann", bad))
+  }
+}
