@@ -1,14 +1,16 @@
 // Tests of the whole server: who may send each request, what gives a hidden result away, and what
 // survives a fault. The first two find each route by themselves.
+import json
 import tasks
 import server/access_test { Customer }
 import server/request_search
-import server/scenarios { Reply, TestClient, wait }
+import server/scenarios { anonymous, Reply, TestClient, wait }
 import ./scenes { claim_job, Class, hand_in, log_in, open_course, run_all, sign_up, with_server }
 
 with scenarios
 
-// A course that has been through grading, corrections, a breakdown, an extension and a release.
+// A course that has been through grading, corrections, a breakdown, an extension, a reset and a
+// release.
 fn set_up_course(name: Str) -> Customer {
   class = open_course(name)
   (student, runner) = (class.add("{name}-student"), class.add_runner("{name}-runner"))
@@ -20,6 +22,11 @@ fn set_up_course(name: Str) -> Customer {
   _ = hand_in(student, homework)
   longer = `{"deadline":"2027-03-02T10:00:00Z"}`
   expect class.instructor.put("{homework}/extensions/{student.name}", longer).status() == 200
+
+  forgetful = class.add("{name}-forgetful")
+  code = assistant.post("{class.path}/people/{forgetful.name}/reset", "").text_at("code")
+  reset = json.object().put("name", forgetful.name).put("code", code).put("password", "a new one")
+  expect anonymous().post("/reset", reset.finish()).status() == 204
 
   finished = class.assign("{name}-old")
   expect class.instructor.put("{finished}/deadline", `{"deadline":"2027-01-01T00:00:00Z"}`).status()

@@ -1,16 +1,23 @@
 // The codes that instructors hand to students who have forgotten their passwords.
 import error
 import json { Json }
+import sha256
 import server/auth
-import server/http { Request, Response, SignedIn }
+import server/http { Anyone, NoLimit, Request, Response, SignedIn }
+import server/members { Member, Members }
+import server/rules
+import server/saved_state { Tx }
 import server/verbs { Verbs }
 import ./access
-import ./state { database, ResetCode }
+import ./state { database, ResetCode, State }
 
 const lifetime = 24h
 
 pub fn add_routes(edit router: http.Router<Text>) {
   router.write("POST /courses/:course/people/:person/reset", make_code)
+
+  // It hashes a password, so it gets a longer time limit.
+  router.with(members.slow, group => group.write("POST /reset", reset))
 }
 
 data NewCode is Json { expires_at: Moment }
@@ -26,4 +33,35 @@ fn make_code(caller: SignedIn<Text>, request: Request, course: Str, person: Str)
     state.reset_codes.put(member.id, code)
     http.json_of(201, NewCode { expires_at: code.expires_at }).with_token("code", token)
   })
+}
+
+data Reset is Json { name: Text, code: Text, password: Text }
+
+// A code is too long to guess, and nothing is hashed without a good one, so this needs no limit.
+fn reset(_: Anyone<NoLimit>, request: Request, sent: Reset) -> Response {
+  _ = holder(database.state(), database.members(), sent.name, sent.code, Clock.now())
+  password = members.hash_password(sent.password, database)
+  database.write(request, rules.no_caller(), (state, tx) => {
+    use_code(edit state, edit tx, sent.name, sent.code, password)
+    http.empty(204)
+  })
+}
+
+// This checks the code again, since it may have been used or ended while the password was hashed.
+fn use_code(edit state: State, edit tx: Tx, name: Str, code: Str, password: members.PasswordHash) {
+  student = holder(state, tx.members, name, code, tx.now)
+  state.reset_codes.remove(student.id)
+  members.set_password(edit tx, student.id, password, members.allowed_by_app(), database)
+}
+
+// Returns the account with this name, if this is its code. Every refusal is the same.
+fn holder(state: State, all: Members, name: Str, code: Str, now: Moment) -> Member {
+  if all.by_name(name) is some(member)
+      and state.reset_codes.get(member.id) is some(saved)
+      and saved.hash == sha256.sha256(code)
+      and now < saved.expires_at {
+    return member
+  }
+
+  fail error.forbidden("That code doesn't work. Ask an instructor for a new one.", code: "bad_code")
 }

@@ -1,8 +1,9 @@
 import json
 import server/scenarios {
-  anonymous, checkpoint, count_files_containing, main_host, move_clock, Reply, TestClient,
+  anonymous, as_user, power_loss, start, checkpoint, count_files_containing, main_host, move_clock,
+  Reply, TestClient,
 }
-import ./scenes { Class, open_course, sign_up, with_server }
+import ./scenes { Class, hand_in, open_course, sign_up, with_server }
 
 with scenarios
 
@@ -87,5 +88,105 @@ test "a code is only shown in the reply that makes it" {
     repeat = ask(repeating, "ann")
     expect repeat.status() == 409 and not repeat.contains(code)
     expect count_files_containing(code) == 0 and not since.was_logged(code)
+  })
+}
+
+// ## Using it
+
+const newer = "a newer password"
+
+fn send_reset(name: Str, code: Str, password: Str = newer) -> Reply {
+  body = json.object().put("name", name).put("code", code).put("password", password)
+  anonymous().post("/reset", body.finish())
+}
+
+// The status, with the code if it's a refusal.
+fn outcome(reply: Reply) -> Text {
+  if reply.status() < 400 { return "{reply.status()}" }
+  "{reply.status()} {reply.text_at("error")}"
+}
+
+fn try_reset(name: Str, code: Str, password: Str = newer) -> Text {
+  outcome(send_reset(name, code, password))
+}
+
+fn restart() {
+  power_loss()
+  start([])
+}
+
+test "a reset ends the old password and sessions, and keeps the student's work" {
+  with_school(school => {
+    homework = school.class.assign()
+    first = hand_in(school.ann, homework)
+    longer = `{"deadline":"2027-03-02T10:00:00Z"}`
+    expect school.prof.put("{homework}/extensions/ann", longer).status() == 200
+    (own_deadline, marks) =
+      (school.ann.get(homework).text_at("my_deadline"), school.prof.get("{homework}/marks").body)
+
+    code = get_code(school.prof, "ann")
+    other_session = scenes.log_in("ann")
+    expect is_signed_in(school.ann) and is_signed_in(other_session)
+    expect try_reset("ann", code) == "204"
+    if each(false, true) { restart() }
+
+    expect not is_signed_in(school.ann) and not is_signed_in(other_session)
+    expect not logs_in("ann", "ann password")
+    ann = as_user("ann").with_login(try_log_in("ann", newer))
+    expect ann.get("{first}/source").contains("by ann")
+    expect ann.get(homework).text_at("my_deadline") == own_deadline
+    expect school.prof.get("{homework}/marks").body == marks
+    expect hand_in(ann, homework).ends_with("/ann/2")
+    expect is_signed_in(school.bob) and logs_in("bob", "bob password")
+  })
+}
+
+test "a code works once, for its own student, and a refusal changes nothing" {
+  with_school(school => {
+    (code, _) = (get_code(school.prof, "ann"), get_code(school.prof, "bob"))
+    refused = send_reset("bob", code)
+    expect outcome(refused) == "403 bad_code"
+    for name in ["tutor", "nobody", "", "ann\u{0}"] {
+      expect send_reset(name, code).body == refused.body
+    }
+
+    for wrong in ["", code[1..], "{code}0", "{code}\u{0}"] {
+      expect send_reset("ann", wrong).body == refused.body
+      expect send_reset("ann", wrong, "short").body == refused.body
+    }
+
+    expect try_reset("ann", code, "short") == "400 bad_password"
+    for client in [school.ann, school.bob] {
+      expect is_signed_in(client) and logs_in(client.name, "{client.name} password")
+    }
+
+    expect try_reset("ann", code) == "204"
+    expect send_reset("ann", code, "a third password").body == refused.body
+    expect logs_in("ann", newer)
+  })
+}
+
+test "a code survives a restart, and expires after 24 hours" {
+  with_school(school => {
+    set_clock("01T12:00:00")
+    (for_ann, for_bob) = (ask(school.prof, "ann"), ask(school.prof, "bob"))
+    for reply in [for_ann, for_bob] {
+      expect reply.json_at("expires_at") == json.encode(at("02T12:00:00"))
+    }
+
+    main_host().set_clock_speed(100)
+    restart()
+    set_clock(each("02T11:59:59", "02T11:59:59.999"))
+    expect try_reset("ann", for_ann.text_at("code")) == "204"
+    set_clock(each("02T12:00:00", "02T12:00:01"))
+    expect try_reset("bob", for_bob.text_at("code")) == "403 bad_code"
+  })
+}
+
+test "a newer code ends the last, but a refused request for one doesn't" {
+  with_school(school => {
+    (first, second) = (get_code(school.prof, "ann"), get_code(school.tutor, "ann"))
+    expect ask(school.bob, "ann").status() == 403
+    expect try_reset("ann", first) == "403 bad_code" and try_reset("ann", second) == "204"
   })
 }
