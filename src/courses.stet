@@ -6,6 +6,7 @@ import server/saved_state { Tx }
 import server/verbs { Verbs }
 import ./access
 import ./extensions
+import ./resets
 import ./runners
 import ./state { Course, database, Name, Person, Role, State, Title }
 
@@ -80,6 +81,7 @@ fn enroll(
     }
 
     if wanted.role != :student { extensions.end_all(edit state, viewer.course, member.id) }
+    if role != wanted.role { resets.end_codes(edit state, viewer.course, member.id) }
     state.people.put((viewer.course, member.id), Person { name: member.name, role: wanted.role })
     http.json_of(200, PersonReply { name: member.name, role: wanted.role })
   })
@@ -95,6 +97,7 @@ fn remove(caller: SignedIn<Text>, request: Request, course: Str, person: Str) ->
     }
 
     extensions.end_all(edit state, viewer.course, member.id)
+    resets.end_codes(edit state, viewer.course, member.id)
     state.people.remove((viewer.course, member.id))
     http.empty(204)
   })

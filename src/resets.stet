@@ -35,6 +35,13 @@ fn make_code(caller: SignedIn<Text>, request: Request, course: Str, person: Str)
   })
 }
 
+// For someone who loses their role in the course. It ends their own code, or those that they made.
+pub fn end_codes(edit state: State, course: Str, account: Str) {
+  for student in state.reset_codes.all_with_key(it => it.person, (course, account)).keys() {
+    state.reset_codes.remove(student)
+  }
+}
+
 data Reset is Json { name: Text, code: Text, password: Text }
 
 // A code is too long to guess, and nothing is hashed without a good one, so this needs no limit.

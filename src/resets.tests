@@ -190,3 +190,46 @@ test "a newer code ends the last, but a refused request for one doesn't" {
     expect try_reset("ann", first) == "403 bad_code" and try_reset("ann", second) == "204"
   })
 }
+
+// ## Changes to the roster
+
+// Removes them if the role is "none".
+fn set_role(class: Class, name: Str, role: Str) {
+  path = "{class.path}/people/{name}"
+  if role == "none" {
+    expect class.instructor.delete(path).status() == 204
+  } else {
+    expect class.instructor.put(path, json.object().put("role", role).finish()).status() == 200
+  }
+}
+
+test "a code ends for good when its student or its maker loses their role" {
+  with_school(school => {
+    _ = school.class.add("cy")
+    (for_ann, for_bob) = (get_code(school.prof, "ann"), get_code(school.tutor, "bob"))
+    for_cy = get_code(school.prof, "cy")
+    for role in [each("none", "instructor"), "student"] { set_role(school.class, "ann", role) }
+    for role in [each("student", "none"), "instructor"] { set_role(school.class, "tutor", role) }
+
+    expect try_reset("ann", for_ann) == "403 bad_code" and logs_in("ann", "ann password")
+    expect try_reset("bob", for_bob) == "403 bad_code" and logs_in("bob", "bob password")
+    expect try_reset("cy", for_cy) == "204"
+  })
+}
+
+test "a code outlasts being given the same role, a refused removal and changes in another course" {
+  with_school(school => {
+    code = get_code(school.prof, "ann")
+    set_role(school.class, "ann", "student")
+    set_role(school.class, "cs1-prof", "instructor")
+    set_role(school.class, "tutor", "none")
+    expect school.prof.delete("/courses/cs1/people/cs1-prof").status() == 409
+
+    other = open_course("cs2")
+    for name in ["ann", "cs1-prof"] {
+      for role in ["student", "instructor", "none"] { set_role(other, name, role) }
+    }
+
+    expect try_reset("ann", code) == "204"
+  })
+}

@@ -121,6 +121,16 @@ pub data Standing { latest: Int, last_mark: Mark? = none }
 // instructors. Only the code's hash is saved.
 pub data ResetCode { hash: [u8; 32], course: Text, maker: Text, expires_at: Moment }
 
+// By course and account id, for both its student and its maker.
+pub data ResetCodeIndexes { person: store.Index<(Text, Text)> }
+
+pub ResetCodeIndexes is store.Indexes<Text, ResetCode> {
+  fn add_keys(edit self, student: Text, code: ResetCode) {
+    @person.add((code.course, student))
+    @person.add((code.course, code.maker))
+  }
+}
+
 pub type State {
   pub courses: store.Table<Text, Course> = store.Table(),
 
@@ -159,7 +169,7 @@ pub type State {
   pub paused_runners: store.Table<Text, Moment> = store.Table(),
 
   // By the student's account id, so a newer code replaces the last.
-  pub reset_codes: store.Table<Text, ResetCode> = store.Table(),
+  pub reset_codes: store.Table<Text, ResetCode, store.InMemory, ResetCodeIndexes> = store.Table(),
 }
 
 pub State is store.Tables
