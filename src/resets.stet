@@ -2,6 +2,7 @@
 import error
 import json { Json }
 import sha256
+import unicode
 import server/auth
 import server/http { Anyone, NoLimit, Request, Response, SignedIn }
 import server/members { Member, Members }
@@ -42,16 +43,32 @@ pub fn end_codes(edit state: State, course: Str, account: Str) {
   }
 }
 
-data Reset is Json { name: Text, code: Text, password: Text }
+// The password is read later, so that one which is missing or isn't text gets `bad_password` too.
+data Reset is Json { name: Text, code: Text, password: json.RawJson? }
 
 // A code is too long to guess, and nothing is hashed without a good one, so this needs no limit.
 fn reset(_: Anyone<NoLimit>, request: Request, sent: Reset) -> Response {
-  _ = holder(database.state(), database.members(), sent.name, sent.code, Clock.now())
-  password = members.hash_password(sent.password, database)
+  student = holder(database.state(), database.members(), sent.name, sent.code, Clock.now())
+  password = hash_new_password(sent.password, student.name)
   database.write(request, rules.no_caller(), (state, tx) => {
     use_code(edit state, edit tx, sent.name, sent.code, password)
     http.empty(204)
   })
+}
+
+// This refuses what signing up does, in the same words. `hash_password` has the rest of those
+// rules.
+fn hash_new_password(sent: json.RawJson?, name: Str) -> members.PasswordHash {
+  password = json.try_decode<Text>(sent?.text() else "null")
+    else fail error.bad_request("the password is missing", code: "bad_password")
+  if unicode.name_key(password) == unicode.name_key(name) {
+    fail error.bad_request(
+      "the password can't be the name that you sign in with",
+      code: "bad_password",
+    )
+  }
+
+  members.hash_password(password, database)
 }
 
 // This checks the code again, since it may have been used or ended while the password was hashed.

@@ -166,6 +166,41 @@ test "a code works once, for its own student, and a refusal changes nothing" {
   })
 }
 
+test "a password is refused just as signing up refuses it, and the code still works" {
+  with_school(school => {
+    name = "Zoë-Straße"
+    not_text = ["null", "123456789", `["a long password"]`]
+    texts: List<Text> = [
+      "",
+      "short",
+      "password1",
+      "a".repeat(4_097),
+      "é".repeat(2_049),
+      name,
+      " zoë-STRASSE ",
+      "Zoe\u{308}-Straße",
+    ]
+    fields = not_text.map(value => ",\"password\":{value}")
+      + texts.map(text => ",\"password\":{json.quote(text)}")
+      + [""]
+    refusals = fields.map(field => anonymous().post("/join", "\{\"name\":\"{name}\"{field}}"))
+
+    odd = "with\u{0} a NUL, \"quotes\" and e\u{301} "
+    account = json.object().put("name", name).put("password", odd).finish()
+    expect anonymous().post("/join", account).status() == 200
+    set_role(school.class, name.percent_encode(), "student")
+    code = get_code(school.prof, name)
+    for index, field in fields {
+      refused = anonymous().post("/reset", "\{\"name\":\"{name}\",\"code\":\"{code}\"{field}}")
+      expect outcome(refused) == "400 bad_password" and refused.body == refusals[index].body
+    }
+
+    // A name is found whatever its case, as it is for logging in.
+    expect try_reset("ZOË-Straße", code, "{odd}2") == "204"
+    expect logs_in(name, "{odd}2") and not logs_in(name, odd)
+  })
+}
+
 test "a code survives a restart, and expires after 24 hours" {
   with_school(school => {
     set_clock("01T12:00:00")
