@@ -10,7 +10,7 @@ import server/rules
 import server/saved_state { Tx }
 import server/verbs { Verbs }
 import ./access
-import ./state { database, ResetCode, State }
+import ./state { admin_role, database, ResetCode, State }
 
 const lifetime = 24h
 
@@ -28,12 +28,33 @@ fn make_code(caller: SignedIn<Text>, request: Request, course: Str, person: Str)
     _ = access.instructor(state, tx.user_id, course)
     member = error.found(tx.members.by_name(person))
     if state.role(course, member.id) != :student { fail error.not_found() }
+    if is_used_elsewhere(state, member, tx.user_id) {
+      fail error.forbidden(
+        "That account is used outside your courses, so you can't reset it.",
+        code: "used_elsewhere",
+      )
+    }
 
     token = auth.new_token()
     code = ResetCode { hash: token.hash, course, maker: tx.user_id, expires_at: tx.now + lifetime }
     state.reset_codes.put(member.id, code)
     http.json_of(201, NewCode { expires_at: code.expires_at }).with_token("code", token)
   })
+}
+
+// An instructor can enroll anyone, and can use a code themselves. So they mustn't have one for an
+// account that can see what they can't: another course's work, its hidden results, or a classmate's
+// extension. Every classmate counts, or the refusal would show who has one.
+fn is_used_elsewhere(state: State, member: Member, maker: Str) -> Bool {
+  seats = state.people.all_with_key(it => it.account, member.id).to_list()
+  work = state.standings.all_with_key(it => it.student, member.id).keys()
+  member.role >= admin_role
+    or work.any(((assignment, _)) => state.role(assignment.course, maker) != :instructor)
+    or seats.any((((course, _), person)) => match state.role(course, maker) {
+      some(:instructor) => false
+      some(:student) => true
+      none => person.role == :instructor
+    })
 }
 
 // For someone who loses their role in the course. It ends their own code, or those that they made.
@@ -83,7 +104,8 @@ fn holder(state: State, all: Members, name: Str, code: Str, now: Moment) -> Memb
   if all.by_name(name) is some(member)
       and state.reset_codes.get(member.id) is some(saved)
       and saved.hash == sha256.sha256(code)
-      and now < saved.expires_at {
+      and now < saved.expires_at
+      and not is_used_elsewhere(state, member, saved.maker) {
     return member
   }
 

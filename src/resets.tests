@@ -268,3 +268,52 @@ test "a code outlasts being given the same role, a refused removal and changes i
     expect try_reset("ann", code) == "204"
   })
 }
+
+// ## Accounts that are used in other courses
+
+test "enrolling the admin or another course's instructor doesn't hand over their account" {
+  with_school(school => {
+    _ = open_course("cs2")
+    for name in ["root", "cs2-prof"] {
+      set_role(school.class, name, "student")
+      expect outcome(ask(school.prof, name)) == "403 used_elsewhere"
+    }
+  })
+}
+
+test "a code never opens another course to its maker, even if it was made first" {
+  with_school(school => {
+    other = open_course("cs2")
+    homework = other.assign()
+    set_role(other, "ann", "student")
+    code = get_code(school.prof, "ann")
+    match each("submits", "submits and leaves", "teaches", "is a classmate") {
+      "teaches" => set_role(other, "ann", "instructor")
+      "is a classmate" => set_role(other, "cs1-prof", "student")
+      "submits" => _ = hand_in(school.ann, homework)
+      else => {
+        _ = hand_in(school.ann, homework)
+        set_role(other, "ann", "none")
+      }
+    }
+
+    expect outcome(ask(school.prof, "ann")) == "403 used_elsewhere"
+    expect try_reset("ann", code) == "403 bad_code"
+    expect is_signed_in(school.ann) and logs_in("ann", "ann password")
+
+    // There's nothing to keep from someone who instructs both.
+    set_role(other, "tutor", "instructor")
+    expect try_reset("ann", get_code(school.tutor, "ann")) == "204"
+  })
+}
+
+test "a student with no work in another course gets a code, and a newer one from there ends it" {
+  with_school(school => {
+    other = open_course("cs2")
+    set_role(other, "ann", "student")
+    (first, second) = (get_code(school.prof, "ann"), get_code(other.instructor, "ann", "cs2"))
+    expect try_reset("ann", first) == "403 bad_code"
+    set_role(school.class, "ann", "none")
+    expect try_reset("ann", second) == "204"
+  })
+}

@@ -117,6 +117,12 @@ pub data MarkChange { submission: Int, before: Mark, after: Mark }
 // `last_mark` is only kept to tell what a correction changed, and may be out of date.
 pub data Standing { latest: Int, last_mark: Mark? = none }
 
+pub data StandingIndexes { student: store.Index<Text> }
+
+pub StandingIndexes is store.Indexes<(AssignmentId, Text), Standing> {
+  fn add_keys(edit self, key: (AssignmentId, Text), _standing: Standing) { @student.add(key.1) }
+}
+
 // Lets a student choose a new password. `maker` is the account id of one of the course's
 // instructors. Only the code's hash is saved.
 pub data ResetCode { hash: [u8; 32], course: Text, maker: Text, expires_at: Moment }
@@ -153,7 +159,8 @@ pub type State {
   pub mark_changes: store.Table<(AssignmentId, Int, Text), MarkChange> = store.Table(),
 
   // By assignment and student.
-  pub standings: store.Table<(AssignmentId, Text), Standing> = store.Table(),
+  pub standings: store.Table<(AssignmentId, Text), Standing, store.InMemory, StandingIndexes> =
+    store.Table(),
   pub submissions: store.Table<SubmissionId, Submission> = store.Table(),
   pub sources: store.Table<SubmissionId, Text, store.OnDisk> = store.Table(),
 
