@@ -1,4 +1,5 @@
 import json
+import tasks
 import server/scenarios {
   anonymous, as_user, power_loss, start, checkpoint, count_files_containing, main_host, move_clock,
   Reply, TestClient,
@@ -315,5 +316,70 @@ test "a student with no work in another course gets a code, and a newer one from
     expect try_reset("ann", first) == "403 bad_code"
     set_role(school.class, "ann", "none")
     expect try_reset("ann", second) == "204"
+  })
+}
+
+// ## Races and faults
+
+test "of two resets at once with one code, just one sets the password" {
+  with_school(school => {
+    (code, rival) = (get_code(school.prof, "ann"), "a rival password")
+    (first, second) = simulate(
+      only: [],
+      () => tasks.all(() => try_reset("ann", code), () => try_reset("ann", code, rival)),
+    )
+
+    expect [first, second].sorted() == ["204", "403 bad_code"]
+    for _ in 0..2 {
+      expect logs_in("ann", newer) == (first == "204")
+        and logs_in("ann", rival) == (second == "204")
+      expect not logs_in("ann", "ann password")
+      restart()
+    }
+  })
+}
+
+test "a login with the old password that races a reset gets no session that lasts" {
+  with_school(school => {
+    code = get_code(school.prof, "ann")
+    (used, login) = simulate(
+      only: [],
+      () => tasks.all(() => try_reset("ann", code), () => try_log_in("ann", "ann password")),
+    )
+
+    expect used == "204" and login.status() is 200 | 401
+    if login.status() == 200 { expect not is_signed_in(as_user("ann").with_login(login)) }
+  })
+}
+
+test "a code that's made as its maker is removed doesn't outlast them" {
+  with_school(school => {
+    (made, _) = simulate(
+      only: [],
+      () => tasks.all(
+        () => ask(school.tutor, "ann"),
+        () => set_role(school.class, "tutor", "none"),
+      ),
+    )
+
+    set_role(school.class, "tutor", "instructor")
+    expect made.status() is 201 | 404
+    if made.status() == 201 {
+      expect try_reset("ann", made.text_at("code")) == "403 bad_code"
+    }
+  })
+}
+
+test "whatever fails, a code is spent just if the password changes and the sessions end" {
+  set_time_limit(5m)
+  with_school(school => {
+    code = get_code(school.prof, "ann")
+    reply = simulate(() => send_reset("ann", code))
+    is_reset = logs_in("ann", newer)
+    if reply.end is :status(204) { expect is_reset }
+
+    expect logs_in("ann", "ann password") != is_reset and is_signed_in(school.ann) != is_reset
+    expect try_reset("ann", code, "a third password")
+      == if is_reset { "403 bad_code" } else { "204" }
   })
 }
