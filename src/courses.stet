@@ -28,7 +28,7 @@ fn create(caller: Staff<Text>, request: Request, new: NewCourse) -> Response {
     if state.courses.has(new.name) { fail error.conflict("That name is in use.", code: "taken") }
     member = error.check_field("instructor", tx.members.by_name(new.instructor), "has no account")
     state.courses.insert(new.name, Course { title: new.title })
-    state.people.put((new.name, member.id), Person { name: member.name, role: :instructor })
+    state.people.insert((new.name, member.id), Person { name: member.name, role: :instructor })
     Created(new).respond()
   })
 }

@@ -24,6 +24,9 @@ import ./runners
 import ./state { admin_role, database }
 import ./submissions
 
+// Nothing sets a password without spending a code.
+claim never uses members.set_password except [resets.use_code]
+
 fn add_routes(edit router: http.Router<Text>) {
   accounts.add_routes(edit router)
   courses.add_routes(edit router)

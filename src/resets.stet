@@ -10,7 +10,7 @@ import server/rules
 import server/saved_state { Tx }
 import server/verbs { Verbs }
 import ./access
-import ./state { admin_role, database, ResetCode, State }
+import ./state { admin_role, database, ResetCode, State, SubmissionId }
 
 const lifetime = 24h
 
@@ -46,6 +46,23 @@ fn make_code(caller: SignedIn<Text>, request: Request, course: Str, person: Str)
 // account that can see what they can't: another course's work, its hidden results, or a classmate's
 // extension. Every classmate counts, or the refusal would show who has one.
 fn is_used_elsewhere(state: State, member: Member, maker: Str) -> Bool {
+  // Otherwise, the maker can already read any work that the account can, and isn't its classmate.
+  claim if not result and state.is_numbered() {
+    every id: SubmissionId {
+      if state.submissions.row(id) is not none and id.student == member.id {
+        state.role(id.assignment.course, maker) == :instructor
+      }
+    }
+  }
+
+  claim if not result {
+    member.role < admin_role and every course: Text {
+      if state.role(course, member.id) is some(role) and state.role(course, maker) != :instructor {
+        role == :student and state.role(course, maker) is none
+      }
+    }
+  }
+
   seats = state.people.all_with_key(it => it.account, member.id).to_list()
   work = state.standings.all_with_key(it => it.student, member.id).keys()
   member.role >= admin_role
@@ -59,7 +76,19 @@ fn is_used_elsewhere(state: State, member: Member, maker: Str) -> Bool {
 
 // For someone who loses their role in the course. It ends their own code, or those that they made.
 pub fn end_codes(edit state: State, course: Str, account: Str) {
-  for student in state.reset_codes.all_with_key(it => it.person, (course, account)).keys() {
+  claim every student: Text {
+    earlier = (old state).reset_codes.row(student)
+    is_theirs = earlier?.course == course and (student == account or earlier?.maker == account)
+    state.reset_codes.row(student) == if is_theirs { none } else { earlier }
+  }
+
+  students = state.reset_codes.all_with_key(it => it.person, (course, account)).keys()
+  for done, student in students {
+    invariant every key: Text {
+      state.reset_codes.row(key)
+        == if students[..done].has(key) { none } else { (old state).reset_codes.row(key) }
+    }
+
     state.reset_codes.remove(student)
   }
 }
@@ -94,6 +123,21 @@ fn hash_new_password(sent: json.RawJson?, name: Str) -> members.PasswordHash {
 
 // This checks the code again, since it may have been used or ended while the password was hashed.
 fn use_code(edit state: State, edit tx: Tx, name: Str, code: Str, password: members.PasswordHash) {
+  // A password is only set with its own account's code, in time, and that code is then gone.
+  claim before members.set_password(_, id, _, _, _) {
+    (old state).reset_codes.row(id) is some(saved)
+      and saved.hash == sha256.sha256_of(code.bytes)
+      and (old tx).now < saved.expires_at
+  }
+
+  claim members.set_password.calls.size <= 1
+  claim if succeeds {
+    any members.set_password(_, id, _, _, _) returned _ {
+      state.reset_codes.row(id) is none
+        and state.reset_codes.differs_only_at(old state.reset_codes, id)
+    }
+  }
+
   student = holder(state, tx.members, name, code, tx.now)
   state.reset_codes.remove(student.id)
   members.set_password(edit tx, student.id, password, members.allowed_by_app(), database)

@@ -437,6 +437,7 @@ pub State is saved_state.Stored {
       proved require if before.is_numbered() { after.is_numbered() }
       proved require if before.is_numbered() and is_queued(before) { is_queued(after) }
       proved require if before.queue.is_lined_up() { after.queue.is_lined_up() }
+      proved require if before.codes_have_their_roles() { after.codes_have_their_roles() }
     }
   }
 }

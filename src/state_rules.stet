@@ -90,9 +90,20 @@ pub spec fn State.endings_last(self, before: State) -> Bool {
   }
 }
 
+// No reset code is left once its student or its maker has lost their role.
+spec fn State.codes_have_their_roles(self) -> Bool {
+  every student: Text {
+    if @reset_codes.row(student) is some(code) {
+      @people.row((code.course, student))?.role == :student
+        and @people.row((code.course, code.maker))?.role == :instructor
+    }
+  }
+}
+
 pub proof fn new_state_is_valid() {
   claim State {}.has_unique_test_names()
     and State {}.is_numbered()
     and is_queued(State {})
     and State {}.queue.is_lined_up()
+    and State {}.codes_have_their_roles()
 }
