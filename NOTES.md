@@ -112,7 +112,8 @@ Passwords
   there's a course that they don't instruct where the account is an instructor, has submitted work
   (even if it has since been removed) or is their classmate. If that comes about after a code was
   made, the code gets 403 `bad_code` for as long as it lasts.
-- A bad code is refused before the password is looked at.
+- A bad code is refused before the password is looked at. A student may choose the password that
+  they had, and their earlier sessions still end.
 
 Limits
 - A course has up to 2,000 people and 1,000 runner keys.

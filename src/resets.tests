@@ -142,6 +142,16 @@ test "a reset ends the old password and sessions, and keeps the student's work" 
   })
 }
 
+test "a reset ends earlier sessions even if the password is the same, and a stale one can't stop it" {
+  with_school(school => {
+    expect try_reset("ann", get_code(school.prof, "ann"), "ann password") == "204"
+    expect not is_signed_in(school.ann) and logs_in("ann", "ann password")
+
+    body = json.object().put("name", "ann").put("code", get_code(school.prof, "ann"))
+    expect school.ann.post("/reset", body.put("password", newer).finish()).status() == 204
+  })
+}
+
 test "a code works once, for its own student, and a refusal changes nothing" {
   with_school(school => {
     (code, _) = (get_code(school.prof, "ann"), get_code(school.prof, "bob"))
