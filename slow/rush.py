@@ -141,6 +141,7 @@ def rush():
     submit_in_the_last_moment(prof, tokens)
     extend_everyone(prof, tokens)
     end_everyones_wait(prof, tokens)
+    reset_everyone(prof, tokens)
 
 
 def submit_in_the_last_moment(prof, tokens):
@@ -227,6 +228,30 @@ def end_everyones_wait(prof, tokens):
     timed("hide the tests that everyone waits for", lambda: fresh_call(prof, "PUT", path + "/groups", correction))
     assert fresh_call(tokens[0], "GET", path + "/submissions/s0/1")["progress"] == "done"
     assert fresh_call(prof, "GET", path + "/submissions/s0/1")["progress"] == "replaced"
+
+
+def reset_everyone(prof, tokens):
+    """Every student has a code that ends with its maker's role, and then one that they use."""
+    names = [f"s{number}" for number in range(STUDENTS)]
+    newer = "".join(str(number) for number in range(2000))[:4096]
+
+    def get_codes(instructor, students):
+        paths = [f"{COURSE}/people/{name}/reset" for name in students]
+        return together(lambda path: call(instructor, "POST", path)["code"], paths)
+
+    def use(codes, students, status):
+        bodies = [{"name": name, "code": code, "password": newer} for name, code in zip(students, codes)]
+        together(lambda body: call(None, "POST", "/reset", body, status=status), bodies)
+
+    fresh_call(prof, "PUT", COURSE + "/people/s0", {"role": "instructor"})
+    ended = timed("get a code for everyone", lambda: get_codes(tokens[0], names[1:]))
+    timed("demote their maker", lambda: fresh_call(prof, "PUT", COURSE + "/people/s0", {"role": "student"}))
+    use(ended, names[1:], 403)
+
+    codes = get_codes(prof, names)
+    timed("reset every password", lambda: use(codes, names, 204))
+    together(lambda token: call(token, "GET", "/courses", status=401), tokens)
+    fresh_call(None, "POST", "/login", {"name": "s0", "password": newer})
 
 
 with tempfile.TemporaryDirectory() as folder, open(folder + "/log", "w") as log:
