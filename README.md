@@ -12,8 +12,8 @@ The service never runs any code. A submission and a test's script are text that 
     ADMIN_NAME=root ADMIN_PASSWORD='a long password' tmp/main
 
 It listens on `HOST` (127.0.0.1) and `PORT` (8080), and keeps its data in the folder `DATA` (data).
-The admin only opens courses. Give each course a second instructor, since a lost password can't be
-reset. This takes one submission from start to finish:
+The admin only opens courses. Give each course a second instructor, since only a student's password
+can be reset. This takes one submission from start to finish:
 
 ```sh
 call() { curl -s -X "$2" "127.0.0.1:8080$3" ${1:+-H "Authorization: Bearer $1"} ${4:+--json "$4"}; }
@@ -62,6 +62,7 @@ and `A` is `C/assignments/:assignment`.
 | Who | Route | What it does |
 |-|-|-|
 | Anyone | `POST /join`, `POST /login` | Takes `{name, password}`, and returns a `token` |
+| Anyone | `POST /reset` | Sets a new password: `{name, code, password}` |
 | Anyone | `GET /healthz` | Says whether it's up |
 | Signed in | `POST /logout`, `GET /courses` | Ends the session, or lists your courses |
 | Admin | `POST /courses` | Opens a course: `{name, title, instructor}` |
@@ -71,6 +72,7 @@ and `A` is `C/assignments/:assignment`.
 | | `GET A/submissions/:student/:number` | Results. Hidden ones and the `mark` are for instructors until they're released to that student |
 | | `GET A/submissions/:student/:number/source` | What was sent |
 | Instructor | `GET C/people`, `PUT` or `DELETE C/people/:name` | The roster. `role` is `student` or `instructor` |
+| | `POST C/people/:name/reset` | Makes a code for a student who has forgotten their password, `{code, expires_at}` |
 | | `GET` or `POST C/runners`, `DELETE C/runners/:id` | Runners' keys: `{label, password}`. The password can be left out just after logging in |
 | | `POST C/assignments` | Sets an assignment, as above |
 | | `PUT A/deadline` | Moves the `{deadline}`, and changes no extension |
@@ -121,6 +123,29 @@ Runners are trusted, and have to keep one job's files away from the next.
 A key holds at most 16 jobs at once, visible and hidden together, over all of its course's
 assignments, so a machine that runs more needs more keys. While it holds 16 its claims get 204, but
 it can still read, renew and report them. A job stops counting as soon as it's reported or expires.
+
+## Resetting a password
+
+An instructor gets a code, and hands it to the student, who chooses a new password and logs in:
+
+```sh
+code=$(call "$prof" POST /courses/cs1/people/ann/reset | field code)
+call '' POST /reset '{"name": "ann", "code": "'$code'", "password": "a newer password"}'
+ann=$(call '' POST /login '{"name": "ann", "password": "a newer password"}' | field token)
+```
+
+The code is only shown that once, and nothing changes for the student until it's used. Using it ends
+their old password and their sessions, and leaves their work, marks and extensions as they were. It
+works once, within 24 hours. A newer code ends it, and so does the student or its maker losing their
+role in the course. Any code that doesn't work gets 403 `bad_code`. A password that `POST /join`
+would refuse gets 400 `bad_password`, and the code can be tried again.
+
+**Whoever holds a code can take over the account,** and that includes the instructor who made it. So
+check who is asking, and hand it over privately. For the same reason, asking for one gets 403
+`used_elsewhere` if the account is the admin's, or if it teaches, has submitted work or is your
+classmate in a course that you don't instruct. Someone who instructs all of those courses can get a
+code. Any other account can be enrolled and then reset by any instructor, which its owner notices
+when their password stops working.
 
 ## What's proved and what's tested
 
@@ -198,6 +223,17 @@ else. A student is shown the assignment's deadline, their own, and whether resul
 them. Only tested: the routes' refusals, the list of extensions, that moving the deadline changes
 none, that leaving the course ends them, and that no reply to another student shows one.
 
+**11. Reset codes.** Proved: using a code sets at most one password. It's that of the account which
+the code is saved for, only before it expires, and the code is then gone. Nothing else calls the
+library's `set_password`. On every route, a code is only made by an instructor of the student's
+course, for 24 hours, and none is left once either has lost that role\*. An account that passes the
+test for `used_elsewhere` isn't the admin's, and outside the maker's courses it doesn't teach, isn't
+their classmate and has no submission\*. Only tested: that both routes make that test, that a good
+code is accepted, that a newer one ends it, that it's only shown once, and the words of refusals.
+
+**12. After a reset.** Only tested: that the old password and earlier sessions stop working, even
+with a login or a second reset at the same moment, a crash or a failing disk.
+
 Checked on every write, and not proved: only the admin opens a course, and only they or its
 instructors change its roster.
 
@@ -212,4 +248,5 @@ releases, with a clock that jumps both ways.
 five submissions each, to two assignments. On four cores it took 1,500 submissions and 400 jobs a
 second, and used 1.3 GB. A correction took 0.4 s, or up to 1 s if it ended everyone's wait for
 feedback. Other writes wait for a correction, and one that needs over 2 s is refused. With an
-extension for every student, listing the marks or releasing them took under 0.1 s.
+extension for every student, listing the marks or releasing them took under 0.1 s. Resetting every
+student's password took 6 s in all.
