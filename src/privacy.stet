@@ -77,7 +77,7 @@ pub fn secrets_change_no_reply(one: State, other: State, asked: Asked, get: Get)
   (first, second) = (answer(one, asked, get), answer(other, asked, get))
   spec alike = look_alike(one, other, assignment, asked.reader)
 
-  // Each kind of request in turn. Without the first two steps, the proof needs a long search.
+  // These steps take each kind of request in turn.
   prove if alike and get is :source(_) { identical(first, second) }
   prove if alike and get is :receipts { identical(first, second) }
   prove if alike and get is :results(_) { (first is :refused(_)) == (second is :refused(_)) }
