@@ -153,11 +153,17 @@ The numbers are those of the rules in NOTES.md. The proofs are about calls that 
 store's word for what its tables do. Those marked \* also assume that the data was saved by this
 server, starting from an empty store. Nothing checks that as it runs.
 
+**The proofs are about accounts, and not about who holds them.** Until a student has submitted, an
+instructor of any course can enroll them, reset their password and act as them, which gets round
+rules 3, 6 and 10. A classmate who instructs another course can do it from a second account, and it
+may not be possible to give the account back. REVIEWS.md has the steps.
+
 **1. Breakdowns.** Proved: a report changes a result only to the `passed` or `failed` that it gives,
 and loses no verdict unless the test was corrected while it ran. A `runner_error`, a missing verdict
 or a job that expires changes none. On every route, a result comes from the runner that holds a live
-job for that version of that test, and stays until there's a new version. Points are only lost to a
-`failed` result. Only tested: that an expired or resting job comes round again, and how soon.
+job for that version of that test, and is only replaced by one for another version. Points are only
+lost to a `failed` result. Only tested: that a late verdict on an old version is dropped, and that a
+job which expired or broke down is retried, and how soon.
 
 **2. Marks.** Proved: a mark is the exact sum of the groups whose tests, and whose prerequisites'
 tests, all passed in their current versions, and there's none while any group is undecided. The list
@@ -170,15 +176,15 @@ source and scripts, and that a later report leaves a saved output alone.
 
 **3. Hidden tests.** Proved: no route releases results to a student whose time isn't over, takes a
 release back, or saves a submission of theirs after it. A release reaches every student whose time
-is over, and gets `still_open` just as described above. Until results are released to them, a
-student gets the same replies and refusals about submissions whatever the hidden results and
-outputs, the marks, the queue and other students' work are. That includes `progress` and which
-groups are listed. Starting, renewing, reporting or timing out a hidden job changes none of those
-replies, no visible task and nobody's place in line for one\*. Nor does hidden work decide whose
-visible tests go next\*. Only tested, by playing the same random term in two courses: that this adds
-up over many steps and corrections, and that the other routes tell students nothing. The names in
-`held_back` are only tested too, as is that nothing but a release ends holding back. Not hidden: how
-long feedback takes, and that a correction was made.
+is over, and gets `still_open` just as described above. Until results are released to a student,
+what they're told when they read submissions doesn't depend on hidden results or outputs, marks, the
+queue or other students' work. That includes `progress`, which groups are listed, and refusals.
+Nothing that happens to a hidden job changes those replies, or whose visible tests go next\*. Only
+tested, by playing the same random term in two courses: that this holds over many steps and
+corrections, and that the other routes tell students nothing. The names in `held_back` are only
+tested too, as is that nothing but a release ends holding back. Not hidden: that a correction was
+made, and how long feedback takes. So a student whose program stalls or breaks a runner on a hidden
+test can learn that result from the delay.
 
 **4. Corrections.** Proved: a suite has the groups, points, prerequisites and tests that were sent,
 and no two tests share a name\*. On every route, a test gets a new version exactly when it's new,
@@ -190,17 +196,16 @@ lists that are made from those changes, and that the largest course's correction
 
 **5. Turns.** Proved\*: a runner that isn't paused, and holds fewer than 16 jobs, gets one whenever
 any is waiting in its course. Feedback goes first, then regrading, then hidden tests. Within each,
-it's the student at the front of the line, with the submission that they sent latest. A change to a
-task moves only its own student, who goes to the back on joining a line or starting a job. Only
-tested: that a submission's first run of its visible tests is the work that counts as feedback, that
-a route which changes several tasks keeps a student's place, and the order of two submissions sent
-at one moment.
+the student at the front of the line goes next. A single change to the queue moves only its own
+student, who goes to the back on joining a line or starting a job. Only tested: that the routes
+combine those changes so that nobody gains or loses a turn, that a student's latest submission goes
+first, and that feedback is a submission's first run of its visible tests.
 
 **6. Submissions.** Proved: no route removes a submission, changes its source or its time, or makes
-any but the last one count. A source is read back as it was sent. A student on the roster and their
+any but the last one count. A source is read back as it was saved. A student on the roster and their
 instructors can read their submissions, and no other account can. No route lets anyone but an
-instructor change an assignment or an extension, releases one early or takes a release back. Only
-tested: keeping courses apart on the other routes, and surviving crashes and disk faults.
+instructor change an assignment or an extension. Only tested: that the saved source is the one that
+was sent, keeping courses apart on the other routes, and surviving crashes and disk faults.
 
 **7. Deadlines.** Proved: a student's submission is accepted just if it arrived by their own
 deadline, its turn comes within ten seconds of that, the assignment isn't closed or released to them
@@ -223,16 +228,16 @@ else. A student is shown the assignment's deadline, their own, and whether resul
 them. Only tested: the routes' refusals, the list of extensions, that moving the deadline changes
 none, that leaving the course ends them, and that no reply to another student shows one.
 
-**11. Reset codes.** Proved: using a code sets at most one password. It's that of the account which
-the code is saved for, only before it expires, and the code is then gone. Nothing else calls the
-library's `set_password`. On every route, a code is only made by an instructor of the student's
-course, for 24 hours, and none is left once either has lost that role\*. An account that passes the
-test for `used_elsewhere` isn't the admin's, and outside the maker's courses it doesn't teach, isn't
-their classmate and has no submission\*. Only tested: that both routes make that test, that a good
-code is accepted, that a newer one ends it, that it's only shown once, and the words of refusals.
+**11. Reset codes.** Proved: a code only sets its own account's password, and only before it
+expires, and it's then gone. Nothing else resets a password. On every route, a code is only made by
+an instructor of the student's course, for 24 hours, and none is left once either has lost that
+role\*. The `used_elsewhere` check catches the admin, and any account that teaches, has submitted
+work or is the asker's classmate in a course that the asker doesn't instruct\*. Only tested: that
+making a code and using one both apply that check, that a good code is accepted, that a newer one
+ends it, that it's only shown once, and the words of refusals.
 
-**12. After a reset.** Only tested: that the old password and earlier sessions stop working, even
-with a login or a second reset at the same moment, a crash or a failing disk.
+**12. After a reset.** Only tested: that the new password works, and that the old one and earlier
+sessions don't, even with a login or a second reset at the same moment, a crash or a failing disk.
 
 Checked on every write, and not proved: only the admin opens a course, and only they or its
 instructors change its roster.
