@@ -292,6 +292,25 @@ test "enrolling the admin or another course's instructor doesn't hand over their
   })
 }
 
+test "enrolling another course's student doesn't hand over their account" {
+  with_school(school => {
+    (for_bob, art) = (get_code(school.prof, "bob"), open_course("art"))
+    for name in ["ann", "bob"] { set_role(art, name, "student") }
+    for outsider in [art.instructor, art.add("eve2", "instructor")] {
+      expect outcome(ask(outsider, "ann", "art")) == "403 used_elsewhere"
+    }
+
+    expect outcome(ask(school.prof, "ann")) == "403 used_elsewhere"
+    expect try_reset("bob", for_bob) == "403 bad_code"
+    for client in [school.ann, school.bob] {
+      expect is_signed_in(client) and logs_in(client.name, "{client.name} password")
+    }
+
+    set_role(art, "ann", "none")
+    expect outcome(ask(school.prof, "ann")) == "201"
+  })
+}
+
 test "a code never opens another course to its maker, even if it was made first" {
   with_school(school => {
     other = open_course("cs2")
