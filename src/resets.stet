@@ -130,6 +130,13 @@ fn use_code(edit state: State, edit tx: Tx, name: Str, code: Str, password: memb
       and (old tx).now < saved.expires_at
   }
 
+  // Whoever made the code could use it, so it must give them a way into no other course.
+  claim before members.set_password(_, id, _, _, _) {
+    if (old state).is_numbered() and (old state).reset_codes.row(id) is some(saved) {
+      instructs_every_course_of(old state, saved.maker, id)
+    }
+  }
+
   claim members.set_password.calls.size <= 1
   claim if succeeds {
     any members.set_password(_, id, _, _, _) returned _ {
@@ -141,6 +148,20 @@ fn use_code(edit state: State, edit tx: Tx, name: Str, code: Str, password: memb
   student = holder(state, tx.members, name, code, tx.now)
   state.reset_codes.remove(student.id)
   members.set_password(edit tx, student.id, password, members.allowed_by_app(), database)
+}
+
+// Those that the account is in, and those that it has work in.
+spec fn instructs_every_course_of(state: State, maker: Str, account: Str) -> Bool {
+  (every course: Text {
+    if state.people.row((course, account)) is not none {
+      state.people.row((course, maker))?.role == :instructor
+    }
+  })
+    and every id: SubmissionId {
+      if state.submissions.row(id) is not none and id.student == account {
+        state.people.row((id.assignment.course, maker))?.role == :instructor
+      }
+    }
 }
 
 // Returns the account with this name, if this is its code. Every refusal is the same.
