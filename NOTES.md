@@ -25,6 +25,8 @@
 10. My extension changes nobody else's deadline, and no reply to another student shows it.
 11. A reset code changes only its own student's password, and at most once.
 12. Once my password is reset, neither my old password nor an earlier session gets into my account.
+13. A code for my account only works if it's from someone who instructs every course that I'm in or
+    have work in.
 
 ## Other rules
 Submissions
@@ -109,9 +111,9 @@ Passwords
 - A code no longer works at the very moment of its `expires_at`. That goes by the clock, so setting
   the clock back revives one that has only expired.
 - An instructor gets 403 `used_elsewhere`, and no code, for the admin's account. They also get it if
-  there's a course that they don't instruct where the account is an instructor, has submitted work
-  (even if it has since been removed) or is their classmate. If that comes about after a code was
-  made, the code gets 403 `bad_code` for as long as it lasts.
+  there's a course that they don't instruct where the account is on the roster, or has submitted
+  work and since been removed. If that comes about after a code was made, the code gets 403
+  `bad_code` for as long as it lasts.
 - A bad code is refused before the password is looked at. A student may choose the password that
   they had, and their earlier sessions still end.
 

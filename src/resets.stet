@@ -43,35 +43,18 @@ fn make_code(caller: SignedIn<Text>, request: Request, course: Str, person: Str)
 }
 
 // An instructor can enroll anyone, and can use a code themselves. So they mustn't have one for an
-// account that can see what they can't: another course's work, its hidden results, or a classmate's
-// extension. Every classmate counts, or the refusal would show who has one.
+// account that can read or submit where they have no say.
 fn is_used_elsewhere(state: State, member: Member, maker: Str) -> Bool {
-  // Otherwise, the maker can already read any work that the account can, and isn't its classmate.
-  claim if not result and state.is_numbered() {
-    every id: SubmissionId {
-      if state.submissions.row(id) is not none and id.student == member.id {
-        state.role(id.assignment.course, maker) == :instructor
-      }
-    }
-  }
-
   claim if not result {
-    member.role < admin_role and every course: Text {
-      if state.role(course, member.id) is some(role) and state.role(course, maker) != :instructor {
-        role == :student and state.role(course, maker) is none
-      }
-    }
+    member.role < admin_role
+      and if state.is_numbered() { instructs_every_course_of(state, maker, member.id) }
   }
 
-  seats = state.people.all_with_key(it => it.account, member.id).to_list()
+  seats = state.people.all_with_key(it => it.account, member.id).keys()
   work = state.standings.all_with_key(it => it.student, member.id).keys()
   member.role >= admin_role
     or work.any(((assignment, _)) => state.role(assignment.course, maker) != :instructor)
-    or seats.any((((course, _), person)) => match state.role(course, maker) {
-      some(:instructor) => false
-      some(:student) => true
-      none => person.role == :instructor
-    })
+    or seats.any(((course, _)) => state.role(course, maker) != :instructor)
 }
 
 // For someone who loses their role in the course. It ends their own code, or those that they made.

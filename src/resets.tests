@@ -315,8 +315,8 @@ test "a code never opens another course to its maker, even if it was made first"
   with_school(school => {
     other = open_course("cs2")
     homework = other.assign()
-    set_role(other, "ann", "student")
     code = get_code(school.prof, "ann")
+    set_role(other, "ann", "student")
     match each("submits", "submits and leaves", "teaches", "is a classmate") {
       "teaches" => set_role(other, "ann", "instructor")
       "is a classmate" => set_role(other, "cs1-prof", "student")
@@ -337,11 +337,12 @@ test "a code never opens another course to its maker, even if it was made first"
   })
 }
 
-test "a student with no work in another course gets a code, and a newer one from there ends it" {
+test "someone who instructs both of a student's courses gets a code in either, and the newer works" {
   with_school(school => {
     other = open_course("cs2")
     set_role(other, "ann", "student")
-    (first, second) = (get_code(school.prof, "ann"), get_code(other.instructor, "ann", "cs2"))
+    set_role(other, "cs1-prof", "instructor")
+    (first, second) = (get_code(school.prof, "ann"), get_code(school.prof, "ann", "cs2"))
     expect try_reset("ann", first) == "403 bad_code"
     set_role(school.class, "ann", "none")
     expect try_reset("ann", second) == "204"
