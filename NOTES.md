@@ -1,13 +1,5 @@
 # Notes
 
-## Open questions
-- **Who should reset an account that's used in other people's courses?** Whoever makes a code can use
-  it, and an instructor can enroll any account. So a code for every student would let any instructor
-  read any course's work and hidden results, against rules 3, 6 and 10. For now those accounts get
-  no code (see Passwords). The cost is that a student with work in two courses, even a past one, can
-  only be helped by someone who instructs both. The admin could be trusted with those resets, or
-  each course could have to approve one.
-
 ## Rules that must always hold
 1. A runner's breakdown never counts as my failure.
 2. My final mark is the exact sum of the points that I earned under the current version of every
@@ -23,10 +15,13 @@
 9. Once my mark is called `final`, no further submission of mine is accepted, unless an instructor
    moves my own deadline before results are released to me.
 10. My extension changes nobody else's deadline, and no reply to another student shows it.
-11. A reset code changes only its own student's password, and at most once.
+11. A reset code changes only its own account's password, and at most once.
 12. Once my password is reset, neither my old password nor an earlier session gets into my account.
-13. A code for my account only works if it's from someone who instructs every course that I'm in or
-    have work in.
+13. A code for my account only works if it's from the admin, or from someone who instructs every
+    course that I'm in or have work in.
+
+The admin holds the service's data, and is trusted with resets. So rules 3, 6 and 10 allow for what
+the admin could see by resetting an account.
 
 ## Other rules
 Submissions
@@ -100,14 +95,15 @@ People
 - An account's name can't be an email address, which is any name with an @ after its first
   character.
 - A course always has an instructor. When one is removed or made a student, their runner keys end.
-- The admin can't add an instructor to a course that's open, so if its only one forgets their
-  password, nobody can run it again.
+- The admin can't add an instructor to a course that's open.
 - A removed student's work is kept, and shows again if they're put back.
 
 Passwords
-- An account has one code at a time, so a newer one from any course ends it. It also ends for good
-  when its student or its maker loses their role in its course. Giving either the role that they
-  already have, or changing their role in another course, doesn't end it.
+- An account has one code at a time, so a newer one ends it, even if the older is the admin's and
+  the newer an instructor's.
+- An instructor's code ends for good when its student or its maker loses their role in its course.
+  Giving either the role that they already have, or changing their role in another course, doesn't
+  end it. A code that the admin gets through a course is an instructor's.
 - A code no longer works at the very moment of its `expires_at`. That goes by the clock, so setting
   the clock back revives one that has only expired.
 - An instructor gets 403 `used_elsewhere`, and no code, for the admin's account. They also get it if

@@ -34,6 +34,7 @@ fn set_up_course(name: Str) -> Customer {
   expect class.instructor.post("{finished}/release", "").status() == 200
 
   (admin, visible, hidden) = (log_in("root"), claim_job(runner), claim_job(runner))
+  expect admin.post("/people/{forgetful.name}/reset", "").status() == 201
   expect runner.post("{hidden.path}/renew", "").status() == 200
   mixed = `{"results":{"adds":{"verdict":"failed"},"lint":{"verdict":"runner_error"}}}`
   expect runner.post("{visible.path}/report", mixed).status() == 204
@@ -42,6 +43,7 @@ fn set_up_course(name: Str) -> Customer {
   Customer {
     people: [class.instructor, student, runner],
     staff: [admin],
+    staff_only: ["POST /people/:person/reset"],
     refused: [
       (student, "/courses/:course/* except {one} {one}/submissions/* /courses/:course/assignments"),
       (student, "POST /courses/:course/assignments"),

@@ -1,10 +1,10 @@
-// The codes that instructors hand to students who have forgotten their passwords.
+// The codes that instructors and the admin hand to people who are locked out of their accounts.
 import error
 import json { Json }
 import sha256
 import unicode
 import server/auth
-import server/http { Anyone, NoLimit, Request, Response, SignedIn }
+import server/http { Anyone, NoLimit, Request, Response, SignedIn, Staff }
 import server/members { Member, Members }
 import server/rules
 import server/saved_state { Tx }
@@ -16,12 +16,11 @@ const lifetime = 24h
 
 pub fn add_routes(edit router: http.Router<Text>) {
   router.write("POST /courses/:course/people/:person/reset", make_code)
+  router.write("POST /people/:person/reset", make_code_as_admin)
 
   // It hashes a password, so it gets a longer time limit.
   router.with(members.slow, group => group.write("POST /reset", reset))
 }
-
-data NewCode is Json { expires_at: Moment }
 
 fn make_code(caller: SignedIn<Text>, request: Request, course: Str, person: Str) -> Response {
   database.write(request, caller, (state, tx) => {
@@ -35,11 +34,28 @@ fn make_code(caller: SignedIn<Text>, request: Request, course: Str, person: Str)
       )
     }
 
-    token = auth.new_token()
-    code = ResetCode { hash: token.hash, course, maker: tx.user_id, expires_at: tx.now + lifetime }
-    state.reset_codes.put(member.id, code)
-    http.json_of(201, NewCode { expires_at: code.expires_at }).with_token("code", token)
+    issue(edit state, tx, member.id, course)
   })
+}
+
+fn make_code_as_admin(caller: Staff<Text>, request: Request, person: Str) -> Response {
+  database.write(request, caller, (state, tx) => {
+    member = error.found(tx.members.by_name(person))
+    if member.role >= admin_role {
+      fail error.forbidden("An admin's account can't be reset.", code: "used_elsewhere")
+    }
+
+    issue(edit state, tx, member.id, course: none)
+  })
+}
+
+data NewCode is Json { expires_at: Moment }
+
+fn issue(edit state: State, tx: Tx, account: Str, course: Str?) -> Response {
+  token = auth.new_token()
+  code = ResetCode { hash: token.hash, course, maker: tx.user_id, expires_at: tx.now + lifetime }
+  state.reset_codes.put(account, code)
+  http.json_of(201, NewCode { expires_at: code.expires_at }).with_token("code", token)
 }
 
 // An instructor can enroll anyone, and can use a code themselves. So they mustn't have one for an
@@ -81,8 +97,8 @@ data Reset is Json { name: Text, code: Text, password: json.RawJson? }
 
 // A code is too long to guess, and nothing is hashed without a good one, so this needs no limit.
 fn reset(_: Anyone<NoLimit>, request: Request, sent: Reset) -> Response {
-  student = holder(database.state(), database.members(), sent.name, sent.code, Clock.now())
-  password = hash_new_password(sent.password, student.name)
+  member = holder(database.state(), database.members(), sent.name, sent.code, Clock.now())
+  password = hash_new_password(sent.password, member.name)
   database.write(request, rules.no_caller(), (state, tx) => {
     use_code(edit state, edit tx, sent.name, sent.code, password)
     http.empty(204)
@@ -113,10 +129,10 @@ fn use_code(edit state: State, edit tx: Tx, name: Str, code: Str, password: memb
       and (old tx).now < saved.expires_at
   }
 
-  // Whoever made the code could use it, so it must give them a way into no other course.
+  // Whoever made the code could use it, so only the admin's may be a way into another course.
   claim before members.set_password(_, id, _, _, _) {
     if (old state).is_numbered() and (old state).reset_codes.row(id) is some(saved) {
-      instructs_every_course_of(old state, saved.maker, id)
+      saved.course is none or instructs_every_course_of(old state, saved.maker, id)
     }
   }
 
@@ -128,9 +144,9 @@ fn use_code(edit state: State, edit tx: Tx, name: Str, code: Str, password: memb
     }
   }
 
-  student = holder(state, tx.members, name, code, tx.now)
-  state.reset_codes.remove(student.id)
-  members.set_password(edit tx, student.id, password, members.allowed_by_app(), database)
+  member = holder(state, tx.members, name, code, tx.now)
+  state.reset_codes.remove(member.id)
+  members.set_password(edit tx, member.id, password, members.allowed_by_app(), database)
 }
 
 // Those that the account is in, and those that it has work in.
@@ -153,7 +169,7 @@ fn holder(state: State, all: Members, name: Str, code: Str, now: Moment) -> Memb
       and state.reset_codes.get(member.id) is some(saved)
       and saved.hash == sha256.sha256(code)
       and now < saved.expires_at
-      and not is_used_elsewhere(state, member, saved.maker) {
+      and (saved.course is none or not is_used_elsewhere(state, member, saved.maker)) {
     return member
   }
 

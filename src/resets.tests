@@ -349,6 +349,74 @@ test "someone who instructs both of a student's courses gets a code in either, a
   })
 }
 
+// ## The admin's codes
+
+fn ask_as_admin(name: Str) -> Reply { scenes.log_in("root").post("/people/{name}/reset", "") }
+
+fn get_admins_code(name: Str) -> Text {
+  reply = ask_as_admin(name)
+  expect reply.status() == 201
+  reply.text_at("code")
+}
+
+test "only the admin gets a code outside a course, and for any account but an admin's" {
+  with_school(school => {
+    for (caller, status) in [(school.prof, 403), (school.ann, 403), (anonymous(), 401)] {
+      for name in ["ann", "nobody"] {
+        refused = caller.post("/people/{name}/reset", "")
+        expect refused.status() == status and refused.body == caller.post("/courses", "").body
+      }
+    }
+
+    power_loss()
+    start(["ADMIN_NAME=root2"])
+    for name in ["root", "root2"] { expect outcome(ask_as_admin(name)) == "403 used_elsewhere" }
+    expect ask_as_admin("nobody").status() == 404
+    for name in ["ann", "tutor", sign_up("cy").name] {
+      expect try_reset(name, get_admins_code(name)) == "204"
+    }
+  })
+}
+
+test "the admin gives back an account that has work in two courses, whatever the rosters say" {
+  with_school(school => {
+    (dan, art) = (school.class.add("dan"), open_course("art"))
+    set_role(art, "dan", "student")
+    (work, _) = (hand_in(dan, school.class.assign()), hand_in(dan, art.assign()))
+    code = get_admins_code("dan")
+    set_role(art, "dan", "instructor")
+    for name in ["dan", "root"] {
+      for role in ["instructor", "none", "student"] { set_role(school.class, name, role) }
+    }
+
+    restart()
+    expect try_reset("dan", code) == "204" and try_reset("dan", code) == "403 bad_code"
+    expect not is_signed_in(dan) and not logs_in("dan", "dan password")
+    expect as_user("dan")
+      .with_login(try_log_in("dan", newer))
+      .get("{work}/source")
+      .contains("by dan")
+  })
+}
+
+test "the admin's code is for 24 hours, is shown once, and ends or is ended by an instructor's" {
+  with_school(school => {
+    set_clock("01T12:00:00")
+    (first, second) = (get_code(school.prof, "ann"), get_admins_code("ann"))
+    expect try_reset("ann", first) == "403 bad_code"
+    third = get_code(school.prof, "ann")
+    expect try_reset("ann", second) == "403 bad_code" and try_reset("ann", third) == "204"
+
+    repeating = scenes.log_in("root").with_header("idempotency-key", "k")
+    (made, repeat) =
+      (repeating.post("/people/bob/reset", ""), repeating.post("/people/bob/reset", ""))
+    expect repeat.status() == 409 and not repeat.contains(made.text_at("code"))
+    expect made.json_at("expires_at") == json.encode(at("02T12:00:00"))
+    set_clock("02T12:00:00")
+    expect try_reset("bob", made.text_at("code")) == "403 bad_code"
+  })
+}
+
 // ## Races and faults
 
 test "of two resets at once with one code, just one sets the password" {

@@ -123,17 +123,18 @@ pub StandingIndexes is store.Indexes<(AssignmentId, Text), Standing> {
   fn add_keys(edit self, key: (AssignmentId, Text), _standing: Standing) { @student.add(key.1) }
 }
 
-// Lets a student choose a new password. `maker` is the account id of one of the course's
-// instructors. Only the code's hash is saved.
-pub data ResetCode { hash: [u8; 32], course: Text, maker: Text, expires_at: Moment }
+// Lets someone choose a new password. `maker` is the account id of one of the course's instructors,
+// or of the admin if it has no `course`. Only the code's hash is saved.
+pub data ResetCode { hash: [u8; 32], course: Text?, maker: Text, expires_at: Moment }
 
-// By course and account id, for both its student and its maker.
+// An instructor's code, by course and account id, for both its student and its maker.
 pub data ResetCodeIndexes { person: store.Index<(Text, Text)> }
 
 pub ResetCodeIndexes is store.Indexes<Text, ResetCode> {
   fn add_keys(edit self, student: Text, code: ResetCode) {
-    @person.add((code.course, student))
-    @person.add((code.course, code.maker))
+    course = code.course else return
+    @person.add((course, student))
+    @person.add((course, code.maker))
   }
 }
 
@@ -175,7 +176,7 @@ pub type State {
   // When each runner that has reported a breakdown may claim again.
   pub paused_runners: store.Table<Text, Moment> = store.Table(),
 
-  // By the student's account id, so a newer code replaces the last.
+  // By account id, so a newer code replaces the last.
   pub reset_codes: store.Table<Text, ResetCode, store.InMemory, ResetCodeIndexes> = store.Table(),
 }
 
@@ -415,17 +416,20 @@ pub State is saved_state.Stored {
     kept_within_limit = tx.keeps_rule("no key is given a job while it holds 16", within_limit)
     proved require kept_within_limit
 
-    from_instructors = reset_codes.all_changes(before.reset_codes, (student, _, later) => {
+    by_right = reset_codes.all_changes(before.reset_codes, (account, _, later) => {
       code = later else return true
-      code.maker == tx.user_id
-        and before.role(code.course, code.maker) == :instructor
-        and before.role(code.course, student) == :student
-        and code.expires_at == tx.now + 24h
+      code.maker == tx.user_id and code.expires_at == tx.now + 24h and match code.course {
+        some(course) => before.role(course, code.maker) == :instructor
+          and before.role(course, account) == :student
+        none => tx.role >= admin_role
+      }
     })
 
-    kept_from_instructors =
-      tx.keeps_rule("a reset code comes from its student's instructor, for a day", from_instructors)
-    proved require kept_from_instructors
+    kept_by_right = tx.keeps_rule(
+      "a reset code comes from its student's instructor or the admin, for a day",
+      by_right,
+    )
+    proved require kept_by_right
 
     // These are only proved, since testing them would mean reading rows that didn't change.
     if not tx.skips_proof {

@@ -44,9 +44,10 @@ fn is_allowed(
   now: Moment = Moment.epoch(),
   from: State? = none,
   make_edit: fn(edit State),
+  role: Int = 0,
 ) -> Bool {
   before = from else starting_state()
-  var after = copy before, tx = saved_state.fake_tx(user, now)
+  var after = copy before, tx = saved_state.fake_tx(user, now, role)
   make_edit(edit after)
   saved_state.run_rules(before, after, edit tx)
   tx.broken_rule is none
@@ -285,5 +286,13 @@ test "a reset code comes from its student's instructor, for a day" {
     ResetCode { ..good, expires_at: expires_at + 1ms },
   ] {
     expect not is_allowed(bad.maker, make_edit: state => state.reset_codes.put("ann", bad))
+  }
+}
+
+test "a reset code that's tied to no course comes from the admin" {
+  for (maker, role) in [("root", admin_role), ("prof", 0)] {
+    code = ResetCode { hash: [0; 32], course: none, maker, expires_at: Moment.epoch() + 24h }
+    expect is_allowed(maker, make_edit: state => state.reset_codes.put("ann", code), role: role)
+      == (maker == "root")
   }
 }
