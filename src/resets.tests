@@ -417,6 +417,49 @@ test "the admin's code is for 24 hours, is shown once, and ends or is ended by a
   })
 }
 
+// ## What the account made
+
+fn key_works(runner: TestClient) -> Bool {
+  status = runner.post("/jobs", "").status()
+  expect status is 204 | 401
+  status == 204
+}
+
+test "using a code ends the keys and codes that the account made, and nobody else's" {
+  with_school(school => {
+    as_tutor = Class { ..school.class, instructor: school.tutor }
+    (profs_key, for_bob) = (school.class.add_runner(), get_code(school.prof, "bob"))
+    (tutors_key, for_ann) = (as_tutor.add_runner(), get_code(school.tutor, "ann"))
+    code = get_admins_code("cs1-prof")
+    expect try_reset("cs1-prof", code, "short") == "400 bad_password" and key_works(profs_key)
+    expect try_reset("cs1-prof", code) == "204"
+    if each(false, true) { restart() }
+
+    expect not is_signed_in(school.prof) and not key_works(profs_key)
+    expect try_reset("bob", for_bob) == "403 bad_code"
+    expect key_works(tutors_key) and try_reset("ann", for_ann) == "204"
+    prof = as_user("prof").with_login(try_log_in("cs1-prof", newer))
+    expect prof.get("/courses").text_at("courses.0.role") == "instructor"
+  })
+}
+
+test "an instructor's code ends them too, in every course" {
+  with_school(school => {
+    made = ["art", "law"].map(name => {
+      other = open_course(name)
+      for each in ["ann", "cs1-prof"] { set_role(other, each, "instructor") }
+      student = other.add("{name}-student").name
+      key = Class { ..other, instructor: school.ann }.add_runner()
+      (key, student, get_code(school.ann, student, name))
+    })
+
+    expect try_reset("ann", get_code(school.prof, "ann")) == "204"
+    for (key, student, code) in made {
+      expect not key_works(key) and try_reset(student, code) == "403 bad_code"
+    }
+  })
+}
+
 // ## Races and faults
 
 test "of two resets at once with one code, just one sets the password" {
@@ -464,6 +507,28 @@ test "a code that's made as its maker is removed doesn't outlast them" {
     expect made.status() is 201 | 404
     if made.status() == 201 {
       expect try_reset("ann", made.text_at("code")) == "403 bad_code"
+    }
+  })
+}
+
+test "a key or a code that's made as its maker's password is reset doesn't outlast that" {
+  with_school(school => {
+    code = get_admins_code("tutor")
+    (used, key, for_ann) = simulate(
+      only: [],
+      () => tasks.all(
+        () => try_reset("tutor", code),
+        () => school.tutor.post("/courses/cs1/runners", `{"label":"late"}`),
+        () => ask(school.tutor, "ann"),
+      ),
+    )
+
+    // If the session ends after the request has signed in, it no longer stands in for the password.
+    expect outcome(key) is "201" | "403 bad_password" or key.status() == 401
+    expect used == "204" and for_ann.status() is 201 | 401
+    expect school.prof.get("/courses/cs1/runners").int_at("runners.size") == 0
+    if for_ann.status() == 201 {
+      expect try_reset("ann", for_ann.text_at("code")) == "403 bad_code"
     }
   })
 }
