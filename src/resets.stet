@@ -138,15 +138,24 @@ fn use_code(edit state: State, edit tx: Tx, name: Str, code: Str, password: memb
 
   claim members.set_password.calls.size <= 1
   claim if succeeds {
-    any members.set_password(_, id, _, _, _) returned _ {
-      state.reset_codes.row(id) is none
-        and state.reset_codes.differs_only_at(old state.reset_codes, id)
-    }
+    any members.set_password(_, id, _, _, _) returned _ { ends_just_codes_of(state, old state, id) }
   }
 
   member = holder(state, tx.members, name, code, tx.now)
   state.reset_codes.remove(member.id)
   members.set_password(edit tx, member.id, password, members.allowed_by_app(), database)
+}
+
+// The account's own code is gone, and so are those that it made as an instructor. No other is.
+spec fn ends_just_codes_of(after: State, before: State, account: Str) -> Bool {
+  after.reset_codes.row(account) is none and every other: Text {
+    (later, earlier) = (after.reset_codes.row(other), before.reset_codes.row(other))
+    if earlier?.maker == account and earlier?.course is not none {
+      later is none or not before.codes_have_their_roles()
+    } else {
+      other == account or later == earlier
+    }
+  }
 }
 
 // Those that the account is in, and those that it has work in.

@@ -91,7 +91,7 @@ pub spec fn State.endings_last(self, before: State) -> Bool {
 }
 
 // No instructor's reset code is left once its student or its maker has lost their role.
-spec fn State.codes_have_their_roles(self) -> Bool {
+pub spec fn State.codes_have_their_roles(self) -> Bool {
   every student: Text {
     if @reset_codes.row(student) is some(code) and code.course is some(course) {
       @people.row((course, student))?.role == :student
