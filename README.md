@@ -12,8 +12,7 @@ The service never runs any code. A submission and a test's script are text that 
     ADMIN_NAME=root ADMIN_PASSWORD='a long password' tmp/main
 
 It listens on `HOST` (127.0.0.1) and `PORT` (8080), and keeps its data in the folder `DATA` (data).
-The admin only opens courses. Give each course a second instructor, since only a student's password
-can be reset. This takes one submission from start to finish:
+The admin opens courses and resets passwords. This takes one submission from start to finish:
 
 ```sh
 call() { curl -s -X "$2" "127.0.0.1:8080$3" ${1:+-H "Authorization: Bearer $1"} ${4:+--json "$4"}; }
@@ -66,6 +65,7 @@ and `A` is `C/assignments/:assignment`.
 | Anyone | `GET /healthz` | Says whether it's up |
 | Signed in | `POST /logout`, `GET /courses` | Ends the session, or lists your courses |
 | Admin | `POST /courses` | Opens a course: `{name, title, instructor}` |
+| | `POST /people/:name/reset` | Makes a reset code for any account but an admin's, `{code, expires_at}` |
 | In the course | `GET C/assignments`, `GET A` | Deadlines, groups and the names of visible tests. A student also gets `my_deadline` |
 | Student | `POST A/submissions` | Submits `{source}` |
 | That student, or an instructor | `GET A/submissions/:student` | Lists their submissions |
@@ -135,17 +135,24 @@ ann=$(call '' POST /login '{"name": "ann", "password": "a newer password"}' | fi
 ```
 
 The code is only shown that once, and nothing changes for the student until it's used. Using it ends
-their old password and their sessions, and leaves their work, marks and extensions as they were. It
-works once, within 24 hours. A newer code ends it, and so does the student or its maker losing their
-role in the course. Any code that doesn't work gets 403 `bad_code`. A password that `POST /join`
-would refuse gets 400 `bad_password`, and the code can be tried again.
+their old password, their sessions, and any runner keys and codes that the account made. It leaves
+their roles, work, marks and extensions as they were. It works once, within 24 hours. A newer code
+ends it, and so does the student or its maker losing their role in the course. Any code that doesn't
+work gets 403 `bad_code`. A password that `POST /join` would refuse gets 400 `bad_password`, and the
+code can be tried again.
 
 **Whoever holds a code can take over the account,** and that includes the instructor who made it. So
 check who is asking, and hand it over privately. For the same reason, asking for one gets 403
-`used_elsewhere` if the account is the admin's, or if it teaches, has submitted work or is your
-classmate in a course that you don't instruct. Someone who instructs all of those courses can get a
-code. Any other account can be enrolled and then reset by any instructor, which its owner notices
-when their password stops working.
+`used_elsewhere` if the account is an admin's, or if it's on the roster or has work in a course that
+you don't instruct. Using the code checks that again.
+
+**An instructor can still take an account that's in nobody else's course,** and has no work in one,
+by enrolling it and resetting it. Its owner notices when their password stops working.
+
+The admin can help anyone else, including an instructor, with `POST /people/:name/reset`. That gets
+404 for a name with no account, and 403 `used_elsewhere` for an admin's. Its code works like an
+instructor's, but no roster or work ends or blocks it. A reset undoes no submission or change to a
+course, so if the account was taken, look at what was done with it.
 
 ## What's proved and what's tested
 
@@ -153,10 +160,9 @@ The numbers are those of the rules in NOTES.md. The proofs are about calls that 
 store's word for what its tables do. Those marked \* also assume that the data was saved by this
 server, starting from an empty store. Nothing checks that as it runs.
 
-**The proofs are about accounts, and not about who holds them.** Until a student has submitted, an
-instructor of any course can enroll them, reset their password and act as them, which gets round
-rules 3, 6 and 10. A classmate who instructs another course can do it from a second account, and it
-may not be possible to give the account back. REVIEWS.md has the steps.
+**The proofs are about accounts, and not about who holds them.** The admin can reset any account but
+an admin's and act as its owner, and rules 3, 6 and 10 allow for that. An instructor who has taken
+an account that was in nobody else's course keeps it when it's enrolled in one, until it's reset.
 
 **1. Breakdowns.** Proved: a report changes a result only to the `passed` or `failed` that it gives,
 and loses no verdict unless the test was corrected while it ran. A `runner_error`, a missing verdict
@@ -230,14 +236,19 @@ none, that leaving the course ends them, and that no reply to another student sh
 
 **11. Reset codes.** Proved: a code only sets its own account's password, and only before it
 expires, and it's then gone. Nothing else resets a password. On every route, a code is only made by
-an instructor of the student's course, for 24 hours, and none is left once either has lost that
-role\*. The `used_elsewhere` check catches the admin, and any account that teaches, has submitted
-work or is the asker's classmate in a course that the asker doesn't instruct\*. Only tested: that
-making a code and using one both apply that check, that a good code is accepted, that a newer one
-ends it, that it's only shown once, and the words of refusals.
+the admin or an instructor of the student's course, for 24 hours, and no instructor's is left once
+they or the student has lost that role\*. Only tested: that a good code is accepted, that a newer
+one ends it, that it's only shown once, that no roster or work stops the admin's, that the admin
+gets none for an admin, and the words of refusals.
 
-**12. After a reset.** Only tested: that the new password works, and that the old one and earlier
-sessions don't, even with a login or a second reset at the same moment, a crash or a failing disk.
+**12. After a reset.** Proved: the codes that the account made as an instructor are gone\*, and no
+other is but the one that was used. Only tested: that its runner keys end, that the new password
+works, and that the old one and earlier sessions don't, even with a login or a second reset at the
+same moment, a crash or a failing disk.
+
+**13. Whose code.** Proved\*: an instructor's code only sets a password if, at that moment, its
+maker instructs every course that the account is in or has work in. Only tested: that asking for a
+code is refused in the same cases.
 
 Checked on every write, and not proved: only the admin opens a course, and only they or its
 instructors change its roster.

@@ -10,6 +10,7 @@ import server/rules
 import server/saved_state { Tx }
 import server/verbs { Verbs }
 import ./access
+import ./runners
 import ./state { admin_role, database, ResetCode, State, SubmissionId }
 
 const lifetime = 24h
@@ -143,7 +144,37 @@ fn use_code(edit state: State, edit tx: Tx, name: Str, code: Str, password: memb
 
   member = holder(state, tx.members, name, code, tx.now)
   state.reset_codes.remove(member.id)
+  end_keys_and_codes(edit state, edit tx, member.id)
   members.set_password(edit tx, member.id, password, members.allowed_by_app(), database)
+}
+
+// Whoever had the old password may have made them. Any in a course that the account has left ended
+// when it did.
+fn end_keys_and_codes(edit state: State, edit tx: Tx, account: Str) {
+  claim identical(state, State { ..old state, reset_codes: state.reset_codes })
+  claim if succeeds {
+    every other: Text {
+      earlier = (old state).reset_codes.row(other)
+      is_theirs = earlier?.course is some(course)
+        and state.people.row((course, account)) is not none
+        and (other == account or earlier?.maker == account)
+      state.reset_codes.row(other) == if is_theirs { none } else { earlier }
+    }
+  }
+
+  seats = state.people.all_with_key(it => it.account, account).keys()
+  for done, (course, _) in seats {
+    invariant every other: Text {
+      earlier = (old state).reset_codes.row(other)
+      is_ended = earlier?.course is some(its)
+        and seats[..done].has((its, account))
+        and (other == account or earlier?.maker == account)
+      state.reset_codes.row(other) == if is_ended { none } else { earlier }
+    }
+
+    runners.revoke_keys_made_by(edit tx, course, account)
+    end_codes(edit state, course, account)
+  }
 }
 
 // The account's own code is gone, and so are those that it made as an instructor. No other is.
