@@ -2,7 +2,7 @@
 import json
 import random
 import tasks
-import server/scenarios { Reply, TestClient, set_disk_fault, wait }
+import server/scenarios { Reply, TestClient, main_host, set_disk_fault, wait }
 import ./scenes { Class, open_course, with_server }
 
 with scenarios
@@ -64,6 +64,19 @@ test "a crowd that submits in the last moment is all in time" {
     replies = tasks.map_index(800, i => { submit_at(deadline - 500ms, students[i % 2], homework) })
 
     expect replies.count(reply => reply.status() == 201) == 800
+  })
+}
+
+// A scene's work takes no time, so a pause stands for the server reading other people's uploads.
+test "a submission that's sent in time is accepted, though the server is too busy to read it" {
+  with_server(() => {
+    class = open_course("cs1")
+    (ann, homework) = (class.add("ann"), class.assign())
+    deadline = due_soon(class, homework)
+    wait_until(deadline - 300ms)
+    (_, reply) =
+      tasks.all(() => main_host().pause(2s), () => submit_at(deadline - 250ms, ann, homework))
+    expect reply.status() == 201 and sent_at(reply) > deadline
   })
 }
 
