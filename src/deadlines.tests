@@ -83,14 +83,16 @@ test "a submission that's sent in time is accepted, though the server is too bus
 // The network takes up to this long to deliver a request.
 const in_transit = 3ms
 
-// Draws how slow the disk is, whether a correction is under way, and when each student starts and
-// ends their upload. All that may decide a reply is when the upload ended, and how long it waited.
+// Draws how slow the disk is, whether a correction is under way, how long the server reads nothing,
+// and when each student starts and ends their upload, which is around the deadline or five seconds
+// later. All that may decide a reply is when the upload could be read, and how long it then waited.
 test "a submission is judged by when it arrived, whatever it waits for" (seed: u64) {
   set_time_limit(2m)
   var rng = random.new(seed)
   sync_takes = 1ms * rng.below(4_000)
   is_corrected = rng.below(4) > 0
-  uploads = List.filled_by(8, _ => (1ms * rng.below(1_200), 300ms * rng.below(2)))
+  uploads = List.filled_by(16, i => (1ms * rng.below(1_200) + 5s * (i % 2), 300ms * rng.below(2)))
+  busy_for = 1ms * rng.below(7_000) * rng.below(2)
   read_after = 1ms * rng.below(12_000)
 
   with_server(() => {
@@ -99,15 +101,17 @@ test "a submission is judged by when it arrived, whatever it waits for" (seed: u
     deadline = due_soon(class, homework)
     wait_until(deadline - 1s)
     set_disk_fault(:slow(sync_takes), optional: true)
-    (_, replies, marks) = tasks.all(
+    reads_from = deadline - 1s + busy_for
+    (_, _, replies, marks) = tasks.all(
+      () => if busy_for > 0s { main_host().pause(busy_for) },
       () => if is_corrected { make_large_correction(class, homework) },
       () => tasks.map_index(uploads.size, i => {
         (starts, takes) = uploads[i]
         wait(starts)
-        sent = Clock.now().round_down(1ms) + takes
+        readable = max(Clock.now().round_down(1ms) + takes, reads_from)
         client = ann.with_slow_body(takes).with_timeout(1m)
         reply = client.post("{homework}/submissions", `{"source":""}`)
-        (sent, reply, Clock.now())
+        (readable, reply, Clock.now())
       }),
       () => {
         wait_until(deadline + read_after)
@@ -117,15 +121,15 @@ test "a submission is judged by when it arrived, whatever it waits for" (seed: u
 
     set_disk_fault(:ok)
     var accepted = 0
-    for (sent, reply, answered) in replies {
+    for (readable, reply, answered) in replies {
       if reply.status() == 201 {
-        expect sent <= sent_at(reply) <= min(sent + in_transit, deadline)
+        expect readable <= sent_at(reply) <= min(readable + in_transit, deadline + 5s)
         expect sent_at(ann.get("{homework}/submissions/ann/{reply.int_at("number")}"))
           == sent_at(reply)
         accepted += 1
       } else {
         expect reply.status() == 409 and reply.text_at("error") == "closed"
-        expect sent + in_transit > deadline or answered > deadline + 10s
+        expect readable + in_transit > deadline + 5s or answered > deadline + 10s
       }
     }
 

@@ -449,7 +449,7 @@ pub State is saved_state.Stored {
 // This doesn't ask Assignment's methods, or a mistake there would change the rule too.
 fn is_in_time(assignment: Assignment, allowance: Allowance, sent: Submission, now: Moment) -> Bool {
   deadlines = [assignment.deadline, allowance.extension else assignment.deadline]
-  deadlines.any(deadline => sent.sent_at <= deadline and now <= deadline + 10s)
+  deadlines.any(deadline => sent.sent_at <= deadline + 5s and now <= deadline + 10s)
     and (allowance.extension is not none or not (assignment.is_closed or assignment.is_released))
     and (allowance.is_held_back or not assignment.is_released)
     and not allowance.is_closed

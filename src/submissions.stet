@@ -59,7 +59,7 @@ fn accept(
 ) -> Receipt {
   claim if (old state).own_deadline(assignment, student) is some(deadline) {
     succeeds
-      == (arrived_at <= deadline
+      == (arrived_at <= deadline + 5s
         and now <= deadline + 10s
         and not (old state).has_ended_for(assignment, student)
         and (old state).submitted(assignment, student) < 500)
