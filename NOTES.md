@@ -9,8 +9,8 @@
 4. When I fix a test, only the results that it affects are rerun, and I'm told whose marks changed.
 5. I get my turn however much others submit, and my feedback goes ahead of regrading.
 6. Work that was accepted is never lost, and only I, my instructors and their runners can see it.
-7. If my submission arrives by my own deadline, and the service gets to it within ten seconds of
-   that, it isn't refused as late. If it arrives after my own deadline, it's never accepted.
+7. If my submission is read within five seconds of my own deadline, and its turn comes within ten,
+   it isn't refused as late. If it's read later, it's never accepted.
 8. No runner's key is ever given a job while it holds 16.
 9. Once my mark is called `final`, no further submission of mine is accepted, unless an instructor
    moves my own deadline before results are released to me.
@@ -26,9 +26,9 @@ the admin could see by resetting an account.
 ## Other rules
 Submissions
 - A student's last submission counts, and not their best.
-- One that arrives at the very moment of the student's own deadline is in time. It's judged by that
-  deadline as it stands when it's saved. Moving the deadline earlier, or shortening or withdrawing
-  an extension, doesn't undo any, and they still count.
+- A submission is judged by the student's own deadline as it stands when it's saved. Moving the
+  deadline earlier, or shortening or withdrawing an extension, doesn't undo any, and they still
+  count.
 - A student's submissions are numbered in the order that they're saved, and the highest number
   counts. If two overlap, that one may have the earlier `sent_at`.
 - A student who sent nothing has a mark of 0.

@@ -89,9 +89,10 @@ and `A` is `C/assignments/:assignment`.
 | | `POST /jobs/:id/renew` | Keeps it for five more minutes, up to an hour in all |
 | | `POST /jobs/:id/report` | Ends it: `{"results": {name: {verdict, output}}}` |
 
-A submission arrives when the service has the whole of its request, and that's its `sent_at`. One
-that arrives after the student's own deadline gets 409 `closed`. One that arrives in time may have
-to wait its turn to be saved, and is accepted if that comes up to ten seconds after that deadline.
+A submission arrives when the service has read the whole of its request, and that's its `sent_at`.
+To allow for the wait to be read, it's in time if it arrives up to five seconds after the student's
+own deadline, inclusive. A later one gets 409 `closed`. One that arrives in time may have to wait
+its turn to be saved, and is accepted if that comes up to ten seconds after the deadline itself.
 Past that, their time is over, and it gets 409 `closed` too. Until then, their mark isn't `final`.
 The whole list is `final` once every mark is, and the assignment's own ten seconds have passed.
 
@@ -108,10 +109,11 @@ until you release again once their time is over.
 **Classmates could pass released results to a held-back student,** including what the hidden tests
 printed, and the service can't stop that. If it matters, wait and release to everyone at once.
 
-The service has a request once it has read it. In a rush on four cores that mostly took about a
-millisecond, and up to 70 ms while it was reading megabytes of others. It can only hold so many
-submissions at once: three for each MiB of memory, and fewer than three for each eight files that it
-may open (`ulimit -Hn`). Any more arrive when there's room, so allow 8,000 files for a full course.
+**So work that's sent in time is still refused if the service is over five seconds behind in
+reading,** and work that's sent up to five seconds late may be accepted. On four cores, it read and
+saved 540 of the largest submissions within a second. It can only hold so many at once: three for
+each MiB of memory, and fewer than three for each eight files that it may open (`ulimit -Hn`). Any
+more arrive when there's room, so allow 8,000 files for a full course.
 
 A runner's `verdict` is `passed`, `failed` or `runner_error`. It should report `failed` if the
 student's program doesn't compile, crashes or runs out of time, and `runner_error` only for its own
@@ -213,11 +215,11 @@ instructors can read their submissions, and no other account can. No route lets 
 instructor change an assignment or an extension. Only tested: that the saved source is the one that
 was sent, keeping courses apart on the other routes, and surviving crashes and disk faults.
 
-**7. Deadlines.** Proved: a student's submission is accepted just if it arrived by their own
-deadline, its turn comes within ten seconds of that, the assignment isn't closed or released to them
+**7. Deadlines.** Proved: a student's submission is accepted just if it's read within five seconds
+of their own deadline, its turn comes within ten, the assignment isn't closed or released to them
 and they have submissions left. Its arrival is saved as its `sent_at`, to the millisecond. No route
-saves one whose `sent_at` is late, or whose turn is. Only tested: that the time of arrival is read
-before any wait.
+saves one whose `sent_at` or whose turn is later than that. Only tested: that the time of arrival is
+read before any wait, and that a busy server reads a request within five seconds.
 
 **8. A key's jobs.** Proved: no route gives a job to a key that already holds 16 which haven't
 expired, and a claim by such a key changes no task, line or pause.

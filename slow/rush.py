@@ -139,6 +139,9 @@ def rush():
     assert not effects["pending"] and len(effects["changed"]) == STUDENTS // 2
     timed("correct every test, with everything graded", lambda: replace_suite(3, "third"))
     submit_in_the_last_moment(prof, tokens)
+    submit_behind_uploads(prof, tokens[:40], [join("stranger")] * 500, 404)
+    submit_behind_uploads(prof, tokens[1:41], [tokens[0]] * 500, 201)
+    submit_behind_uploads(prof, [], tokens[:540], 201)
     extend_everyone(prof, tokens)
     end_everyones_wait(prof, tokens)
     reset_everyone(prof, tokens)
@@ -169,6 +172,36 @@ def submit_in_the_last_moment(prof, tokens):
     in_time = [status for status, at in zip(statuses, sent) if at < deadline - 0.02]
     assert statuses[-1] == 200 and set(in_time) == {201}, (in_time.count(201), len(in_time))
     print(f"{'':12}{len(in_time)} submitted in the last 0.2 s, behind a correction")
+
+
+def submit_behind_uploads(prof, students, uploaders, upload_status):
+    """The largest uploads all end just before the deadline, and then the students submit."""
+    deadline = int(time.time()) + 8
+    homework = {"name": f"due-{deadline}", "title": "Crowded", "groups": groups("")}
+    homework["deadline"] = datetime.fromtimestamp(deadline, timezone.utc).isoformat()
+    fresh_call(prof, "POST", COURSE + "/assignments", homework)
+
+    def send_all_but_last_byte(token, body):
+        connection = http.client.HTTPConnection("127.0.0.1", PORT)
+        headers = {"content-type": "application/json", "authorization": "Bearer " + token}
+        path = f"{COURSE}/assignments/{homework['name']}/submissions"
+        connection.request("POST", path, body[:-1], {**headers, "content-length": len(body)})
+        return connection
+
+    largest = json.dumps({"source": "\0" * 262_144}).encode()
+    large = [send_all_but_last_byte(token, largest) for token in uploaders]
+    small = [send_all_but_last_byte(token, b'{"source":"x"}') for token in students]
+    for connections, early in (large, 0.3), (small, 0.25):
+        time.sleep(max(deadline - early - time.time(), 0))
+        for connection in connections:
+            connection.send(b"}")
+    assert time.time() < deadline
+
+    statuses = [connection.getresponse().status for connection in large + small]
+    print(f"{time.time() - deadline:8.2f} s  past the deadline to answer {len(large)} large uploads")
+    for connection in large + small:
+        connection.close()
+    assert statuses == [upload_status] * len(large) + [201] * len(small), statuses
 
 
 def extend_everyone(prof, tokens):

@@ -44,7 +44,7 @@ test "a submission that waits behind a correction is in time if it arrived in ti
     (_, early, late) = tasks.all(
       () => make_large_correction(class, homework),
       () => submit_at(deadline - 50ms, ann, homework),
-      () => submit_at(deadline + 1ms, bob, homework),
+      () => submit_at(deadline + 5_001ms, bob, homework),
     )
 
     expect early.status() == 201 and deadline - 50ms <= sent_at(early) <= deadline - 48ms

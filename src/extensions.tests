@@ -191,7 +191,7 @@ test "a student who is removed or made an instructor loses their extensions in t
 
 // ## Submitting
 
-// submissions.tests has one that arrives at exactly 14:00:00, and has its turn ten seconds later.
+// submissions.tests has one that arrives at exactly 14:00:05, and has its turn at 14:00:10.
 test "only the student who has an extension can submit after the deadline" {
   with_day(day => {
     unextended = (day.bob.get(day.homework).body, day.bob.get("{day.class.path}/assignments").body)
@@ -205,10 +205,26 @@ test "only the student who has an extension can submit after the deadline" {
 
     set_clock("13:00:00")
     expect day.submit(day.ann) == "201" and day.submit(day.bob) == "409 closed"
-    set_clock("13:59:59.999")
+    set_clock("14:00:04.999")
     expect day.submit(day.ann) == "201"
-    set_clock("14:00:00.001")
+    set_clock("14:00:05.001")
     expect day.submit(day.ann) == "409 closed"
+  })
+}
+
+test "the five seconds for reading show in `sent_at`, and don't put off a final mark" {
+  with_day(day => {
+    set_clock("12:00:04.999")
+    expect day.submit(day.ann) == "201"
+    expect day.ann.get("{day.homework}/submissions/ann/1").json_at("sent_at")
+      == json.encode(at("12:00:04.999"))
+    set_clock("12:00:05.001")
+    expect day.submit(day.ann) == "409 closed"
+
+    set_clock("12:00:10")
+    expect day.marks().starts_with("ann 15.00,")
+    set_clock("12:00:10.001")
+    expect day.marks().starts_with("ann 15.00 final,")
   })
 }
 
@@ -505,7 +521,7 @@ fn Walk.check(self) {
   for pupil in @pupils {
     expect @day.deadline_of(pupil.client) == @own(pupil)
     expect @day.has_results(pupil.client) == pupil.is_released
-    is_in_time = @now < @own(pupil) and not @is_over(pupil)
+    is_in_time = @now < @own(pupil) + 5s and not @is_over(pupil)
     expect @day.submit(pupil.client) == if is_in_time { "201" } else { "409 closed" }
   }
 

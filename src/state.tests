@@ -91,9 +91,9 @@ test "a result needs a live job for that version of that test, and is never chan
 }
 
 test "a submission comes from its student by the deadline, and stays as it is" {
-  late = deadline + 1ms
-  expect is_allowed("ann", deadline + 10s, make_edit: state => state.hand_in(2, deadline))
-  expect not is_allowed("ann", late + 10s, make_edit: state => state.hand_in(2, deadline))
+  late = deadline + 5_001ms
+  expect is_allowed("ann", deadline + 10s, make_edit: state => state.hand_in(2, deadline + 5s))
+  expect not is_allowed("ann", deadline + 10_001ms, make_edit: state => state.hand_in(2, deadline))
   expect not is_allowed("ann", late, make_edit: state => state.hand_in(2, late))
   expect not is_allowed("prof", make_edit: state => state.hand_in(2, Moment.epoch()))
   expect not is_allowed("ann", deadline, make_edit: state => state.hand_in(1, deadline))
@@ -236,7 +236,7 @@ test "a submission comes by its student's own deadline" {
   state.allow(Allowance { extension: two })
   expect is_allowed("ann", two + 10s, copy state, edited => edited.hand_in(2, two))
   expect not is_allowed("ann", two + 10_001ms, copy state, edited => edited.hand_in(2, two))
-  expect not is_allowed("ann", two + 1ms, state, edited => edited.hand_in(2, two + 1ms))
+  expect not is_allowed("ann", two + 6s, state, edited => edited.hand_in(2, two + 5_001ms))
 }
 
 test "a student's closing comes over ten seconds after their deadline, and stops their submissions" {

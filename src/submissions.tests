@@ -51,7 +51,7 @@ test "only a student submits, and not after the deadline" {
     expect class.instructor.post("{homework}/submissions", `{"source":""}`).status() == 403
     wait(59m, jumps: 2)
     expect ann.post("{homework}/submissions", `{"source":""}`).status() == 201
-    wait(1m)
+    wait(65s)
     expect ann.post("{homework}/submissions", `{"source":""}`).text_at("error") == "closed"
   })
 }
@@ -82,11 +82,12 @@ fn send(edit state: State, student: Str, arrived_at: Moment, turn: Moment) -> Re
   accept(edit state, homework_id(), student, "code", arrived_at, turn)
 }
 
-test "a submission is in time if it arrives by the deadline, and late work gets no grace" {
+test "a submission is in time if it arrives up to five seconds after the deadline" {
   var state = due_at_noon()
   expect send(edit state, "ann", noon - 50ms, turn: noon + 200ms)
     == Receipt { number: 1, sent_at: noon - 50ms, counts: true }
-  expect send(edit state, "bob", noon + each(1ms, 1us), turn: noon + 200ms) fails e
+  expect send(edit state, "ann", noon + 5s, turn: noon + 6s).sent_at == noon + 5s
+  expect send(edit state, "bob", noon + 5s + each(1ms, 1us), turn: noon + 6s) fails e
     and e.code == "closed"
 }
 
@@ -102,8 +103,8 @@ test "the rules on arrival and the ten seconds go by a student's own deadline" {
   var state = due_at_noon()
   two = noon + 2h
   state.allowances.put((homework_id(), "ann"), Allowance { extension: two })
-  expect send(edit state, "ann", two, turn: two + 10s).sent_at == two
-  expect send(edit state, "ann", two + 1ms, turn: two + 1ms) fails e and e.code == "closed"
+  expect send(edit state, "ann", two + 5s, turn: two + 10s).sent_at == two + 5s
+  expect send(edit state, "ann", two + 5_001ms, turn: two + 6s) fails e and e.code == "closed"
   expect send(edit state, "ann", two, turn: two + 10_001ms) fails e and e.code == "closed"
   expect send(edit state, "bob", noon, turn: noon + 10_001ms) fails e and e.code == "closed"
 }
