@@ -1,9 +1,11 @@
 // Runners that break down.
 import json
 import tasks
-import server/scenarios { TestClient, kill, start, wait }
+import server/scenarios { TestClient, consistently, kill, start, wait }
 import ./drafts
-import ./scenes { claim_job, Class, hand_in, open_course, run_all, try_claim, with_server }
+import ./scenes {
+  Claimed, claim_job, Class, hand_in, open_course, run_all, try_claim, two_groups, with_server,
+}
 import ./state { Assignment }
 import ./suite { Suite }
 
@@ -76,6 +78,52 @@ test "a broken runner can't take every job" {
     expect broken.post("{claim_job(broken).path}/report", broke_down).status() == 204
     expect try_claim(broken) is none
     expect run_all(class.add_runner("good")) == ["by bo: t"]
+  })
+}
+
+test "a runner is paused for a job's first breakdown, and not for its retry's" {
+  with_server(() => {
+    class = open_course("cs1")
+    (runner, body) = (class.add_runner(), `{"results":{"adds":{"verdict":"runner_error"}}}`)
+    _ = hand_in(class.add("ann"), class.assign(groups: two_groups))
+    expect runner.post("{claim_job(runner).path}/report", body).status() == 204
+    expect consistently(9_500ms, () => try_claim(runner) is none)
+
+    wait(500ms)
+    retry = claim_job(runner)
+    expect retry.tests == ["adds"] and runner.post("{retry.path}/report", body).status() == 204
+    expect try_claim(runner)?.summary() == "by ann: secret"
+  })
+}
+
+test "a test that no runner can judge doesn't hold up another assignment's marks" {
+  set_time_limit(2m)
+  both = """
+    [\{"name": "all", "points": 1, "tests": [
+       \{"name": "good", "script": "", "hidden": false},
+       \{"name": "bad", "script": "", "hidden": false}]}]
+    """
+  half_judged = `{"results":{"good":{"verdict":"passed"},"bad":{"verdict":"runner_error"}}}`
+  with_server(() => {
+    class = open_course("cs1")
+    (lab, runners) = (class.assign("lab", both), [class.add_runner("a"), class.add_runner("b")])
+    for i in 0..80 { _ = hand_in(class.add("s{i}"), lab) }
+    results = hand_in(class.add("bob"), class.assign(groups: two_groups))
+    limit = Clock.now() + 1m
+    for turn in 0..1_000 {
+      runner = runners[turn % 2]
+      job = claim_job(runner)
+      if job.tests.has("good") {
+        expect runner.post("{job.path}/report", half_judged).status() == 204
+      } else {
+        expect Claimed { ..job, tests: job.tests.filter(name => name != "bad") }.report(runner)
+          == 204
+      }
+
+      if job.tests == ["secret"] { break }
+    }
+
+    expect class.instructor.get(results).json_at("mark") == "15.00" and Clock.now() < limit
   })
 }
 

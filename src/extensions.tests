@@ -4,14 +4,9 @@ import tasks
 import server/scenarios {
   DiskFault, set_disk_fault, kill, main_host, move_clock, power_loss, Reply, start, TestClient,
 }
-import ./scenes { Class, hand_in, open_course, run_all, sign_up, with_server }
+import ./scenes { Class, hand_in, open_course, run_all, sign_up, two_groups, with_server }
 
 with scenarios
-
-const two_groups = """
-  [\{"name": "open", "points": 10, "tests": [\{"name": "adds", "script": "", "hidden": false}]},
-   \{"name": "shut", "points": 5, "tests": [\{"name": "secret", "script": "", "hidden": true}]}]
-  """
 
 // A time on the day that every scene starts, such as "14:00:00".
 fn at(time: Str) -> Moment { json.decode<Moment>("\"2027-03-01T{time}Z\"") }

@@ -46,6 +46,11 @@ pub const usual_groups = """
      \{"name": "lint", "script": "run lint", "hidden": false}]}]
   """
 
+pub const two_groups = """
+  [\{"name": "open", "points": 10, "tests": [\{"name": "adds", "script": "", "hidden": false}]},
+   \{"name": "shut", "points": 5, "tests": [\{"name": "secret", "script": "", "hidden": true}]}]
+  """
+
 // A scene starts just after 09:00, so this is due in about an hour.
 pub fn assignment_body(name: Str, groups: Str = usual_groups) -> Text {
   """
