@@ -233,6 +233,15 @@ pub fn finish_job(edit state: State, held: HeldJob, reported: Reports, now: Mome
 
   claim has_just_the_verdicts(state, old state, held, reported)
 
+  // No runner is stopped if it judged anything, or for work that had already broken down.
+  claim every runner: Text {
+    if state.paused_runners.row(runner) != (old state).paused_runners.row(runner) {
+      runner == held.job.runner and held.task.breakdown is none and every name: Text {
+        reported.get(name)?.verdict is not some(:passed | :failed)
+      }
+    }
+  }
+
   id = held.task_id.submission
   if save_verdicts(edit state, held, reported) is some(missed) {
     detail = reported.get(missed.name).map(report => output_of(report)) else "no verdict"

@@ -109,8 +109,11 @@ fn Term.report(edit self, breaks_down: Bool = false) {
   if still_wanted.all(each => judged.has(each.name)) {
     graded.attempt(hidden) = Attempt {}
   } else {
+    if judged.is_empty() and graded.attempt(hidden).breakdowns == 0 {
+      @runners[runner].paused_until = Clock.now() + 10s
+    }
+
     graded.attempt(hidden).break_down(Clock.now())
-    @runners[runner].paused_until = Clock.now() + 10s
   }
 }
 
