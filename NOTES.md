@@ -73,8 +73,11 @@ Turns
 - A submission that breaks every runner is retried for ever, and has no mark until a runner reports
   on it. Instructors can see it, but can't enter a verdict by hand. If its student is removed, it's
   still retried but no longer listed.
-- A runner that reports a breakdown gets no job for 10 s. There's no limit on one student's jobs,
-  so five submissions that each break a runner pause five runners.
+- A runner that reports a breakdown gets no job for 10 s, but only if the report has no `passed` or
+  `failed` at all, and the job wasn't a retry after a breakdown. A verdict counts for that even if
+  it's dropped, and a job is still a retry after an expiry or a correction.
+- There's no limit on one student's jobs, so five submissions that each break a runner pause five
+  runners. A test that can't be judged, and is alone in its job, pauses one for each submission.
 - A claim by a key that holds 16 jobs changes nothing, and isn't a breakdown. A key that holds more,
   in old data, keeps them, and gets no more until it holds fewer than 16.
 

@@ -236,9 +236,9 @@ pub fn finish_job(edit state: State, held: HeldJob, reported: Reports, now: Mome
   // No runner is stopped if it judged anything, or for work that had already broken down.
   claim every runner: Text {
     if state.paused_runners.row(runner) != (old state).paused_runners.row(runner) {
-      runner == held.job.runner and held.task.breakdown is none and every name: Text {
-        reported.get(name)?.verdict is not some(:passed | :failed)
-      }
+      runner == held.job.runner
+        and held.task.breakdown is none
+        and every name: Text { reported.get(name)?.verdict is not some(:passed | :failed) }
     }
   }
 
@@ -246,7 +246,9 @@ pub fn finish_job(edit state: State, held: HeldJob, reported: Reports, now: Mome
   if save_verdicts(edit state, held, reported) is some(missed) {
     detail = reported.get(missed.name).map(report => output_of(report)) else "no verdict"
     rest(edit state.queue, held.task_id, "{missed.name}: {detail}", now)
-    state.paused_runners.put(held.job.runner, now + runner_pause)
+    if is_runner_suspect(held, reported) {
+      state.paused_runners.put(held.job.runner, now + runner_pause)
+    }
   } else {
     state.queue.remove(held.task_id)
   }
@@ -262,6 +264,11 @@ pub fn finish_job(edit state: State, held: HeldJob, reported: Reports, now: Mome
 
   plan(edit state, id, current.groups)
   mark_changes.settle(edit state, id.assignment, id.student, current)
+}
+
+// A verdict shows that the runner works, and a second breakdown points to the task.
+fn is_runner_suspect(held: HeldJob, reported: Reports) -> Bool {
+  held.task.breakdown is none and reported.all((_, report) => report.verdict == :runner_error)
 }
 
 // Returns the first of the job's tests that's left without a result.
