@@ -1,6 +1,9 @@
 // Grading goes on when the server's clock is set back.
+import random
 import server/scenarios { kill, move_clock, start, TestClient, wait }
-import ./scenes { claim_job, hand_in, open_course, try_claim, two_groups, with_server }
+import ./scenes {
+  claim_job, Claimed, hand_in, one_test, open_course, try_claim, two_groups, with_server,
+}
 
 with scenarios
 
@@ -35,6 +38,97 @@ test "a pause, a retry and a silent runner's job don't wait for the clock to cat
     } else {
       wait(6m)
       expect claim_job(other).tests == ["adds"]
+    }
+  })
+}
+
+// ## Any step, at any time
+
+table Kind     | length: Duration {
+  pause        | 10s
+  first_retry  | 5s
+  second_retry | 20s
+  job          | 5m
+  renewed_job  | 5m
+}
+
+// One wait, in a course of its own.
+data Watch {
+  kind: Kind,
+  runner: TestClient,
+  other: TestClient,
+  job: Claimed? = none,
+  began: MonotonicTime = MonotonicTime.distant_future(),
+  is_over: Bool = false,
+}
+
+// Does all but the request that begins the wait.
+fn Watch.new(kind: Kind) -> Watch {
+  class = open_course(kind.name)
+  (student, homework) = (class.add("{kind.name}-student"), class.assign(groups: one_test))
+  var watch = Watch { kind, runner: class.add_runner(), other: class.add_runner("other") }
+  _ = hand_in(student, homework)
+  match kind {
+    :pause => _ = hand_in(student, homework)
+    :second_retry => break_down(class.add_runner("third"))
+    :renewed_job => watch.job = claim_job(watch.runner)
+    :first_retry | :job => {}
+  }
+
+  watch
+}
+
+fn Watch.job_path(self) -> Text { @job?.path else panic("it has a job") }
+
+fn Watch.begin(edit self) {
+  @began = Clock.monotonic()
+  match @kind {
+    :pause | :first_retry | :second_retry => break_down(@runner)
+    :job => @job = claim_job(@runner)
+    :renewed_job => expect @runner.post("{@job_path()}/renew", "").status() == 200
+  }
+}
+
+fn Watch.check(edit self, last_step: MonotonicTime) {
+  if @is_over or Clock.monotonic() < @began { return }
+
+  @is_over = match @kind {
+    :pause => try_claim(@runner) is not none
+    :first_retry | :second_retry => try_claim(@other) is not none
+    :job | :renewed_job => @runner.get(@job_path()).status() == 404
+  }
+
+  if @is_over {
+    expect Clock.monotonic() - @began >= @kind.length
+  } else {
+    expect Clock.monotonic() - max(@began, last_step) <= @kind.length + 5s
+  }
+}
+
+// Draws when each wait begins, and when and how far the clock is set back, twice. The store treats
+// a step of up to a minute differently, so half of them are that small.
+test "however the clock is set back, no wait ends early or over five seconds late" (seed: u64) {
+  set_time_limit(5m)
+  var rng = random.new(seed)
+  begins_at = Kind.all.map(_ => rng.below(20))
+  steps_at = [rng.below(25), rng.below(60)]
+  with_server(() => {
+    var watches = Kind.all.map(kind => Watch(kind)), last_step = Clock.monotonic(), second = 0
+    wait(6s)
+    while watches.any(watch => not watch.is_over) {
+      if steps_at.has(second) {
+        move_clock(-1s * rng.below([60, 60, 400, 100_000][rng.below(4)]))
+        last_step = Clock.monotonic()
+        if rng.below(3) == 0 { restart() }
+      }
+
+      for at, edit watch in watches {
+        if begins_at[at] == second { watch.begin() }
+        watch.check(last_step)
+      }
+
+      wait(1s)
+      second += 1
     }
   })
 }

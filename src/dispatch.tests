@@ -4,14 +4,14 @@ import tasks
 import server/scenarios { TestClient, consistently, kill, start, wait }
 import ./drafts
 import ./scenes {
-  Claimed, claim_job, Class, hand_in, open_course, run_all, try_claim, two_groups, with_server,
+  Claimed, claim_job, Class, hand_in, one_test, open_course, run_all, try_claim, two_groups,
+  with_server,
 }
 import ./state { Assignment }
 import ./suite { Suite }
 
 with scenarios
 
-const one_test = `[{"name":"all","points":3,"tests":[{"name":"t","script":"","hidden":false}]}]`
 const broke_down = `{"results":{"t":{"verdict":"runner_error","output":"no disk"}}}`
 
 test "a silent runner's job goes to another, even after a restart, and its late report is refused" {

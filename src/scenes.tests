@@ -46,6 +46,8 @@ pub const usual_groups = """
      \{"name": "lint", "script": "run lint", "hidden": false}]}]
   """
 
+pub const one_test = `[{"name":"all","points":3,"tests":[{"name":"t","script":"","hidden":false}]}]`
+
 pub const two_groups = """
   [\{"name": "open", "points": 10, "tests": [\{"name": "adds", "script": "", "hidden": false}]},
    \{"name": "shut", "points": 5, "tests": [\{"name": "secret", "script": "", "hidden": true}]}]
