@@ -80,6 +80,9 @@ Turns
   runners. A test that can't be judged, and is alone in its job, pauses one for each submission.
 - A claim by a key that holds 16 jobs changes nothing, and isn't a breakdown. A key that holds more,
   in old data, keeps them, and gets no more until it holds fewer than 16.
+- Once the clock is set back, a pause, a wait for a retry and a silent runner's job each end within
+  their usual length plus five seconds, also over a restart, and none ends early for it. A job's
+  hour of renewals may start again. Setting the clock forward does end them early.
 
 Corrections
 - A test is known by its name, so renaming it reruns it, and moving it to another group doesn't.

@@ -126,6 +126,9 @@ A key holds at most 16 jobs at once, visible and hidden together, over all of it
 assignments, so a machine that runs more needs more keys. While it holds 16 its claims get 204, but
 it can still read, renew and report them. A job stops counting as soon as it's reported or expires.
 
+If the server's clock is set back, a job still lasts five minutes, or up to five from the step. So
+renew by the time that has passed, and not by comparing an earlier `expires_at` with the clock.
+
 ## Resetting a password
 
 An instructor gets a code, and hands it to the student, who chooses a new password and logs in:
@@ -171,7 +174,7 @@ and loses no verdict unless the test was corrected while it ran. A `runner_error
 or a job that expires changes none. On every route, a result comes from the runner that holds a live
 job for that version of that test, and is only replaced by one for another version. Points are only
 lost to a `failed` result. Only tested: that a late verdict on an old version is dropped, and that a
-job which expired or broke down is retried, and how soon.
+job which expired or broke down is retried, and how soon, even if the clock is set back.
 
 **2. Marks.** Proved: a mark is the exact sum of the groups whose tests, and whose prerequisites'
 tests, all passed in their current versions, and there's none while any group is undecided. The list

@@ -1,6 +1,9 @@
 // Grading goes on when the server's clock is set back.
+import json
 import random
-import server/scenarios { kill, move_clock, start, TestClient, wait }
+import server/scenarios {
+  DiskFault, kill, main_host, move_clock, set_disk_fault, start, TestClient, wait,
+}
 import ./scenes {
   claim_job, Claimed, hand_in, one_test, open_course, try_claim, two_groups, with_server,
 }
@@ -39,6 +42,53 @@ test "a pause, a retry and a silent runner's job don't wait for the clock to cat
       wait(6m)
       expect claim_job(other).tests == ["adds"]
     }
+  })
+}
+
+test "a pause that's over isn't revived" {
+  with_server(() => {
+    class = open_course("cs1")
+    runner = class.add_runner()
+    _ = hand_in(class.add("ann"), class.assign())
+    break_down(runner)
+    wait(12s)
+    move_clock(each(-5s, -1h))
+    expect try_claim(runner) is not none
+  })
+}
+
+test "a job can still be renewed for just an hour, and its `expires_at` goes by the clock" {
+  step = each(-50s, -5h)
+  with_server(() => {
+    class = open_course("cs1")
+    runner = class.add_runner()
+    _ = hand_in(class.add("ann"), class.assign())
+    renewal = "{claim_job(runner).path}/renew"
+    move_clock(step)
+    for _ in 0..14 {
+      expires_at = json.decode<Moment>(runner.post(renewal, "").json_at("expires_at"))
+      expect 299s < expires_at - main_host().run_function(() => Clock.now()) <= 5m
+      wait(4m)
+    }
+
+    expect runner.post(renewal, "").status() == 200
+    wait(245s)
+    expect runner.post(renewal, "").status() == 404
+  })
+}
+
+test "a job that expires while the disk is failing is retried once it works" {
+  fault = each(DiskFault.full, DiskFault.error)
+  with_server(() => {
+    class = open_course("cs1")
+    runner = class.add_runner()
+    _ = hand_in(class.add("ann"), class.assign(groups: one_test))
+    _ = claim_job(runner)
+    set_disk_fault(fault)
+    wait(9m)
+    set_disk_fault(:ok)
+    wait(2m)
+    expect try_claim(runner) is not none
   })
 }
 

@@ -5,7 +5,7 @@ import ./access { HeldJob }
 import ./grading { current_verdict, Part, Result, Results, tests_to_run }
 import ./mark_changes
 import ./privacy
-import ./queue { Breakdown, Job, Lane, Queue, Task, TaskId }
+import ./queue { Breakdown, Job, Lane, lease, Queue, rest_after, Task, TaskId }
 import ./reports { Reports, TestReport }
 import ./state { AssignmentId, Standing, State, Submission, SubmissionId }
 import ./suite { Groups, Test }
@@ -14,8 +14,7 @@ import ./suite { Groups, Test }
 // refuse a submission, and a correction has few to look at.
 const feedback_window = 5
 
-// A runner that's silent for `lease` has broken down. So has one that renews for `longest_job`.
-const lease = 5m
+// A runner that goes on renewing a job for this long has broken down.
 const longest_job = 1h
 
 // A broken runner fails faster than a good one works. Without this pause it would take every job.
@@ -26,6 +25,9 @@ const max_jobs_held = 16
 
 // A student's program decides how long its output is, so a long one is cut and not refused.
 const max_output_bytes = 4_096
+
+// The timers edit this many at a time, since a task can be large and other writers have to wait.
+const tasks_per_change = 200
 
 // Saves a student's next submission, which takes over from their last as the one that counts.
 pub fn add_submission(
@@ -311,8 +313,20 @@ fn save_verdicts(edit state: State, held: HeldJob, reported: Reports) -> Test? {
 
 fn output_of(report: TestReport) -> Text { report.output.first_bytes(max_output_bytes) }
 
+// Ends the jobs and rests whose time is up, or as many as one change has room for.
+pub fn end_due(edit state: State, now: Moment) {
+  claim has_same_work(state, old state)
+  claim if is_queued(old state) { is_queued(state) }
+
+  for _ in 0..tasks_per_change {
+    (id, end) = state.queue.next_end() else return
+    if now < end { return }
+    on_time_up(edit state, id, now)
+  }
+}
+
 // Runs when a task's job expires or its rest is over.
-pub fn on_time_up(edit state: State, id: TaskId, now: Moment) {
+fn on_time_up(edit state: State, id: TaskId, now: Moment) {
   claim has_same_work(state, old state)
   claim if is_queued(old state) and id.is_hidden { is_unnoticed(state, old state) }
   claim if is_queued(old state) { is_queued(state) }
@@ -336,11 +350,44 @@ fn rest(edit queue: Queue, id: TaskId, reason: Str, now: Moment) {
   queue.put(id, Task { ..task, stage: :resting(now + rest_after(count)), breakdown })
 }
 
-// A task is never given up. Its rests grow, so one that breaks every runner can't keep them busy.
-table rest_after(breakdowns: Int) -> Duration {
-  1     => 5s
-  2     => 20s
-  3     => 1m
-  4..=9 => 5m
-  else  => 30m
+// ## After the clock is set back
+
+pub fn needs_retiming(state: State, now: Moment) -> Bool {
+  not state.queue.timed_after(now, 1).is_empty() or not stale_pauses(state, now).is_empty()
+}
+
+// Counts from `now` the pauses, and some of the tasks, that were timed from a later moment.
+pub fn retime(edit state: State, now: Moment) {
+  claim identical(state, State {
+    ..old state,
+    queue: state.queue,
+    paused_runners: state.paused_runners,
+  })
+
+  claim state.queue.has_same_lines(old state.queue)
+  claim if is_queued(old state) { is_queued(state) }
+
+  retime_tasks(edit state.queue, now)
+  for (runner, until) in stale_pauses(state, now) {
+    if until <= now {
+      state.paused_runners.remove(runner)  // or the next step back would revive it
+    } else {
+      state.paused_runners.put(runner, now + runner_pause)
+    }
+  }
+}
+
+// Those that are over, and those that seem not to have begun.
+fn stale_pauses(state: State, now: Moment) -> List<(Text, Moment)> {
+  state.paused_runners.all().to_list().filter(((_, until)) => not now < until <= now + runner_pause)
+}
+
+fn retime_tasks(edit queue: Queue, now: Moment) {
+  claim has_same_lanes(queue, old queue) and queue.has_same_lines(old queue)
+  claim if (old queue).is_lined_up() { queue.is_lined_up() }
+
+  for id in queue.timed_after(now, tasks_per_change) {
+    task = queue.get(id) else panic("a task that's listed is there")
+    queue.put(id, task.retimed(now))
+  }
 }

@@ -3,12 +3,13 @@ import codec
 import error
 import json { Json }
 import server/http { Created, Reply, Request, Response, SignedIn }
-import server/jobs as timers
 import server/verbs { Verbs }
 import ./access
 import ./dispatch
+import ./queue
 import ./reports { Reports }
 import ./state { database }
+import ./timers { runner_time }
 
 // A job can carry every script of a suite.
 const for_runners = http.Options { caller_kinds: ["team_key"], cpu: 2s }
@@ -25,13 +26,7 @@ pub fn add_routes(edit router: http.Router<Text>) {
   })
 
   router.read("GET /courses/:course/assignments/:assignment/breakdowns", list_breakdowns)
-  router.background(() => {
-    timers.when_due(
-      database,
-      state => state.queue.end_times(),
-      (state, tx, id) => dispatch.on_time_up(edit state, id, tx.now),
-    )
-  })
+  router.background(() => timers.run())
 }
 
 data Lease is Json { id: Text, expires_at: Moment }
@@ -41,7 +36,9 @@ fn claim_next(caller: SignedIn<Text>, request: Request) -> Response {
   job_id = codec.hex(Random.bytes(16))
   database.write(request, caller, (state, tx) => {
     course = access.course_of_runner(tx.members, caller)
-    job = dispatch.start_job(edit state, course, tx.user_id, job_id, tx.now)
+    now = runner_time(tx)
+    proof queue.holds_no_more_later(state.queue, tx.user_id, now, tx.now)
+    job = dispatch.start_job(edit state, course, tx.user_id, job_id, now)
       else return http.empty(204)
     Created(Lease { id: job.id, expires_at: job.expires_at }).respond()
   })
@@ -67,7 +64,7 @@ fn show(caller: SignedIn<Text>, request: Request, job: Str) -> JobReply {
 fn renew(caller: SignedIn<Text>, request: Request, job: Str) -> Response {
   database.write(request, caller, (state, tx) => {
     held = access.held_job(state, tx.user_id, job, tx.now)
-    renewed = dispatch.renew_job(edit state, held, tx.now)
+    renewed = dispatch.renew_job(edit state, held, runner_time(tx))
     http.json_of(200, Lease { id: renewed.id, expires_at: renewed.expires_at })
   })
 }
@@ -82,7 +79,7 @@ fn report(caller: SignedIn<Text>, request: Request, job: Str, sent: JobReport) -
       "A result names a test that isn't in this job.",
     )
 
-    dispatch.finish_job(edit state, held, sent.results, tx.now)
+    dispatch.finish_job(edit state, held, sent.results, runner_time(tx))
     http.empty(204)
   })
 }

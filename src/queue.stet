@@ -47,6 +47,35 @@ pub fn Task.holder(self, now: Moment) -> Text? {
   if @stage is :running(job) and now < job.expires_at { job.runner } else { none }
 }
 
+// A runner that's silent for this long has broken down.
+pub const lease = 5m
+
+// A task is never given up. Its rests grow, so one that breaks every runner can't keep them busy.
+pub table rest_after(breakdowns: Int) -> Duration {
+  1     => 5s
+  2     => 20s
+  3     => 1m
+  4..=9 => 5m
+  else  => 30m
+}
+
+fn Task.rest_length(self) -> Duration { rest_after(@breakdown?.count else 0) }
+
+// Whatever was counted from a moment after `now` is counted from `now`.
+pub fn Task.retimed(self, now: Moment) -> Task {
+  stage: Stage = match @stage {
+    :waiting => :waiting
+    :running(job) => :running(Job {
+      ..job,
+      started_at: min(job.started_at, now),
+      expires_at: min(job.expires_at, now + lease),
+    })
+    :resting(until) => :resting(min(until, now + @rest_length()))
+  }
+
+  Task { ..self, stage }
+}
+
 // A course, a lane's name and a student.
 type Seat = (Text, Text, Text)
 
@@ -59,7 +88,8 @@ data TaskIndexes {
   job: store.Index<Text>,
   runner: store.Index<Text>,
   broken: store.Index<AssignmentId>,
-  ends: store.Due,  // when its job or its rest does
+  timed_from: store.Index<Moment>,  // when its job was claimed or renewed, or its rest began
+  ends: store.Index<Moment>,        // when its job or its rest does
 }
 
 TaskIndexes is store.Indexes<TaskId, Task> {
@@ -73,9 +103,13 @@ TaskIndexes is store.Indexes<TaskId, Task> {
       :running(job) => {
         @job.add_unique(job.id)
         @runner.add(job.runner)
+        @timed_from.add(max(job.started_at, job.expires_at - lease))
         @ends.add(job.expires_at)
       }
-      :resting(until) => @ends.add(until)
+      :resting(until) => {
+        @timed_from.add(until - task.rest_length())
+        @ends.add(until)
+      }
     }
   }
 }
@@ -101,7 +135,19 @@ pub fn Queue.get(self, id: TaskId) -> Task? { @tasks.get(id) }
 
 pub fn Queue.find_job(self, job_id: Str) -> (TaskId, Task)? { @tasks.find(it => it.job, job_id) }
 
-pub fn Queue.end_times(self) -> store.Times<TaskId> { @tasks.times(it => it.ends) }
+// The task whose job or rest ends first, and when.
+pub fn Queue.next_end(self) -> (TaskId, Moment)? {
+  (id, task) = try @tasks.all_by(it => it.ends).limit(1).to_list().first()
+  match task.stage {
+    :running(job) => (id, job.expires_at)
+    :resting(until) => (id, until)
+    :waiting => panic("a task that waits has no end")
+  }
+}
+
+pub fn Queue.timed_after(self, now: Moment, limit: Int) -> List<TaskId> {
+  @tasks.all_by(it => it.timed_from).after(now).limit(limit).keys()
+}
 
 // The tasks whose jobs count against a runner's limit.
 pub fn Queue.held_by(self, runner: Str, now: Moment) -> List<TaskId> {

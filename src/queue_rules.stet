@@ -84,6 +84,13 @@ spec fn Queue.keeps_turns(self, before: Queue, id: TaskId) -> Bool {
   }
 }
 
+// The same tasks are waiting, and everyone has the same place.
+pub spec fn Queue.has_same_lines(self, before: Queue) -> Bool {
+  (every id: TaskId {
+    @task(id) == before.task(id) or not (@waits(id) or before.waits(id))
+  }) and every key: Seat { @places.row(key) == before.places.row(key) }
+}
+
 // The two queues differ only in hidden tasks, and in the line for those.
 pub spec fn Queue.looks_like(self, other: Queue) -> Bool {
   (every id: TaskId {
@@ -112,4 +119,12 @@ pub proof fn hidden_tasks_change_no_turn(one: Queue, other: Queue, course: Str) 
         and other_task.sent_at == task.sent_at
     }
   }
+}
+
+// A claim counts a key's jobs by `runner_time`, and the store's rule by `tx.now`, which can be
+// later.
+pub proof fn holds_no_more_later(queue: Queue, runner: Str, now: Moment, later: Moment) {
+  require now <= later
+
+  claim queue.held_by(runner, later).size <= queue.held_by(runner, now).size
 }
