@@ -1,0 +1,118 @@
+#!/usr/bin/env python3
+"""Lists the breakdowns of a full course, on the built program, when every job has broken down."""
+import http.client
+import json
+import os
+import subprocess
+import threading
+from concurrent.futures import ThreadPoolExecutor
+
+PORT = int(os.environ["PORT"])
+STUDENTS = 1999
+JOBS = STUDENTS * 6  # the visible tests of five submissions, and the hidden ones of the last
+PASSWORD = "a long password"
+COURSE = "/courses/cs1"
+OUTPUT = "\0" * 4096  # JSON takes six bytes to write each of these.
+
+local = threading.local()
+
+
+def call(token, method, path, body=None, source=None):
+    if source or not hasattr(local, "connection"):
+        local.connection = http.client.HTTPConnection("127.0.0.1", PORT, source_address=source)
+    headers = {"content-type": "application/json"}
+    if token:
+        headers["authorization"] = "Bearer " + token
+    local.connection.request(method, path, body and json.dumps(body), headers)
+    reply = local.connection.getresponse()
+    text = reply.read()
+    assert reply.status < 300, (method, path, reply.status, text)
+    return json.loads(text) if text else None
+
+
+def fresh_call(*arguments):
+    return call(*arguments, source=("127.0.0.1", 0))
+
+
+def together(work, items):
+    with ThreadPoolExecutor(8) as pool:
+        return list(pool.map(work, items))
+
+
+def join(name, number=0):
+    # Each address can only sign up so many accounts in an hour.
+    source = (f"127.0.0.{1 + number % 20}", 0)
+    return call(None, "POST", "/join", {"name": name, "password": PASSWORD}, source)["token"]
+
+
+def open_course():
+    """Returns the instructor's token, the students' tokens, and a runner's key for each job."""
+    prof = join("prof")
+    admin = call(None, "POST", "/login", {"name": "root", "password": PASSWORD})["token"]
+    call(admin, "POST", "/courses", {"name": "cs1", "title": "CS 1", "instructor": "prof"})
+    keys = [call(prof, "POST", COURSE + "/runners", {"label": "lab"})["key"] for _ in range(0, JOBS, 16)]
+
+    def enroll(number):
+        token = join(f"s{number}", number)
+        call(prof, "PUT", f"{COURSE}/people/s{number}", {"role": "student"})
+        return token
+
+    return prof, together(enroll, range(STUDENTS)), (keys * 16)[:JOBS]
+
+
+class Assignment:
+    """It has some visible tests and one hidden, and every student has submitted five times."""
+
+    def __init__(self, name, visible, hidden):
+        self.path = f"{COURSE}/assignments/{name}"
+        self.first_test = {False: visible[0], True: hidden}
+        groups = [
+            {"name": "open", "points": 1, "tests": [{"name": each, "script": "", "hidden": False} for each in visible]},
+            {"name": "shut", "points": 1, "tests": [{"name": hidden, "script": "", "hidden": True}]},
+        ]
+        homework = {"name": name, "title": name, "deadline": "2100-01-01T00:00:00Z", "groups": groups}
+        fresh_call(prof, "POST", COURSE + "/assignments", homework)
+        together(lambda token: call(token, "POST", self.path + "/submissions", {"source": ""}), students * 5)
+
+    def break_down(self, jobs):
+        def report(key, job, is_hidden):
+            results = {self.first_test[is_hidden]: {"verdict": "runner_error", "output": OUTPUT}}
+            call(key, "POST", f"/jobs/{job}/report", {"results": results})
+
+        together(lambda held: report(*held), jobs)
+
+    def check_list(self, size, cut_to=None):
+        listed = fresh_call(prof, "GET", self.path + "/breakdowns")["breakdowns"]
+        assert len(listed) == size, len(listed)
+        assert len({(each["student"], each["submission"], each["hidden"]) for each in listed}) == size
+        assert all(each["reason"] == f"{self.first_test[each['hidden']]}: {OUTPUT}"[:cut_to] for each in listed)
+
+
+def claim_all():
+    """Returns each job's key and id, and whether it's hidden. The hidden ones are handed out last."""
+
+    def claim(some_keys, is_hidden):
+        return together(lambda key: (key, call(key, "POST", "/jobs")["id"], is_hidden), some_keys)
+
+    return claim(keys[:-STUDENTS], False) + claim(keys[-STUDENTS:], True)
+
+
+def list_many():
+    homework = Assignment("hw", ["adds"], "secret")
+    jobs = claim_all()
+    homework.break_down(jobs[:1000])
+    homework.check_list(1000)
+    homework.break_down(jobs[1000:])
+    homework.check_list(JOBS, cut_to=200)
+
+
+with open("log", "w") as log:
+    settings = {**os.environ, "ADMIN_NAME": "root", "ADMIN_PASSWORD": PASSWORD}
+    server = subprocess.Popen([os.environ["PROGRAM"]], env=settings, stdout=subprocess.PIPE, stderr=log)
+    try:
+        server.stdout.readline()
+        prof, students, keys = open_course()
+        list_many()
+    finally:
+        server.terminate()
+        server.wait()
