@@ -6,9 +6,9 @@ import server/http { Created, Reply, Request, Response, SignedIn }
 import server/verbs { Verbs }
 import ./access
 import ./dispatch
-import ./queue
+import ./queue { TaskId }
 import ./reports { Reports }
-import ./state { database }
+import ./state { AssignmentId, database, State }
 import ./timers { runner_time }
 
 // A job can carry every script of a suite.
@@ -104,19 +104,37 @@ fn list_breakdowns(
 ) -> Breakdowns {
   database.read(request, state => {
     (found, _) = access.instructor(state, caller.id, course).assignment(state, assignment)
-    breakdowns = state.queue.broken(found).filter_map(((id, task)) => {
-      student = try state.people.get((found.course, id.submission.student))
-      last = task.breakdown else panic("a broken task has a breakdown")
-      BreakdownReply {
-        student: student.name,
-        submission: id.submission.number,
-        hidden: id.is_hidden,
-        count: last.count,
-        runner: last.runner.trim_prefix("key:"),  // This leaves the id that revokes its key.
-        reason: last.reason,
-      }
-    })
+    Breakdowns { breakdowns: breakdowns_in(state, found) }
+  })
+}
 
-    Breakdowns { breakdowns }
+fn breakdowns_in(state: State, assignment: AssignmentId) -> List<BreakdownReply> {
+  // However many there are, none is left out, and the reasons can't make the list too large.
+  claim every id: TaskId {
+    if id.submission.assignment == assignment
+        and state.queue.task(id)?.breakdown is some(last)
+        and state.people.row((assignment.course, id.submission.student)) is some(student) {
+      any each in result {
+        each.student == student.name
+          and each.submission == id.submission.number
+          and each.hidden == id.is_hidden
+          and (each.reason == last.reason or result.size > 1_000)
+      }
+    }
+  }
+
+  claim result.size <= 1_000 or every each in result { each.reason.size <= 200 }
+
+  state.queue.broken(assignment).filter_map(((id, task)) => {
+    student = try state.people.get((assignment.course, id.submission.student))
+    last = task.breakdown else panic("a broken task has a breakdown")
+    BreakdownReply {
+      student: student.name,
+      submission: id.submission.number,
+      hidden: id.is_hidden,
+      count: last.count,
+      runner: last.runner.trim_prefix("key:"),  // This leaves the id that revokes its key.
+      reason: last.reason,
+    }
   })
 }

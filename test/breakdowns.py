@@ -5,6 +5,7 @@ import json
 import os
 import subprocess
 import threading
+import time
 from concurrent.futures import ThreadPoolExecutor
 
 PORT = int(os.environ["PORT"])
@@ -60,17 +61,20 @@ def open_course():
     return prof, together(enroll, range(STUDENTS)), (keys * 16)[:JOBS]
 
 
+def groups(visible, hidden):
+    return [
+        {"name": "open", "points": 1, "tests": [{"name": each, "script": "", "hidden": False} for each in visible]},
+        {"name": "shut", "points": 1, "tests": [{"name": hidden, "script": "", "hidden": True}]},
+    ]
+
+
 class Assignment:
     """It has some visible tests and one hidden, and every student has submitted five times."""
 
     def __init__(self, name, visible, hidden):
         self.path = f"{COURSE}/assignments/{name}"
         self.first_test = {False: visible[0], True: hidden}
-        groups = [
-            {"name": "open", "points": 1, "tests": [{"name": each, "script": "", "hidden": False} for each in visible]},
-            {"name": "shut", "points": 1, "tests": [{"name": hidden, "script": "", "hidden": True}]},
-        ]
-        homework = {"name": name, "title": name, "deadline": "2100-01-01T00:00:00Z", "groups": groups}
+        homework = {"name": name, "title": name, "deadline": "2100-01-01T00:00:00Z", "groups": groups(visible, hidden)}
         fresh_call(prof, "POST", COURSE + "/assignments", homework)
         together(lambda token: call(token, "POST", self.path + "/submissions", {"source": ""}), students * 5)
 
@@ -97,13 +101,23 @@ def claim_all():
     return claim(keys[:-STUDENTS], False) + claim(keys[-STUDENTS:], True)
 
 
-def list_many():
-    homework = Assignment("hw", ["adds"], "secret")
+def list_many(homework):
     jobs = claim_all()
     homework.break_down(jobs[:1000])
     homework.check_list(1000)
     homework.break_down(jobs[1000:])
     homework.check_list(JOBS, cut_to=200)
+
+
+def retry_with_largest_suite(homework):
+    """A task is largest while it's retried, since it then has both a job's tests and a reason."""
+    names = [f"t{number}".ljust(64, "_") for number in range(500)]
+    correction = {"revision": 1, "groups": groups(names[1:], names[0])}
+    fresh_call(prof, "PUT", homework.path + "/groups", correction)
+    time.sleep(10)  # Every runner is paused.
+    claim_all()
+    homework.check_list(JOBS, cut_to=200)
+    fresh_call(prof, "PUT", f"{homework.path}/tests/{names[1]}", {"script": "fixed"})
 
 
 with open("log", "w") as log:
@@ -112,7 +126,9 @@ with open("log", "w") as log:
     try:
         server.stdout.readline()
         prof, students, keys = open_course()
-        list_many()
+        hw = Assignment("hw", ["adds"], "secret")
+        list_many(hw)
+        retry_with_largest_suite(hw)
     finally:
         server.terminate()
         server.wait()
