@@ -72,7 +72,7 @@ Turns
   tenth time every 30. A correction retries it at once.
 - A submission that breaks every runner is retried for ever, and has no mark until a runner reports
   on it. Instructors can see it, but can't enter a verdict by hand. If its student is removed, it's
-  still retried but no longer listed.
+  still retried but no longer listed, or counted toward the 1,000 entries that have whole reasons.
 - A runner that reports a breakdown gets no job for 10 s, but only if the report has no `passed` or
   `failed` at all, and the job wasn't a retry after a breakdown. A verdict counts for that even if
   it's dropped, and a job is still a retry after an expiry or a correction.

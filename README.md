@@ -82,7 +82,7 @@ and `A` is `C/assignments/:assignment`.
 | | `GET` or `PUT A/groups` | The whole suite, `{revision, groups}`. Edit the groups and put it back. It's refused if the revision has moved on |
 | | `GET A/corrections`, `GET A/corrections/:revision` | Whose marks `changed`, and who is still `pending` |
 | | `GET A/marks` | Every mark, which is null until it's known, and whether it's `final` and `released`. Also whether the whole list is `final` |
-| | `GET A/breakdowns` | The work that runners have broken down on |
+| | `GET A/breakdowns` | The work that runners have broken down on. If there are over 1,000 entries, each `reason` is cut to at most 200 bytes |
 | | `POST A/release` | Shows students their hidden results and marks. It may take `{"hold_back": true}`, and says who is `held_back` |
 | Runner | `POST /jobs` | Claims a job, `{id, expires_at}`. 204 means to ask again later |
 | | `GET /jobs/:id` | Its `source`, and its `tests`, each with a `name`, `version` and `script` |
@@ -174,7 +174,9 @@ and loses no verdict unless the test was corrected while it ran. A `runner_error
 or a job that expires changes none. On every route, a result comes from the runner that holds a live
 job for that version of that test, and is only replaced by one for another version. Points are only
 lost to a `failed` result. Only tested: that a late verdict on an old version is dropped, and that a
-job which expired or broke down is retried, and how soon, even if the clock is set back.
+job which expired or broke down is retried, and how soon, even if the clock is set back. Also
+proved: the list of breakdowns has every one of a student who is on the roster, with its reason whole
+or cut as described above. That a full course's list fits in a reply is only tested.
 
 **2. Marks.** Proved: a mark is the exact sum of the groups whose tests, and whose prerequisites'
 tests, all passed in their current versions, and there's none while any group is undecided. The list

@@ -100,8 +100,10 @@ fn end_rests(edit queue: Queue, assignment: AssignmentId) {
   claim has_same_lanes(queue, old queue)
   claim if (old queue).is_lined_up() { queue.is_lined_up() }
 
-  for (id, task) in queue.broken(assignment) {
-    if task.stage is :resting(_) { queue.put(id, Task { ..task, stage: :waiting }) }
+  for id in queue.broken(assignment) {
+    if queue.is_resting(id) and queue.get(id) is some(task) {
+      queue.put(id, Task { ..task, stage: :waiting })
+    }
   }
 }
 

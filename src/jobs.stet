@@ -25,7 +25,11 @@ pub fn add_routes(edit router: http.Router<Text>) {
     )
   })
 
-  router.read("GET /courses/:course/assignments/:assignment/breakdowns", list_breakdowns)
+  // The reply can have tens of megabytes.
+  router.with(http.Options { cpu: 2s }, group => {
+    group.read("GET /courses/:course/assignments/:assignment/breakdowns", list_breakdowns)
+  })
+
   router.background(() => timers.run())
 }
 
@@ -84,6 +88,10 @@ fn report(caller: SignedIn<Text>, request: Request, job: Str, sent: JobReport) -
   })
 }
 
+// A list with more entries than this has only the start of each reason.
+const max_whole_reasons = 1_000
+const short_reason_bytes = 200
+
 data BreakdownReply {
   student: Text,
   submission: Int,
@@ -118,23 +126,29 @@ fn breakdowns_in(state: State, assignment: AssignmentId) -> List<BreakdownReply>
         each.student == student.name
           and each.submission == id.submission.number
           and each.hidden == id.is_hidden
-          and (each.reason == last.reason or result.size > 1_000)
+          and each.reason
+            == if result.size > 1_000 { last.reason.first_bytes(200) } else { last.reason }
       }
     }
   }
 
   claim result.size <= 1_000 or every each in result { each.reason.size <= 200 }
 
-  state.queue.broken(assignment).filter_map(((id, task)) => {
+  listed = state.queue.broken(assignment).filter_map(id => {
     student = try state.people.get((assignment.course, id.submission.student))
-    last = task.breakdown else panic("a broken task has a breakdown")
+    (id, student.name)
+  })
+
+  is_long = listed.size > max_whole_reasons
+  listed.map(((id, student)) => {
+    last = state.queue.last_breakdown(id) else panic("a broken task has a breakdown")
     BreakdownReply {
-      student: student.name,
+      student,
       submission: id.submission.number,
       hidden: id.is_hidden,
       count: last.count,
       runner: last.runner.trim_prefix("key:"),  // This leaves the id that revokes its key.
-      reason: last.reason,
+      reason: if is_long { last.reason.first_bytes(short_reason_bytes) } else { last.reason },
     }
   })
 }

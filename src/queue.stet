@@ -172,11 +172,22 @@ pub fn Queue.all_new_holders(self, before: Queue, now: Moment, rule: fn(Text) ->
   })
 }
 
-// The tasks whose last job broke down.
-pub fn Queue.broken(self, assignment: AssignmentId) -> List<(TaskId, Task)> {
-  claim every (id, task) in result { identical(@task(id), some(task)) }
+// The tasks whose last job broke down. Copies of them all might not fit in a request's memory.
+pub fn Queue.broken(self, assignment: AssignmentId) -> List<TaskId> {
+  claim every id: TaskId {
+    result.has(id) == (id.submission.assignment == assignment and @task(id)?.breakdown is not none)
+  }
 
-  @tasks.all_with_key(it => it.broken, assignment).to_list()
+  @tasks.all_with_key(it => it.broken, assignment).keys()
+}
+
+// These two don't copy the task's job, which can be large.
+pub fn Queue.last_breakdown(self, id: TaskId) -> Breakdown? {
+  try @tasks.read(id, task => task.breakdown)
+}
+
+pub fn Queue.is_resting(self, id: TaskId) -> Bool {
+  @tasks.read(id, task => task.stage is :resting(_)) == true
 }
 
 // The first student in the first lane that has any goes next, with their newest submission.
