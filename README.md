@@ -173,10 +173,10 @@ an account that was in nobody else's course keeps it when it's enrolled in one, 
 and loses no verdict unless the test was corrected while it ran. A `runner_error`, a missing verdict
 or a job that expires changes none. On every route, a result comes from the runner that holds a live
 job for that version of that test, and is only replaced by one for another version. Points are only
-lost to a `failed` result. Only tested: that a late verdict on an old version is dropped, and that a
-job which expired or broke down is retried, and how soon, even if the clock is set back. Also
-proved: the list of breakdowns has every one of a student who is on the roster, with its reason whole
-or cut as described above. That a full course's list fits in a reply is only tested.
+lost to a `failed` result. The list of breakdowns leaves out none for anyone on the roster, and
+gives each reason whole, or cut as described above. Only tested: that a full course's list fits in a
+reply, that a late verdict on an old version is dropped, and that a job which expired or broke down
+is retried, and how soon, even if the clock is set back.
 
 **2. Marks.** Proved: a mark is the exact sum of the groups whose tests, and whose prerequisites'
 tests, all passed in their current versions, and there's none while any group is undecided. The list
@@ -210,9 +210,11 @@ lists that are made from those changes, and that the largest course's correction
 **5. Turns.** Proved\*: a runner that isn't paused, and holds fewer than 16 jobs, gets one whenever
 any is waiting in its course. Feedback goes first, then regrading, then hidden tests. Within each,
 the student at the front of the line goes next. A single change to the queue moves only its own
-student, who goes to the back on joining a line or starting a job. Only tested: that the routes
-combine those changes so that nobody gains or loses a turn, that a student's latest submission goes
-first, and that feedback is a submission's first run of its visible tests.
+student, who goes to the back on joining a line or starting a job. A report pauses no runner if it
+has a `passed` or a `failed`, or if its job was a retry. Only tested: that other breakdowns do pause
+one, and for how long, that the routes combine changes to the queue so that nobody gains or loses a
+turn, that a student's latest submission goes first, and that feedback is a submission's first run
+of its visible tests.
 
 **6. Submissions.** Proved: no route removes a submission, changes its source or its time, or makes
 any but the last one count. A source is read back as it was saved. A student on the roster and their
@@ -269,7 +271,8 @@ releases, with a clock that jumps both ways.
 
 `slow/rush.py tmp/main` plays a deadline rush at the limits, with 1,999 students, 500 tests and
 five submissions each, to two assignments. On four cores it took 1,500 submissions and 400 jobs a
-second, and used 1.3 GB. A correction took 0.4 s, or up to 1 s if it ended everyone's wait for
+second, and used 2 GB. A correction took 0.4 s, or up to 1 s if it ended everyone's wait for
 feedback. Other writes wait for a correction, and one that needs over 2 s is refused. With an
 extension for every student, listing the marks or releasing them took under 0.1 s. Resetting every
-student's password took 6 s in all.
+student's password took 6 s in all. test/breakdowns.py lists the 11,994 breakdowns of such a course,
+which took 0.1 s.
