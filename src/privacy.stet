@@ -77,8 +77,10 @@ pub fn secrets_change_no_reply(one: State, other: State, asked: Asked, get: Get)
   (first, second) = (answer(one, asked, get), answer(other, asked, get))
   spec alike = look_alike(one, other, assignment, asked.reader)
 
-  // These steps take each kind of request in turn.
+  // These steps take each kind of request in turn, starting with a source.
   prove if alike and get is :source(_) { identical(first, second) }
+
+  // Then the list of submissions, and last one submission's results.
   prove if alike and get is :receipts { identical(first, second) }
   prove if alike and get is :results(_) { (first is :refused(_)) == (second is :refused(_)) }
   prove if alike and first is :results(a) and second is :results(b) { a == b } by {
