@@ -73,13 +73,14 @@ test "marks aren't final while a submission that came in time is being saved" {
   })
 }
 
-// Students submit on both sides of a deadline, while the instructor fetches the marks around then
-// and around ten seconds later.
+// Students submit on both sides of a deadline, or of the five seconds that follow it. The
+// instructor fetches the marks around the deadline and around ten seconds later.
 test "marks that are called final stay as they are" (seed: u64) {
   set_time_limit(2m)
   var rng = random.new(seed)
   sync_takes = 1ms * rng.below(3_000) + 10s * rng.below(2)
-  submits_at = List.filled_by(3, _ => 1ms * rng.below(2_000))
+  submits_from = 5s * rng.below(2)
+  submits_at = List.filled_by(3, _ => submits_from + 1ms * rng.below(2_000))
   reads_at = List.filled_by(16, i => 1ms * rng.below(3_000) + 10s * (i % 2))
 
   with_server(() => {
