@@ -15,61 +15,46 @@
 9. Once my mark is called `final`, no further submission of mine is accepted, unless an instructor
    moves my own deadline before results are released to me.
 10. My extension changes nobody else's deadline, and no reply to another student shows it.
-11. A reset code changes only its own account's password, and at most once.
+11. A reset code for my account changes only my password, and at most once. It only works if it's
+    from the admin, or from someone who instructs every course that I'm in or have work in.
 12. Once my password is reset, neither my old password nor an earlier session gets into my account.
-13. A code for my account only works if it's from the admin, or from someone who instructs every
-    course that I'm in or have work in.
 
 The admin holds the service's data, and is trusted with resets. So rules 3, 6 and 10 allow for what
 the admin could see by resetting an account.
 
 ## Other rules
+These are the rules and limits that neither SPEC.md nor README.md gives.
+
 Submissions
-- A student's last submission counts, and not their best.
 - A submission is judged by the student's own deadline as it stands when it's saved. Moving the
-  deadline earlier, or shortening or withdrawing an extension, doesn't undo any, and they still
-  count.
-- A student's submissions are numbered in the order that they're saved, and the highest number
-  counts. If two overlap, that one may have the earlier `sent_at`.
-- A student who sent nothing has a mark of 0.
-- The list of marks waits for submissions that are being saved, so it's only `final` once it has
-  them all.
-- Listing the marks over ten seconds after the deadline closes the assignment to everyone who has no
-  extension, and to each student whose own time is over, even if the clock is later set back. If
-  the clock was fast, moving the deadline opens it again to those whose own deadline that moves.
-  While the disk is full or failing, a mark is only `final` if it was already closed or released.
+  deadline earlier, or shortening or withdrawing an extension, doesn't stop it from counting.
+- A student's submissions are numbered in the order that they're saved, and the highest number is
+  their last. If two overlap, that one may have the earlier `sent_at`.
 - A replaced submission still has its visible tests run once, if it's among the student's five
   newest. Its hidden tests aren't run, and it isn't regraded. Its `progress` is `replaced` if that
   leaves tests without a result.
-- Release is allowed while marks are missing, and can't be undone. The first one fixes the
-  assignment's deadline, but tests can still be corrected.
-- Old work is never removed. Every submission's results stay in memory, at up to about 80 KB each,
-  so a server that's used term after term fills up, and then refuses writes.
 
-Extensions
-- A student's own deadline is the later of the assignment's and their extension. Their time is over
-  once that's more than ten seconds past, or the assignment is closed to them.
-- An extension may be to a time that has passed. One that leaves the student's own deadline where it
-  was doesn't undo `final`.
-- Removing a student, or making them an instructor, ends their extensions in that course for good.
-- A release with `hold_back` leaves out the students whose time isn't over, and only a later release
-  reaches them. That includes one who is off the roster just then, since their extension has ended.
+Extensions, closing and release
+- An extension may be to a time that has passed.
+- Listing the marks while the clock is fast can close an assignment early, and putting the clock
+  right doesn't open it again.
+- While the disk is full or failing, a mark is only `final` if it was already closed or released.
+- Release is allowed while marks are missing. The first one fixes the assignment's deadline, but
+  tests can still be corrected.
+- A later release reaches a held-back student who is off the roster just then, since their extension
+  has ended.
 - A release's body may also be just `false`. One that can't be read gets 400, and releases nothing.
 
-Marks
-- Points belong to a group, which earns all of them or none.
+Turns
+- A student's latest `sent_at` goes first among their own submissions. Students who begin to wait
+  together, as after a correction, are in no set order.
 - If a prerequisite fails only on a hidden test, the visible tests that follow it still run, since
   skipping them would give that away. Their group earns nothing.
 
-Turns
-- Each course serves first feedback, then reruns of visible tests, then hidden tests. Within each of
-  those, students take turns by the job, and a student's latest `sent_at` goes first.
-- Students who join a line together, as after a correction, are in no set order.
-- A job has either visible tests or hidden ones, never both. Students can still see how long their
-  feedback takes, which depends on how busy all kinds of job keep the runners. So a student can
-  signal hidden results to themselves, as by breaking a runner on a hidden test.
+Breakdowns
 - A job that broke down is retried after 5 s, 20 s, 1 minute, then every 5 minutes, and from the
-  tenth time every 30. A correction retries it at once.
+  tenth time every 30. A correction retries it at once. A retry of feedback is still feedback, so it
+  goes ahead of the course's regrading and hidden tests.
 - A submission that breaks every runner is retried for ever, and has no mark until a runner reports
   on it. Instructors can see it, but can't enter a verdict by hand. If its student is removed, it's
   still retried but no longer listed, or counted toward the 1,000 entries that have whole reasons.
@@ -78,17 +63,15 @@ Turns
   it's dropped, and a job is still a retry after an expiry or a correction.
 - There's no limit on one student's jobs, so five submissions that each break a runner pause five
   runners. A test that can't be judged, and is alone in its job, pauses one for each submission.
-- A claim by a key that holds 16 jobs changes nothing, and isn't a breakdown. A key that holds more,
-  in old data, keeps them, and gets no more until it holds fewer than 16.
 - Once the clock is set back, a pause, a wait for a retry and a silent runner's job each end within
-  their usual length plus five seconds, also over a restart, and none ends early for it. A job's
+  their usual length plus five seconds, also over a restart, and none ends early for it. They may
+  end over five seconds late if several full courses have jobs running, or the disk is slow. A job's
   hour of renewals may start again. Setting the clock forward does end them early.
 
 Corrections
 - A test is known by its name, so renaming it reruns it, and moving it to another group doesn't.
-- Changing points or prerequisites, or hiding a test, voids no result. Making a hidden test visible
-  reruns it. To rerun a test after mending a runner, change its script, as by adding a comment.
-- A verdict on a test that was corrected while it ran is dropped.
+- Changing points or prerequisites, or hiding a test, voids no result. To rerun a test after mending
+  a runner, change its script, as by adding a comment.
 - A correction's list compares a submission's last mark before it with its first mark after. It
   leaves out a student who had no mark yet, or who submitted again before being regraded. Hidden
   tests run last, so in a rush that can be everyone.
@@ -96,30 +79,35 @@ Corrections
   it compares.
 
 People
-- Anyone can make an account, and an instructor enrolls it by name, so they should check whose it
-  is. Accounts can't be renamed or deleted, and a password can only be changed with a reset code.
+- An instructor enrolls an account by its name, without its owner's consent, so they should check
+  whose it is. Accounts can't be renamed or deleted, and a password can only be changed with a reset
+  code.
 - An account's name can't be an email address, which is any name with an @ after its first
   character.
-- A course always has an instructor. When one is removed or made a student, their runner keys end.
-- The admin can't add an instructor to a course that's open.
+- A course always has an instructor, and the admin can't add one to a course that's open.
+- Someone who is removed from a course, or given the other role, loses for good what came with their
+  role there: a student's extensions and reset code, or the runner keys and codes that an instructor
+  made. Giving them the role that they already have ends nothing.
 - A removed student's work is kept, and shows again if they're put back.
 
 Passwords
 - An account has one code at a time, so a newer one ends it, even if the older is the admin's and
-  the newer an instructor's.
-- An instructor's code ends for good when its student or its maker loses their role in its course.
-  Giving either the role that they already have, or changing their role in another course, doesn't
-  end it. A code that the admin gets through a course is an instructor's.
+  the newer an instructor's. A code that the admin gets through a course is an instructor's.
 - A code no longer works at the very moment of its `expires_at`. That goes by the clock, so setting
   the clock back revives one that has only expired.
-- An instructor gets 403 `used_elsewhere`, and no code, for the admin's account. They also get it if
-  there's a course that they don't instruct where the account is on the roster, or has submitted
-  work and since been removed. If that comes about after a code was made, the code gets 403
-  `bad_code` for as long as it lasts.
+- An instructor's code gets 403 `bad_code` for as long as its maker would be refused a new one with
+  `used_elsewhere`. So any instructor can block another's codes, by enrolling the account.
+- An instructor can take a fellow instructor's account by making them a student first, if it's in
+  nobody else's course. The admin can give it back.
 - A bad code is refused before the password is looked at. A student may choose the password that
   they had, and their earlier sessions still end.
 
 Limits
+- An `idempotency-key` doesn't always repeat the first answer. A repeated `POST /reset` gets 403
+  `bad_code`, though the password was set, and a repeated request for a code gets 409.
+- Old work is never removed. Every submission's results stay in memory, at up to about 80 KB each,
+  so a server that's used term after term fills up, and then refuses writes.
+- `/healthz` answers 200 even while full memory, or a full or failing disk, refuses writes.
 - A course has up to 2,000 people and 1,000 runner keys.
 - A suite has 1 to 100 groups and up to 500 tests. A group needs a test, is worth 0 to 1,000,000
   points in hundredths, and can only require groups that are listed before it.
