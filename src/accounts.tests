@@ -1,6 +1,6 @@
 import json
 import random
-import server/scenarios { anonymous, as_user, Reply }
+import server/scenarios { anonymous, as_user, kill, Reply, start }
 import ./scenes { open_course, with_server }
 
 with scenarios
@@ -19,6 +19,19 @@ test "an email address is refused as a name, since nobody could enroll it" {
 
     joined = try_join("ann")
     expect joined.status() == 200 and joined.text_at("name") == "ann"
+  })
+}
+
+test "logging out ends that session alone, also after a restart" {
+  with_server(() => {
+    first = open_course("cs1").add("ann")
+    second = scenes.log_in("ann")
+    expect first.post("/logout", "").status() == 204
+    expect first.get("/courses").status() == 401 and second.get("/courses").status() == 200
+
+    kill()
+    start([])
+    expect first.get("/courses").status() == 401 and second.get("/courses").status() == 200
   })
 }
 

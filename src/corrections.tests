@@ -1,6 +1,9 @@
+import json
 import tasks
 import server/scenarios { TestClient }
-import ./scenes { claim_job, Class, hand_in, open_course, run_all, try_claim, with_server }
+import ./scenes {
+  claim_job, Class, hand_in, open_course, run_all, try_claim, two_groups, with_server,
+}
 
 with scenarios
 
@@ -62,6 +65,16 @@ test "a fix that changes nothing isn't a correction" {
   })
 }
 
+test "a fixed script can have 65,536 bytes" {
+  with_server(() => {
+    class = open_course("cs1")
+    homework = class.assign(groups: two_groups)
+    too_long = json.object().put("script", "x".repeat(65_537)).finish()
+    expect class.instructor.put("{homework}/tests/adds", too_long).status() == 400
+    expect class.fix(homework, "adds", "x".repeat(65_536)).int_at("revision") == 2
+  })
+}
+
 test "new feedback goes ahead of an earlier regrade" {
   with_server(() => {
     scene = graded()
@@ -83,6 +96,26 @@ test "a verdict on a test that was fixed while it ran is dropped" {
 
     again = claim_job(runner)
     expect again.tests == ["adds"] and runner.get(again.path).text_at("tests.0.script") == "fixed"
+  })
+}
+
+test "a job whose only test was fixed has nothing to run, and its empty report isn't a breakdown" {
+  with_server(() => {
+    class = open_course("cs1")
+    (runner, homework) = (class.add_runner(), class.assign(groups: two_groups))
+    _ = hand_in(class.add("ann"), homework)
+    job = claim_job(runner)
+    as_tutor = Class { ..class, instructor: class.add("tutor", "instructor") }
+    _ = as_tutor.fix(homework, "adds", "new")
+    expect runner.get(job.path).json_at("tests") == "[]"
+    expect runner.post("{job.path}/report", `{"results":{}}`).status() == 204
+    expect class.instructor.get("{homework}/breakdowns").json_at("breakdowns") == "[]"
+
+    expect runner.get(claim_job(runner).path).json_at("tests")
+      == `[{"name":"adds","version":2,"script":"new"}]`
+    listed = class.instructor.get("{homework}/corrections")
+    expect listed.int_at("corrections.size") == 1
+    expect listed.text_at("corrections.0.author") == "tutor"
   })
 }
 

@@ -1,7 +1,9 @@
 import tasks
 import server/scenarios { TestClient }
 import ./queue { Breakdown, Task }
-import ./scenes { claim_job, Claimed, hand_in, open_course, run_all, try_claim, with_server }
+import ./scenes {
+  claim_job, Claimed, hand_in, open_course, run_all, try_claim, two_groups, with_server,
+}
 import ./state { Person, SubmissionId }
 
 with scenarios
@@ -106,6 +108,19 @@ test "a job is reported once, by its runner, and only for its own tests" {
   })
 }
 
+test "a report with an unknown verdict is refused, and leaves the job open" {
+  with_server(() => {
+    class = open_course("cs1")
+    (runner, homework) = (class.add_runner(), class.assign(groups: two_groups))
+    _ = hand_in(class.add("ann"), homework)
+    job = claim_job(runner)
+    skipped = `{"results":{"adds":{"verdict":"skipped"}}}`
+    expect runner.post("{job.path}/report", skipped).status() == 400
+    expect class.instructor.get("{homework}/breakdowns").json_at("breakdowns") == "[]"
+    expect job.report(runner) == 204
+  })
+}
+
 test "a long output is cut short, and doesn't lose its verdict" {
   with_server(() => {
     class = open_course("cs1")
@@ -117,6 +132,32 @@ test "a long output is cut short, and doesn't lose its verdict" {
     )
     expect runner.post("{claim_job(runner).path}/report", body).status() == 204
     expect ann.get(results).text_at("groups.0.tests.0.output") == "€".repeat(1_365)
+  })
+}
+
+test "a breakdown on a hidden test is listed for instructors, and doesn't show to the student" {
+  with_server(() => {
+    class = open_course("cs1")
+    (ann, runner) = (class.add("ann"), class.add_runner())
+    homework = class.assign(groups: two_groups)
+    results = hand_in(ann, homework)
+    expect claim_job(runner).report(runner) == 204
+    expect runner.post("{claim_job(runner).path}/report", `{"results":{}}`).status() == 204
+
+    listed = class.instructor.get("{homework}/breakdowns").body
+    expect json.decode_strict<Breakdowns>(listed).breakdowns == [
+      BreakdownReply {
+        student: "ann",
+        submission: 1,
+        hidden: true,
+        count: 1,
+        runner: class.instructor.get("{class.path}/runners").text_at("runners.0.id"),
+        reason: "secret: no verdict",
+      },
+    ]
+
+    expect ann.get(results).text_at("progress") == "done"
+    expect class.instructor.get(results).text_at("progress") == "grading"
   })
 }
 

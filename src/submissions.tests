@@ -1,3 +1,4 @@
+import json
 import tasks
 import server/scenarios { power_loss, start, wait }
 import ./scenes { hand_in, open_course, with_server }
@@ -63,6 +64,19 @@ test "a student can submit 500 times" {
     (ann, homework) = (class.add("ann"), class.assign())
     for _ in 0..500 { _ = hand_in(ann, homework) }
     expect ann.post("{homework}/submissions", `{"source":""}`).text_at("error") == "too_many"
+  })
+}
+
+test "a source can have 262,144 bytes, however few characters they make" {
+  with_server(() => {
+    class = open_course("cs1")
+    (ann, path) = (class.add("ann"), "{class.assign()}/submissions")
+    largest = "é".repeat(131_072)
+    expect ann.post(path, json.object().put("source", "{largest}x").finish()).status() == 400
+
+    accepted = ann.post(path, json.object().put("source", largest).finish())
+    expect accepted.status() == 201 and accepted.int_at("number") == 1
+    expect ann.get("{path}/ann/1/source").text_at("source") == largest
   })
 }
 
