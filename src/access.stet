@@ -3,6 +3,7 @@ import error
 import server/api_keys
 import server/http
 import server/members
+import ./deadlines
 import ./grading { Scope }
 import ./queue { Job, Task, TaskId }
 import ./state { Allowance, Assignment, AssignmentId, Role, State }
@@ -62,7 +63,7 @@ pub fn Viewer.check_may_read_work(self, of_student: Str) {
 pub fn Viewer.scope(self, of: Assignment, own: Allowance) -> Scope {
   claim (result == :visible) == (@role == :student and (not of.is_released or own.is_held_back))
 
-  if @role == :instructor or of.is_released_to(own) { :all } else { :visible }
+  if @role == :instructor or deadlines.is_released_to(of, own) { :all } else { :visible }
 }
 
 // A runner's key belongs to one course.

@@ -5,6 +5,7 @@ import json { Json }
 import server/http { Created, Reply, Request, Response, SignedIn }
 import server/verbs { Verbs }
 import ./access { Viewer }
+import ./deadlines
 import ./drafts { GroupDraft }
 import ./state { Allowance, Assignment, AssignmentId, database, Name, State, Title }
 import ./suite { Group, Points, Suite }
@@ -47,8 +48,8 @@ fn summary_for(viewer: Viewer, state: State, id: AssignmentId, assignment: Assig
   allowance = state.allowance(id, viewer.account)
   Summary {
     ..summary(id, assignment),
-    my_deadline: assignment.deadline_for(allowance),
-    released: assignment.is_released_to(allowance),
+    my_deadline: deadlines.deadline_for(assignment, allowance),
+    released: deadlines.is_released_to(assignment, allowance),
   }
 }
 
@@ -138,16 +139,8 @@ fn move_deadline(
       fail error.conflict("Its results have been released.", code: "released")
     }
 
-    is_closed = found.is_closed and new.deadline == found.deadline
-    moved = Assignment { ..found, deadline: new.deadline, is_closed }
-    state.assignments.put(id, moved)
-    for (key, allowance) in state.allowances.all().under(id).to_list() {
-      if allowance.is_closed and moved.deadline_for(allowance) != found.deadline_for(allowance) {
-        state.allowances.put(key, Allowance { ..allowance, is_closed: false })
-      }
-    }
-
-    http.json_of(200, summary(id, moved))
+    deadlines.set_deadline(edit state, id, new.deadline)
+    http.json_of(200, summary(id, state.assignment(id)))
   })
 }
 
@@ -166,7 +159,7 @@ fn release(
   hold_back = raw.bytes.trim() is not "" | "false" and body.read().hold_back
   database.write(request, caller, (state, tx) => {
     (id, _) = access.instructor(state, tx.user_id, course).assignment(state, assignment)
-    release_results(edit state, id, hold_back, tx.now)
+    deadlines.release_results(edit state, id, hold_back, tx.now)
     held =
       state.students(id.course).filter(((account, _)) => state.allowance(id, account).is_held_back)
     http.json_of(200, Released {
@@ -174,53 +167,4 @@ fn release(
       held_back: held.map(((_, name)) => name),
     })
   })
-}
-
-// Hidden tests stay secret from a student for as long as they could still submit.
-fn release_results(edit state: State, id: AssignmentId, hold_back: Bool, now: Moment) {
-  claim if (old state).assignments.row(id) is some(found) {
-    succeeds
-      == ((now > found.deadline + 10s or found.is_closed or found.is_released)
-        and (hold_back or every student: Text { (old state).is_over_for(id, student, now) }))
-  }
-
-  claim if succeeds {
-    every student: Text {
-      state.has_released_to(id, student) == (old state).is_over_for(id, student, now)
-    }
-  }
-
-  claim if succeeds {
-    state.endings_last(old state) and state.releases_are_safe(old state, now)
-  }
-
-  found = state.assignment(id)
-  if found.is_open(now) {
-    fail error.conflict("Wait until ten seconds after the deadline.", code: "still_open")
-  }
-
-  rows = state.allowances.all().under(id).to_list()
-  if not hold_back and rows.first_where(row => found.is_open_to(row.1, now)) is some((key, _)) {
-    prove not state.is_over_for(id, key.1, now)
-    fail error.conflict("A student's extension isn't over.", code: "still_open")
-  }
-
-  for done, (key, allowance) in rows {
-    invariant every other: (AssignmentId, Text) {
-      state.allowances.row(other) == match (old state).allowances.row(other) {
-        some(was) if rows[..done].has((other, was)) =>
-          some(Allowance { ..was, is_held_back: found.is_open_to(was, now) })
-        else => (old state).allowances.row(other)
-      }
-    }
-
-    is_held_back = found.is_open_to(allowance, now)
-    state.allowances.put(key, Allowance { ..allowance, is_held_back })
-  }
-
-  prove every student: Text {
-    if (old state).allowances.row((id, student)) is some(was) { rows.has(((id, student), was)) }
-  }
-
-  state.assignments.put(id, Assignment { ..found, is_released: true })
 }

@@ -5,6 +5,7 @@ import server/http { Request, Response, SignedIn }
 import server/saved_state { Tx }
 import server/verbs { Verbs }
 import ./access
+import ./deadlines
 import ./state { Allowance, AssignmentId, database, State }
 
 pub fn add_routes(edit router: http.Router<Text>) {
@@ -44,7 +45,7 @@ fn give(
       fail error.conflict("That isn't later than the assignment's deadline.", code: "not_later")
     }
 
-    set(edit state, id, account, new.deadline)
+    deadlines.set_extension(edit state, id, account, new.deadline)
     http.json_of(200, Extension { student: name, deadline: new.deadline })
   })
 }
@@ -61,7 +62,7 @@ fn withdraw(
     (account, _) = unreleased_student(state, tx, id, student)
     if state.allowance(id, account).extension is none { fail error.not_found() }
 
-    set(edit state, id, account, none)
+    deadlines.set_extension(edit state, id, account, none)
     http.empty(204)
   })
 }
@@ -70,7 +71,7 @@ fn withdraw(
 fn unreleased_student(state: State, tx: Tx, id: AssignmentId, name: Str) -> (Text, Text) {
   member = error.found(tx.members.by_name(name))
   if state.role(id.course, member.id) != :student { fail error.not_found() }
-  if state.assignment(id).is_released_to(state.allowance(id, member.id)) {
+  if deadlines.is_released_to(state.assignment(id), state.allowance(id, member.id)) {
     fail error.conflict("Their results have been released.", code: "released")
   }
 
@@ -88,17 +89,6 @@ pub fn end_all(edit state: State, course: Str, account: Str) {
         or state.allowances.row(key)?.extension is none
     }
 
-    set(edit state, id, account, none)
+    deadlines.set_extension(edit state, id, account, none)
   }
-}
-
-fn set(edit state: State, id: AssignmentId, student: Str, extension: Moment?) {
-  claim state.allowances.row((id, student))?.extension == extension
-  claim state.allowances.differs_only_at(old state.allowances, (id, student))
-  claim identical(state, State { ..old state, allowances: state.allowances })
-
-  (found, earlier) = (state.assignment(id), state.allowance(id, student))
-  var later = Allowance { ..earlier, extension }
-  if found.deadline_for(later) != found.deadline_for(earlier) { later.is_closed = false }
-  state.allowances.put((id, student), later)
 }

@@ -3,8 +3,9 @@ import json { Json }
 import server/http { Request, SignedIn }
 import server/verbs { Verbs }
 import ./access
+import ./deadlines
 import ./grading
-import ./state { Allowance, Assignment, AssignmentId, database, State, SubmissionId }
+import ./state { AssignmentId, database, State, SubmissionId }
 import ./suite { Groups, Points }
 
 pub fn add_routes(edit router: http.Router<Text>) {
@@ -21,7 +22,7 @@ data Marks is Json { revision: Int, final: Bool, marks: List<MarkReply> }
 
 fn list(caller: SignedIn<Text>, request: Request, course: Str, assignment: Str) -> Marks {
   _ = access.instructor(database.state(), caller.id, course)  // Others mustn't hold up writers.
-  close_if_over(caller, course, assignment)
+  try_to_close(caller, course, assignment)
   database.read(request, state => {
     (id, _) = access.instructor(state, caller.id, course).assignment(state, assignment)
     all_marks(state, id)
@@ -31,20 +32,11 @@ fn list(caller: SignedIn<Text>, request: Request, course: Str, assignment: Str) 
 // The clock can't show that marks are final, since it can be set back, and a read doesn't see a
 // submission that's still being saved. So this saves that no more can be. If the store can't, as
 // when its disk is failing, the marks are still listed.
-fn close_if_over(caller: SignedIn<Text>, course: Str, assignment: Str) {
+fn try_to_close(caller: SignedIn<Text>, course: Str, assignment: Str) {
   database.change(caller, (state, tx) => {
-    (id, found) = access.instructor(state, tx.user_id, course).assignment(state, assignment)
+    (id, _) = access.instructor(state, tx.user_id, course).assignment(state, assignment)
     tx.allow_when_full()
-    if not (found.is_open(tx.now) or found.is_closed or found.is_released) {
-      state.assignments.put(id, Assignment { ..found, is_closed: true })
-    }
-
-    for (key, allowance) in state.allowances.all().under(id).to_list() {
-      if allowance.extension is none or found.is_closed_to(allowance) { continue }
-      if not found.is_open_to(allowance, tx.now) {
-        state.allowances.put(key, Allowance { ..allowance, is_closed: true })
-      }
-    }
+    deadlines.close_if_over(edit state, id, tx.now)
   }) catch e {
     if e.status < 500 { fail e }
   }
@@ -81,11 +73,12 @@ fn all_marks(state: State, id: AssignmentId) -> Marks {
   marks = state.students(id.course).map(((account, name)) => {
     (submission, mark) = current_mark(state, id, found.suite.groups, account)
     allowance = state.allowance(id, account)
-    final = mark is not none and found.is_closed_to(allowance)
-    MarkReply { student: name, submission, mark, final, released: found.is_released_to(allowance) }
+    final = mark is not none and deadlines.is_closed_to(found, allowance)
+    released = deadlines.is_released_to(found, allowance)
+    MarkReply { student: name, submission, mark, final, released }
   })
 
-  final = (found.is_closed or found.is_released) and marks.all(each => each.final)
+  final = deadlines.is_closed_to_class(found) and marks.all(each => each.final)
   Marks { revision: found.suite.revision, final, marks }
 }
 

@@ -30,22 +30,14 @@ pub PersonIndexes is store.Indexes<(Text, Text), Person> {
 
 pub data AssignmentId is Ordered { course: Text, name: Text }
 
-// `is_closed` records that the time to save submissions has been seen to be over.
+// `is_closed` records that the time to save submissions has been seen to be over. Ask
+// deadlines.stet what that and `is_released` mean for a student.
 pub data Assignment {
   title: Title,
   deadline: Moment,
   suite: Suite,
   is_closed: Bool = false,
   is_released: Bool = false,
-}
-
-// For this long after the deadline, a submission that arrived in time can get its turn to be saved.
-const saving_window = 10s
-
-// Whether it's open to a student who has no extension. Closing or release ends that, whatever the
-// clock says.
-pub fn Assignment.is_open(self, now: Moment) -> Bool {
-  now <= @deadline + saving_window and not @is_closed and not @is_released
 }
 
 pub data AssignmentIndexes { course: store.Index<Text> }
@@ -72,28 +64,6 @@ pub AllowanceIndexes is store.Indexes<(AssignmentId, Text), Allowance> {
   fn add_keys(edit self, key: (AssignmentId, Text), _allowance: Allowance) {
     @student.add((key.0.course, key.1))
   }
-}
-
-// A student's own deadline.
-pub fn Assignment.deadline_for(self, allowance: Allowance) -> Moment {
-  max(@deadline, allowance.extension else @deadline)
-}
-
-pub fn Assignment.is_released_to(self, allowance: Allowance) -> Bool {
-  @is_released and not allowance.is_held_back
-}
-
-// Whether a student's time has ended, whatever the clock says. Unless they have an extension, it
-// ends with the assignment's, even if they're held back.
-pub fn Assignment.is_closed_to(self, allowance: Allowance) -> Bool {
-  @is_released_to(allowance)
-    or allowance.is_closed
-    or (allowance.extension is none and (@is_closed or @is_released))
-}
-
-// Whether a submission of theirs could still be saved. If not, their time is over.
-pub fn Assignment.is_open_to(self, allowance: Allowance, now: Moment) -> Bool {
-  now <= @deadline_for(allowance) + saving_window and not @is_closed_to(allowance)
 }
 
 // `changed_tests` are those that got a new version.
@@ -446,7 +416,7 @@ pub State is saved_state.Stored {
   }
 }
 
-// This doesn't ask Assignment's methods, or a mistake there would change the rule too.
+// This doesn't ask deadlines.stet, or a mistake there would change the rule too.
 fn is_in_time(assignment: Assignment, allowance: Allowance, sent: Submission, now: Moment) -> Bool {
   deadlines = [assignment.deadline, allowance.extension else assignment.deadline]
   deadlines.any(deadline => sent.sent_at <= deadline + 5s and now <= deadline + 10s)

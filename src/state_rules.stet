@@ -37,7 +37,7 @@ pub spec fn State.is_numbered(self) -> Bool {
     }
 }
 
-// The next few don't ask Assignment's methods, or a mistake there would change the rules too.
+// The next few don't ask deadlines.stet, or a mistake there would change the rules too.
 pub spec fn State.own_deadline(self, id: AssignmentId, student: Text) -> Moment? {
   usual = (try @assignments.row(id)).deadline
   if @allowances.row((id, student))?.extension is some(longer) and longer > usual {

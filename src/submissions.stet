@@ -4,15 +4,13 @@ import json { Json }
 import server/http { Created, Reply, Request, Response, SignedIn }
 import server/verbs { Verbs }
 import ./access
+import ./deadlines
 import ./dispatch
 import ./state { AssignmentId, database, State, SubmissionId }
 import ./work { Asked, Receipt, Receipts, SourceReply, SubmissionReply }
 
 // A quota for each student and assignment.
 const max_submissions = 500
-
-// A request that was sent in time may wait to be read. It's given this long after the deadline.
-const reading_window = 5s
 
 // JSON can take six bytes to write one. The time limit is the usual one, but a route that sets it
 // gets a far larger pool of slots. In a rush the usual 512 fill with writers who wait their turn,
@@ -75,8 +73,7 @@ fn accept(
   }
 
   (found, allowance) = (state.assignment(assignment), state.allowance(assignment, student))
-  is_late = arrived_at > found.deadline_for(allowance) + reading_window
-  if is_late or not found.is_open_to(allowance, now) {
+  if deadlines.is_late(found, allowance, arrived_at, now) {
     fail error.conflict("The deadline has passed.", code: "closed")
   }
 
