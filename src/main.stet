@@ -12,6 +12,7 @@ import server/saved_state
 import server/saved_state_disk
 import ./accounts
 import ./assignments
+import ./breakdowns
 import ./corrections
 import ./courses
 import ./extensions
@@ -23,6 +24,7 @@ import ./resets
 import ./runners
 import ./state { admin_role, database }
 import ./submissions
+import ./timers
 
 // Nothing sets a password without spending a code.
 claim never uses members.set_password except [resets.use_code]
@@ -36,10 +38,12 @@ fn add_routes(edit router: http.Router<Text>) {
   submissions.add_routes(edit router)
   runners.add_routes(edit router)
   jobs.add_routes(edit router)
+  breakdowns.add_routes(edit router)
   marks.add_routes(edit router)
   corrections.add_routes(edit router)
   mark_changes.add_routes(edit router)
   router.health("/healthz", () => true)
+  router.background(() => timers.run())
 }
 
 fn sign_in(request: http.SignInRequest) -> auth.SignIn<Text> {
