@@ -2,13 +2,13 @@
 part dispatch_rules
 
 import ./access { HeldJob }
-import ./grading { current_verdict, Part, Result, Results, tests_to_run }
+import ./grading { Part, Results, tests_to_run }
 import ./mark_changes
 import ./privacy
 import ./queue { Breakdown, Job, Lane, lease, Queue, rest_after, Task, TaskId }
-import ./reports { Reports, TestReport }
+import ./reports { Reports }
 import ./state { AssignmentId, Standing, State, Submission, SubmissionId }
-import ./suite { Groups, Test }
+import ./suite { Groups }
 
 // Only this many of a student's newest submissions wait for feedback. So a backlog never has to
 // refuse a submission, and a correction has few to look at.
@@ -22,9 +22,6 @@ const runner_pause = 10s
 
 // One in a crash loop never reports, so it's never paused. This keeps it from taking every job.
 const max_jobs_held = 16
-
-// A student's program decides how long its output is, so a long one is cut and not refused.
-const max_output_bytes = 4_096
 
 // The timers edit this many at a time, since a task can be large and other writers have to wait.
 const tasks_per_change = 200
@@ -235,7 +232,7 @@ pub fn finish_job(edit state: State, held: HeldJob, reported: Reports, now: Mome
   claim if is_queued(old state) { is_queued(state) }
   claim has_same_submissions(state, old state)
 
-  claim has_just_the_verdicts(state, old state, held, reported)
+  claim reports.has_just_the_verdicts(state, old state, held, reported)
 
   // No runner is stopped if it judged anything, or for work that had already broken down.
   claim every runner: Text {
@@ -247,8 +244,8 @@ pub fn finish_job(edit state: State, held: HeldJob, reported: Reports, now: Mome
   }
 
   id = held.task_id.submission
-  if save_verdicts(edit state, held, reported) is some(missed) {
-    detail = reported.get(missed.name).map(report => output_of(report)) else "no verdict"
+  if reports.save_verdicts(edit state, held, reported) is some(missed) {
+    detail = reported.get(missed.name).map(report => reports.output_of(report)) else "no verdict"
     rest(edit state.queue, held.task_id, "{missed.name}: {detail}", now)
     if is_runner_suspect(held, reported) {
       state.paused_runners.put(held.job.runner, now + runner_pause)
@@ -274,46 +271,6 @@ pub fn finish_job(edit state: State, held: HeldJob, reported: Reports, now: Mome
 fn is_runner_suspect(held: HeldJob, reported: Reports) -> Bool {
   held.task.breakdown is none and reported.all((_, report) => report.verdict == :runner_error)
 }
-
-// Returns the first of the job's tests that's left without a result.
-fn save_verdicts(edit state: State, held: HeldJob, reported: Reports) -> Test? {
-  claim has_just_the_verdicts(state, old state, held, reported)
-  claim changes_only_results(state, old state, held.task_id.submission)
-  claim if (old state).has_unique_test_names() and held.task_id.is_hidden {
-    keeps_visible_results(state, old state, held.task_id.submission)
-  }
-
-  id = held.task_id.submission
-  tests = held.current_tests(state)
-  var submission = state.submission(id)
-  for done, each in tests {
-    invariant every name: Text {
-      (found, output) = (submission.results.get(name), state.outputs.row((id, name)))
-      (found == result_of(old state, id, name) and output == (old state).outputs.row((id, name)))
-        or (tests.any(other => other.name == name)
-          and is_reported(found, result_of(old state, id, name), output, held.job, reported, name))
-    }
-
-    invariant every key: (SubmissionId, Text) {
-      key.0 == id or state.outputs.row(key) == (old state).outputs.row(key)
-    }
-
-    invariant every i in 0..done {
-      if reported.get(tests[i].name)?.verdict is some(:passed | :failed) {
-        submission.results.get(tests[i].name)?.version == tests[i].version
-      }
-    }
-
-    if reports.record(edit submission.results, each, reported) {
-      state.outputs.put((id, each.name), output_of(reported[each.name]))
-    }
-  }
-
-  state.submissions.put(id, submission)
-  tests.first_where(each => current_verdict(submission.results, each) is none)
-}
-
-fn output_of(report: TestReport) -> Text { report.output.first_bytes(max_output_bytes) }
 
 // Ends the jobs and rests whose time is up, or as many as one change has room for.
 pub fn end_due(edit state: State, now: Moment) {
