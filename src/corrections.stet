@@ -6,8 +6,8 @@ import server/saved_state { Tx }
 import server/verbs { Verbs }
 import ./access
 import ./assignments { save_scripts, whole_suite }
-import ./dispatch
 import ./drafts { GroupDraft, Script, TestDraft }
+import ./planning
 import ./state { AssignmentId, Correction, database, State }
 import ./suite { Group, Groups, Suite, Test }
 
@@ -117,6 +117,6 @@ fn correct(edit state: State, tx: Tx, id: AssignmentId, revised: Suite) -> Respo
     changed_tests,
   })
 
-  dispatch.plan_after_correction(edit state, id)
+  planning.plan_after_correction(edit state, id)
   http.json_of(200, Corrected { revision: revised.revision, changed_tests })
 }

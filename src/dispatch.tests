@@ -8,6 +8,7 @@ import ./scenes {
   with_server,
 }
 import ./state { Assignment }
+import ./submissions { add_submission }
 import ./suite { Suite }
 
 with scenarios

@@ -3,8 +3,8 @@ part state_rules
 
 import server/saved_state { Tx }
 import server/store
-import ./dispatch { is_queued }
 import ./grading { Part, Results }
+import ./planning { is_queued }
 import ./queue { Queue, TaskId }
 import ./suite { Points, Suite }
 

@@ -5,8 +5,8 @@ import server/http { Created, Reply, Request, Response, SignedIn }
 import server/verbs { Verbs }
 import ./access
 import ./deadlines
-import ./dispatch
-import ./state { AssignmentId, database, State, SubmissionId }
+import ./planning { is_queued }
+import ./state { AssignmentId, database, Standing, State, Submission, SubmissionId }
 import ./work { Asked, Receipt, Receipts, SourceReply, SubmissionReply }
 
 // A quota for each student and assignment.
@@ -82,8 +82,28 @@ fn accept(
   }
 
   sent_at = arrived_at.round_down(1ms)  // like every other time that's saved
-  id = dispatch.add_submission(edit state, assignment, student, source, sent_at)
+  id = add_submission(edit state, assignment, student, source, sent_at)
   Receipt { number: id.number, sent_at, counts: true }
+}
+
+// Saves a student's next submission, which takes over from their last as the one that counts.
+pub fn add_submission(
+  edit state: State,
+  assignment: AssignmentId,
+  student: Str,
+  source: Str,
+  sent_at: Moment,
+) -> SubmissionId {
+  claim result.assignment == assignment and result.student == student and state.counts(result)
+  claim state.sources.row(result) is some(saved) and saved == source
+  claim if (old state).is_numbered() and is_queued(old state) { is_queued(state) }
+
+  id = SubmissionId { assignment, student, number: state.submitted(assignment, student) + 1 }
+  state.submissions.insert(id, Submission { sent_at })
+  state.sources.insert(id, source)
+  state.standings.put((assignment, student), Standing { latest: id.number })
+  planning.plan_after_submission(edit state, id)
+  id
 }
 
 // Each GET only passes its inputs to work.stet, which privacy.stet's proof covers, so put any new
