@@ -4,25 +4,15 @@ part dispatch_rules
 import ./access { HeldJob }
 import ./grading { Part, tests_to_run }
 import ./mark_changes
-import ./planning {
-  has_same_lanes, has_same_submissions, has_same_work, is_queued, is_visible_planned, plan,
-}
+import ./planning { has_same_submissions, has_same_work, is_queued, is_visible_planned, plan }
 import ./privacy
-import ./queue { Breakdown, Job, lease, Queue, rest_after, Task, TaskId }
+import ./queue { Breakdown, Job, Queue, Task, TaskId }
 import ./reports { Reports }
 import ./state { AssignmentId, State }
+import ./timing
 
-// A runner that goes on renewing a job for this long has broken down.
-const longest_job = 1h
-
-// A broken runner fails faster than a good one works. Without this pause it would take every job.
-const runner_pause = 10s
-
-// One in a crash loop never reports, so it's never paused. This keeps it from taking every job.
+// A runner in a crash loop never reports, so it's never paused. This stops it taking every job.
 const max_jobs_held = 16
-
-// The timers edit this many at a time, since a task can be large and other writers have to wait.
-const tasks_per_change = 200
 
 // Gives `runner` all that the next task can run now. Returns none if nothing is waiting, or if
 // it may not have a job yet.
@@ -43,7 +33,7 @@ pub fn start_job(edit state: State, course: Str, runner: Str, job_id: Str, now: 
 
   claim if is_queued(old state) { is_queued(state) }
 
-  if state.paused_runners.get(runner) is some(until) and now < until { return none }
+  if timing.is_paused(state, runner, now) { return none }
   if state.queue.held_by(runner, now).size >= max_jobs_held { return none }
 
   (id, task) = try state.queue.next(course)
@@ -52,7 +42,8 @@ pub fn start_job(edit state: State, course: Str, runner: Str, job_id: Str, now: 
   if due.is_empty() { panic("a task only waits while it has tests to run") }
 
   versions = Map.of(due, each => (each.name, each.version))
-  job = Job { id: job_id, runner, versions, started_at: now, expires_at: now + lease }
+  expires_at = timing.job_expiry(started_at: now, now: now)
+  job = Job { id: job_id, runner, versions, started_at: now, expires_at }
   state.queue.put(id, Task { ..task, stage: :running(job) })
   job
 }
@@ -60,7 +51,7 @@ pub fn start_job(edit state: State, course: Str, runner: Str, job_id: Str, now: 
 pub fn renew_job(edit state: State, held: HeldJob, now: Moment) -> Job {
   claim if is_queued(old state) and held.task_id.is_hidden { is_unnoticed(state, old state) }
 
-  job = Job { ..held.job, expires_at: min(now + lease, held.job.started_at + longest_job) }
+  job = Job { ..held.job, expires_at: timing.job_expiry(held.job.started_at, now) }
   state.queue.put(held.task_id, Task { ..held.task, stage: :running(job) })
   job
 }
@@ -89,9 +80,7 @@ pub fn finish_job(edit state: State, held: HeldJob, reported: Reports, now: Mome
   if reports.save_verdicts(edit state, held, reported) is some(missed) {
     detail = reported.get(missed.name).map(report => reports.output_of(report)) else "no verdict"
     rest(edit state.queue, held.task_id, "{missed.name}: {detail}", now)
-    if is_runner_suspect(held, reported) {
-      state.paused_runners.put(held.job.runner, now + runner_pause)
-    }
+    if is_runner_suspect(held, reported) { timing.pause(edit state, held.job.runner, now) }
   } else {
     state.queue.remove(held.task_id)
   }
@@ -114,20 +103,8 @@ fn is_runner_suspect(held: HeldJob, reported: Reports) -> Bool {
   held.task.breakdown is none and reported.all((_, report) => report.verdict == :runner_error)
 }
 
-// Ends the jobs and rests whose time is up, or as many as one change has room for.
-pub fn end_due(edit state: State, now: Moment) {
-  claim has_same_work(state, old state)
-  claim if is_queued(old state) { is_queued(state) }
-
-  for _ in 0..tasks_per_change {
-    (id, end) = state.queue.next_end() else return
-    if now < end { return }
-    on_time_up(edit state, id, now)
-  }
-}
-
 // Runs when a task's job expires or its rest is over.
-fn on_time_up(edit state: State, id: TaskId, now: Moment) {
+pub fn on_time_up(edit state: State, id: TaskId, now: Moment) {
   claim has_same_work(state, old state)
   claim if is_queued(old state) and id.is_hidden { is_unnoticed(state, old state) }
   claim if is_queued(old state) { is_queued(state) }
@@ -148,47 +125,5 @@ fn rest(edit queue: Queue, id: TaskId, reason: Str, now: Moment) {
   job = task.job() else panic("only a running task breaks down")
   count = (task.breakdown?.count else 0) + 1
   breakdown = Breakdown { count, runner: job.runner, reason }
-  queue.put(id, Task { ..task, stage: :resting(now + rest_after(count)), breakdown })
-}
-
-// ## After the clock is set back
-
-pub fn needs_retiming(state: State, now: Moment) -> Bool {
-  not state.queue.timed_after(now, 1).is_empty() or not stale_pauses(state, now).is_empty()
-}
-
-// Counts from `now` the pauses, and some of the tasks, that were timed from a later moment.
-pub fn retime(edit state: State, now: Moment) {
-  claim identical(state, State {
-    ..old state,
-    queue: state.queue,
-    paused_runners: state.paused_runners,
-  })
-
-  claim state.queue.has_same_lines(old state.queue)
-  claim if is_queued(old state) { is_queued(state) }
-
-  retime_tasks(edit state.queue, now)
-  for (runner, until) in stale_pauses(state, now) {
-    if until <= now {
-      state.paused_runners.remove(runner)  // or the next step back would revive it
-    } else {
-      state.paused_runners.put(runner, now + runner_pause)
-    }
-  }
-}
-
-// Those that are over, and those that seem not to have begun.
-fn stale_pauses(state: State, now: Moment) -> List<(Text, Moment)> {
-  state.paused_runners.all().to_list().filter(((_, until)) => not now < until <= now + runner_pause)
-}
-
-fn retime_tasks(edit queue: Queue, now: Moment) {
-  claim has_same_lanes(queue, old queue) and queue.has_same_lines(old queue)
-  claim if (old queue).is_lined_up() { queue.is_lined_up() }
-
-  for id in queue.timed_after(now, tasks_per_change) {
-    task = queue.get(id) else panic("a task that's listed is there")
-    queue.put(id, task.retimed(now))
-  }
+  queue.put(id, Task { ..task, stage: :resting(now + timing.rest_after(count)), breakdown })
 }

@@ -1,4 +1,10 @@
 // The routes by which runners claim jobs and report on them.
+//
+// They read the time in three ways, which only disagree just after the clock is set back:
+// - A change asks whether a job is still held by `tx.now`, since the store's rules go by that.
+// - It counts a new lease, rest or pause from `runner_time`, since `tx.now` may be standing still
+//   ahead of the clock, and that would make the wait too long.
+// - A read has no `tx`, so it asks `Clock.now()`.
 import codec
 import error
 import json { Json }
@@ -9,7 +15,7 @@ import ./dispatch
 import ./queue
 import ./reports { Reports }
 import ./state { database }
-import ./timers { runner_time }
+import ./timing { runner_time }
 
 // A job can carry every script of a suite.
 const for_runners = http.Options { caller_kinds: ["team_key"], cpu: 2s }

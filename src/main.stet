@@ -24,7 +24,7 @@ import ./resets
 import ./runners
 import ./state { admin_role, database }
 import ./submissions
-import ./timers
+import ./timing
 
 // Nothing sets a password without spending a code.
 claim never uses members.set_password except [resets.use_code]
@@ -43,7 +43,7 @@ fn add_routes(edit router: http.Router<Text>) {
   corrections.add_routes(edit router)
   mark_changes.add_routes(edit router)
   router.health("/healthz", () => true)
-  router.background(() => timers.run())
+  router.background(() => timing.run())
 }
 
 fn sign_in(request: http.SignInRequest) -> auth.SignIn<Text> {

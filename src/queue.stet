@@ -5,6 +5,7 @@ part queue_rules
 import server/store
 import ./grading { Part }
 import ./state { AssignmentId, SubmissionId }
+import ./timing
 
 // Lanes are served in this order. Hidden tests come last, so their results never decide which
 // visible tests go next.
@@ -47,35 +48,6 @@ pub fn Task.holder(self, now: Moment) -> Text? {
   if @stage is :running(job) and now < job.expires_at { job.runner } else { none }
 }
 
-// A runner that's silent for this long has broken down.
-pub const lease = 5m
-
-// A task is never given up. Its rests grow, so one that breaks every runner can't keep them busy.
-pub table rest_after(breakdowns: Int) -> Duration {
-  1     => 5s
-  2     => 20s
-  3     => 1m
-  4..=9 => 5m
-  else  => 30m
-}
-
-fn Task.rest_length(self) -> Duration { rest_after(@breakdown?.count else 0) }
-
-// Whatever was counted from a moment after `now` is counted from `now`.
-pub fn Task.retimed(self, now: Moment) -> Task {
-  stage: Stage = match @stage {
-    :waiting => :waiting
-    :running(job) => :running(Job {
-      ..job,
-      started_at: min(job.started_at, now),
-      expires_at: min(job.expires_at, now + lease),
-    })
-    :resting(until) => :resting(min(until, now + @rest_length()))
-  }
-
-  Task { ..self, stage }
-}
-
 // A course, a lane's name and a student.
 type Seat = (Text, Text, Text)
 
@@ -95,6 +67,7 @@ data TaskIndexes {
 TaskIndexes is store.Indexes<TaskId, Task> {
   fn add_keys(edit self, id: TaskId, task: Task) {
     if task.breakdown is not none { @broken.add(id.submission.assignment) }
+    if timing.timed_from(task) is some(start) { @timed_from.add(start) }
     match task.stage {
       :waiting => {
         (course, lane, student) = seat(id, task.lane)
@@ -103,13 +76,9 @@ TaskIndexes is store.Indexes<TaskId, Task> {
       :running(job) => {
         @job.add_unique(job.id)
         @runner.add(job.runner)
-        @timed_from.add(max(job.started_at, job.expires_at - lease))
         @ends.add(job.expires_at)
       }
-      :resting(until) => {
-        @timed_from.add(until - task.rest_length())
-        @ends.add(until)
-      }
+      :resting(until) => @ends.add(until)
     }
   }
 }
