@@ -1,5 +1,5 @@
 // The stored data, and the rules that every change to it follows.
-part state_rules
+part state_changes, state_rules
 
 import server/saved_state { Tx }
 import server/store
@@ -226,221 +226,142 @@ pub const admin_role = 1
 pub State is saved_state.Stored {
   keeps_members = true
 
+  // The headings give the numbers of the rules in NOTES.md. A `guard_rule` is tested on every
+  // change, and a `keeps_rule` is proved as well. Their conditions are in state_changes.stet.
   fn rules(before: State, after: State, edit tx: Tx) {
-    // A new table won't compile until it's listed here. Give it a rule, or write `name: _`.
+    // A new table won't compile until it's listed here, so decide whether it needs a rule.
     State {
-      courses,
-      people,
-      assignments,
-      allowances,
-      scripts,
-      corrections,
-      mark_changes,
-      standings,
-      submissions,
-      sources,
+      courses: _,
+      people: _,
+      assignments: _,
+      allowances: _,
+      scripts: _,
+      corrections: _,
+      mark_changes: _,
+      standings: _,
+      submissions: _,
+      sources: _,
       feedback_ended: _,
       outputs: _,
-      queue,
+      queue: _,
       paused_runners: _,
-      reset_codes,
+      reset_codes: _,
     } = after
 
-    by_admin = courses.all_changes(before.courses, (_, _, _) => tx.role >= admin_role)
-    tx.guard_rule("only the admin opens a course", by_admin)
+    // Who changes a course (rules 6 and 10)
+    tx.guard_rule("only the admin opens a course", after.courses_are_by_admin(before, tx))
 
-    by_instructor = people.all_changes(before.people, ((course, _), _, _) => {
-      before.role(course, tx.user_id) == :instructor or tx.role >= admin_role
-    })
-
-    tx.guard_rule("only an instructor or the admin changes a roster", by_instructor)
-
-    own_assignments = assignments.all_changes(before.assignments, (id, _, _) => {
-      before.role(id.course, tx.user_id) == :instructor
-    })
-
-    kept_own_assignments =
-      tx.keeps_rule("only an instructor changes an assignment", own_assignments)
-    proved require kept_own_assignments
-
-    own_allowances = allowances.all_changes(before.allowances, ((id, _), _, _) => {
-      before.role(id.course, tx.user_id) == :instructor
-    })
-
-    kept_own_allowances = tx.keeps_rule("only an instructor changes an allowance", own_allowances)
-    proved require kept_own_allowances
-
-    closed_in_time = assignments.all_changes(before.assignments, (_, earlier, later) => {
-      saved = later else return false
-      if earlier?.is_closed == true and earlier?.deadline == saved.deadline {
-        saved.is_closed
-      } else {
-        not saved.is_closed or tx.now > saved.deadline + 10s
-      }
-    })
-
-    kept_closed_in_time = tx.keeps_rule(
-      "closing comes over 10 s after the deadline, and lasts until that moves",
-      closed_in_time,
-    )
-    proved require kept_closed_in_time
-
-    closed_in_own_time = allowances.all_changes(before.allowances, ((id, _), earlier, later) => {
-      saved = later else return false
-      not saved.is_closed
-        or earlier?.is_closed == true
-        or (tx.now - 10s > (saved.extension else return false)
-          and assignments.read(id, found => tx.now - 10s > found.deadline) == true)
-    })
-
-    kept_closed_in_own_time =
-      tx.keeps_rule("a student's closing comes over 10 s after their deadline", closed_in_own_time)
-    proved require kept_closed_in_own_time
-
-    released_in_time = assignments.all_changes(before.assignments, (_, earlier, later) => {
-      if earlier?.is_released == true {
-        later?.is_released == true
-      } else {
-        later is some(saved)
-          and (not saved.is_released or saved.is_closed or tx.now > saved.deadline + 10s)
-      }
-    })
-
-    kept_released_in_time =
-      tx.keeps_rule("release comes over 10 s after the deadline, and is for good", released_in_time)
-    proved require kept_released_in_time
-
-    held_back_from_start = allowances.all_changes(before.allowances, ((id, _), earlier, later) => {
-      later?.is_held_back != true
-        or earlier?.is_held_back == true
-        or before.assignments.read(id, found => found.is_released) == false
-    })
-
-    kept_held_back_from_start =
-      tx.keeps_rule("nobody is held back once results are released to them", held_back_from_start)
-    proved require kept_held_back_from_start
-
-    history_stays = scripts.all_old_rows(before.scripts, _ => false)
-      and corrections.all_old_rows(before.corrections, _ => false)
-      and mark_changes.all_old_rows(before.mark_changes, _ => false)
-    kept_history_stays =
-      tx.keeps_rule("scripts, corrections and mark changes are never rewritten", history_stays)
-    proved require kept_history_stays
-
-    sent_in_time = submissions.all_changes(before.submissions, (id, earlier, later) => {
-      earlier is not none
-        or (id.student == tx.user_id
-          and before.assignments.get(id.assignment) is some(assignment)
-          and later is some(saved)
-          and is_in_time(assignment, before.allowance(id.assignment, id.student), saved, tx.now))
-    })
-
-    kept_sent_in_time =
-      tx.keeps_rule("a submission comes from its student, by their deadline", sent_in_time)
-    proved require kept_sent_in_time
-
-    work_stays = submissions.all_changes(before.submissions, (_, earlier, later) => {
-      later is some(saved) and saved.sent_at == (earlier?.sent_at else saved.sent_at)
-    }) and sources.all_old_rows(before.sources, _ => false)
-
-    kept_work_stays = tx.keeps_rule("a submission is never removed or rewritten", work_stays)
-    proved require kept_work_stays
-
-    new_one_counts = submissions.all_changes(before.submissions, (id, earlier, _) => {
-      earlier is not none
-        or (id.number == before.submitted(id.assignment, id.student) + 1 and after.counts(id))
-    })
-
-    latest_is_new = standings.all_changes(
-      before.standings,
-      ((assignment, student), earlier, later) => {
-        id = SubmissionId { assignment, student, number: later?.latest else return false }
-        earlier?.latest == id.number or (submissions.has(id) and not before.submissions.has(id))
-      },
+    tx.guard_rule(
+      "only an instructor or the admin changes a roster",
+      after.rosters_are_by_staff(before, tx),
     )
 
-    kept_last_counts = tx.keeps_rule(
+    var kept = tx.keeps_rule(
+      "only an instructor changes an assignment",
+      after.assignments_are_by_instructors(before, tx),
+    )
+    proved require kept
+
+    kept = tx.keeps_rule(
+      "only an instructor changes an allowance",
+      after.allowances_are_by_instructors(before, tx),
+    )
+    proved require kept
+
+    // Submissions (rules 6 and 7). The first also stops any after a release or closing (3 and 9).
+    kept = tx.keeps_rule(
+      "a submission comes from its student, by their deadline",
+      after.new_work_is_own_and_in_time(before, tx),
+    )
+    proved require kept
+
+    kept = tx.keeps_rule("a submission is never removed or rewritten", after.work_stays(before))
+    proved require kept
+
+    kept = tx.keeps_rule(
       "a student's last submission is the one that counts",
-      new_one_counts and latest_is_new,
+      after.last_submissions_count(before),
     )
-    proved require kept_last_counts
+    proved require kept
 
-    from_runners = submissions.all_changes(before.submissions, (id, earlier, later) => {
-      results_are_from_jobs(
-        before.queue,
-        id,
-        earlier?.results else Map(),
-        later?.results else Map(),
-        tx,
-      )
-    })
+    // Closing (rule 9)
+    kept = tx.keeps_rule(
+      "closing comes over 10 s after the deadline, and lasts until that moves",
+      after.class_closings_wait_and_last(before, tx),
+    )
+    proved require kept
 
-    kept_from_runners =
-      tx.keeps_rule("a result comes from the runner that was given its test", from_runners)
-    proved require kept_from_runners
+    kept = tx.keeps_rule(
+      "a student's closing comes over 10 s after their deadline",
+      after.student_closings_wait(before, tx),
+    )
+    proved require kept
 
-    within_limit = queue.all_new_holders(before.queue, tx.now, runner => {
-      before.queue.held_by(runner, tx.now).size < 16
-    })
+    // Release (rule 3)
+    kept = tx.keeps_rule(
+      "release comes over 10 s after the deadline, and is for good",
+      after.releases_wait_and_last(before, tx),
+    )
+    proved require kept
 
-    kept_within_limit = tx.keeps_rule("no key is given a job while it holds 16", within_limit)
-    proved require kept_within_limit
+    kept = tx.keeps_rule(
+      "nobody is held back once results are released to them",
+      after.holds_back_only_at_first_release(before),
+    )
+    proved require kept
 
-    by_right = reset_codes.all_changes(before.reset_codes, (account, _, later) => {
-      code = later else return true
-      code.maker == tx.user_id and code.expires_at == tx.now + 24h and match code.course {
-        some(course) => before.role(course, code.maker) == :instructor
-          and before.role(course, account) == :student
-        none => tx.role >= admin_role
-      }
-    })
+    // Results (rules 1 and 2)
+    kept = tx.keeps_rule(
+      "a result comes from the runner that was given its test",
+      after.results_are_by_runners(before, tx),
+    )
+    proved require kept
 
-    kept_by_right = tx.keeps_rule(
+    // Turns and jobs (rules 5 and 8)
+    kept = tx.keeps_rule(
+      "no key is given a job while it holds 16",
+      after.new_jobs_are_within_limit(before, tx),
+    )
+    proved require kept
+
+    // Corrections (rule 4)
+    kept = tx.keeps_rule(
+      "scripts, corrections and mark changes are never rewritten",
+      after.history_stays(before),
+    )
+    proved require kept
+
+    // Reset codes (rule 11)
+    kept = tx.keeps_rule(
       "a reset code comes from its student's instructor or the admin, for a day",
-      by_right,
+      after.codes_are_by_staff_for_a_day(before, tx),
     )
-    proved require kept_by_right
+    proved require kept
 
-    // These are only proved, since testing them would mean reading rows that didn't change.
+    // These are only proved, since testing them would mean reading rows that didn't change. Their
+    // terms are in state_rules.stet.
     if not tx.skips_proof {
-      proved require after.suites_follow(before)
+      // Closing (rule 9)
       proved require after.endings_last(before)
+
+      // Release (rule 3)
       proved require after.releases_are_safe(before, tx.now)
-      proved require identical(assignments, before.assignments) or after.has_same_large_rows(before)
+
+      // Corrections (rule 4)
+      proved require after.suites_follow(before)
+      proved require identical(after.assignments, before.assignments)
+        or after.has_same_large_rows(before)
       proved require if before.has_unique_test_names() { after.has_unique_test_names() }
+
+      // Submissions and results (rules 6 and 2)
       proved require if before.is_numbered() { after.is_numbered() }
       proved require if before.is_numbered() and is_queued(before) { is_queued(after) }
+
+      // Turns (rule 5)
       proved require if before.queue.is_lined_up() { after.queue.is_lined_up() }
+
+      // Reset codes (rule 11)
       proved require if before.codes_have_their_roles() { after.codes_have_their_roles() }
     }
   }
-}
-
-// This doesn't ask deadlines.stet, or a mistake there would change the rule too.
-fn is_in_time(assignment: Assignment, allowance: Allowance, sent: Submission, now: Moment) -> Bool {
-  deadlines = [assignment.deadline, allowance.extension else assignment.deadline]
-  deadlines.any(deadline => sent.sent_at <= deadline + 5s and now <= deadline + 10s)
-    and (allowance.extension is not none or not (assignment.is_closed or assignment.is_released))
-    and (allowance.is_held_back or not assignment.is_released)
-    and not allowance.is_closed
-}
-
-// No result is removed, and each new one is for a version in a job that the caller holds.
-fn results_are_from_jobs(
-  queue: Queue,
-  id: SubmissionId,
-  earlier: Results,
-  later: Results,
-  tx: Tx,
-) -> Bool {
-  jobs = Part.all.filter_map(part => queue.get(TaskId(id, part))?.job())
-  earlier.all((name, _) => later.has(name)) and later.all((name, found) => {
-    earlier.get(name) == found
-      or (earlier.get(name)?.version != found.version
-        and jobs.any(
-          job => job.runner == tx.user_id
-            and tx.now < job.expires_at
-            and job.versions.get(name) == found.version
-        ))
-  })
 }
