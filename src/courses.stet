@@ -76,12 +76,11 @@ fn enroll(
       fail error.conflict("A course can have {max_people} people.", code: "course_full")
     }
 
-    if role == :instructor and wanted.role != :instructor {
-      step_down(state, edit tx, viewer.course, member.id)
+    if role is some(held) and held != wanted.role {
+      check_may_lose_role(state, viewer.course, held)
+      end_privileges(edit state, edit tx, viewer.course, member.id, held)
     }
 
-    if wanted.role != :student { extensions.end_all(edit state, viewer.course, member.id) }
-    if role != wanted.role { resets.end_codes(edit state, viewer.course, member.id) }
     state.people.put((viewer.course, member.id), Person { name: member.name, role: wanted.role })
     http.json_of(200, PersonReply { name: member.name, role: wanted.role })
   })
@@ -92,23 +91,31 @@ fn remove(caller: SignedIn<Text>, request: Request, course: Str, person: Str) ->
   database.write(request, caller, (state, tx) => {
     viewer = access.instructor(state, tx.user_id, course)
     member = error.found(tx.members.by_name(person))
-    if error.found(state.role(viewer.course, member.id)) == :instructor {
-      step_down(state, edit tx, viewer.course, member.id)
-    }
-
-    extensions.end_all(edit state, viewer.course, member.id)
-    resets.end_codes(edit state, viewer.course, member.id)
+    held = error.found(state.role(viewer.course, member.id))
+    check_may_lose_role(state, viewer.course, held)
+    end_privileges(edit state, edit tx, viewer.course, member.id, held)
     state.people.remove((viewer.course, member.id))
     http.empty(204)
   })
 }
 
-// Ends what an instructor would otherwise keep after losing that role.
-fn step_down(state: State, edit tx: Tx, course: Str, account: Str) {
+fn check_may_lose_role(state: State, course: Str, role: Role) {
+  if role != :instructor { return }
+
   if state.people.all().under(course).values().count(person => person.role == :instructor) == 1 {
     fail error.conflict("A course needs an instructor.", code: "last_instructor")
   }
+}
 
-  runners.revoke_keys_made_by(edit tx, course, account)
-  tx.withhold_stored_responses(account)
+// Ends everything that came with a role in the course, for someone who is losing it.
+fn end_privileges(edit state: State, edit tx: Tx, course: Str, account: Str, role: Role) {
+  match role {
+    :student => extensions.end_all(edit state, course, account)
+    :instructor => {
+      runners.revoke_keys_made_by(edit tx, course, account)
+      tx.withhold_stored_responses(account)
+    }
+  }
+
+  resets.end_codes(edit state, course, account)
 }
