@@ -147,6 +147,10 @@ fn move_deadline(
 data ReleaseOptions is Json { hold_back: Bool = false }
 data Released is Json { summary: format.Flat<Summary>, held_back: List<Text> }
 
+// The API lets a plain release have no body, or just `false`. Neither can be read as
+// ReleaseOptions, so they're picked out before the body is parsed.
+fn is_plain_release(body: http.Body) -> Bool { body.bytes.trim() is "" | "false" }
+
 fn release(
   caller: SignedIn<Text>,
   request: Request,
@@ -156,7 +160,7 @@ fn release(
   body: http.Later<ReleaseOptions>,
 ) -> Response {
   _ = access.instructor(database.state(), caller.id, course)
-  hold_back = raw.bytes.trim() is not "" | "false" and body.read().hold_back
+  hold_back = not is_plain_release(raw) and body.read().hold_back
   database.write(request, caller, (state, tx) => {
     (id, _) = access.instructor(state, tx.user_id, course).assignment(state, assignment)
     deadlines.release_results(edit state, id, hold_back, tx.now)

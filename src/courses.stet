@@ -38,8 +38,8 @@ data CoursesReply is Json { courses: List<CourseReply> }
 
 fn list_own(caller: SignedIn<Text>, request: Request) -> CoursesReply {
   database.read(request, state => {
-    seats = state.people.all_with_key(it => it.account, caller.id).to_list()
-    courses = seats.map((((name, _), person)) => {
+    enrollments = state.people.all_with_key(it => it.account, caller.id).to_list()
+    courses = enrollments.map((((name, _), person)) => {
       course = state.courses.get(name) else panic("a course is never removed")
       CourseReply { name, title: course.title, role: person.role }
     })

@@ -424,8 +424,8 @@ test "a release whose body can't be read releases nothing" {
 
 // ## Any order of events
 
-// A student, in a plain model that's written from the ticket and NOTES.md. `is_final` is what the
-// last list of marks promised them, which lasts until their own deadline moves.
+// A student, in a plain model of the rules in README.md and NOTES.md. `is_final` is what the last
+// list of marks promised them, which lasts until their own deadline moves.
 data Pupil {
   client: TestClient,
   extension: Moment? = none,

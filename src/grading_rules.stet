@@ -108,11 +108,11 @@ pub proof fn no_points_lost_without_a_failure(groups: Groups, results: Results) 
 }
 
 // Nobody is left without a mark once there's nothing more to run.
-pub proof fn no_mark_is_left_open(groups: Groups, results: Results) {
-  require tests_to_run(groups, results, :visible).is_empty()
-  require tests_to_run(groups, results, :hidden).is_empty()
+pub proof fn nothing_due_means_a_mark(found: Points?, groups: Groups, results: Results) {
+  require not has_due(groups, results, :visible) and not has_due(groups, results, :hidden)
+  require is_mark(found, groups, results)
 
-  claim mark(groups, results) is not none
+  claim found is not none
 
   prove every at in 0..groups.size {
     is_earned(groups, results, :all, at) or is_lost(groups, results, :all, at)
@@ -140,19 +140,6 @@ proof fn is_decided(groups: Groups, results: Results, at: Size) {
       and if is_earned(groups, results, :all, need) { is_earned(groups, results, :visible, need) }
   } by {
     is_decided(groups, results, need)
-  }
-}
-
-pub proof fn nothing_due_means_a_mark(found: Points?, groups: Groups, results: Results) {
-  require not has_due(groups, results, :visible) and not has_due(groups, results, :hidden)
-  require is_mark(found, groups, results)
-
-  claim found is not none
-
-  prove every at in 0..groups.size {
-    is_earned(groups, results, :all, at) or is_lost(groups, results, :all, at)
-  } by {
-    is_decided(groups, results, at)
   }
 }
 

@@ -67,11 +67,11 @@ fn is_used_elsewhere(state: State, member: Member, maker: Str) -> Bool {
       and if state.is_numbered() { instructs_every_course_of(state, maker, member.id) }
   }
 
-  seats = state.people.all_with_key(it => it.account, member.id).keys()
+  enrollments = state.people.all_with_key(it => it.account, member.id).keys()
   work = state.standings.all_with_key(it => it.student, member.id).keys()
   member.role >= admin_role
     or work.any(((assignment, _)) => state.role(assignment.course, maker) != :instructor)
-    or seats.any(((course, _)) => state.role(course, maker) != :instructor)
+    or enrollments.any(((course, _)) => state.role(course, maker) != :instructor)
 }
 
 // For someone who loses their role in the course. It ends their own code, or those that they made.
@@ -162,12 +162,12 @@ fn end_keys_and_codes(edit state: State, edit tx: Tx, account: Str) {
     }
   }
 
-  seats = state.people.all_with_key(it => it.account, account).keys()
-  for done, (course, _) in seats {
+  enrollments = state.people.all_with_key(it => it.account, account).keys()
+  for done, (course, _) in enrollments {
     invariant every other: Text {
       earlier = (old state).reset_codes.row(other)
       is_ended = earlier?.course is some(its)
-        and seats[..done].has((its, account))
+        and enrollments[..done].has((its, account))
         and (other == account or earlier?.maker == account)
       state.reset_codes.row(other) == if is_ended { none } else { earlier }
     }

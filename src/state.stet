@@ -270,7 +270,7 @@ pub State is saved_state.Stored {
 
     // Submissions (rules 6 and 7). The first also stops any after a release or closing (3 and 9).
     kept = tx.keeps_rule(
-      "a submission comes from its student, by their deadline",
+      "a submission comes from its student, at most 5 s after their deadline",
       after.new_work_is_own_and_in_time(before, tx),
     )
     proved require kept

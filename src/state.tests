@@ -107,7 +107,7 @@ test "only an instructor gives an extension" {
 
 // ## Submissions
 
-test "a submission comes from its student by the deadline, and stays as it is" {
+test "a submission comes from its student within five seconds of the deadline, and stays as it is" {
   late = deadline + 5_001ms
   expect is_allowed("ann", deadline + 10s, make_edit: state => state.hand_in(2, deadline + 5s))
   expect not is_allowed("ann", deadline + 10_001ms, make_edit: state => state.hand_in(2, deadline))
@@ -118,7 +118,7 @@ test "a submission comes from its student by the deadline, and stays as it is" {
   expect not is_allowed("ann", make_edit: state => state.sources.put(by("ann", 1), "better"))
 }
 
-test "a submission comes by its student's own deadline" {
+test "a submission's five and ten seconds go by its student's own deadline" {
   two = deadline + 2h
   var state = starting_state()
   state.set_closed(each(false, true))

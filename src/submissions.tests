@@ -45,7 +45,7 @@ test "a student sees their own visible tests, and an instructor sees everything"
   })
 }
 
-test "only a student submits, and not after the deadline" {
+test "only a student submits, and not over five seconds after the deadline" {
   with_server(() => {
     class = open_course("cs1")
     (ann, homework) = (class.add("ann"), class.assign())
