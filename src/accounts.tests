@@ -1,7 +1,7 @@
 import json
 import random
-import server/scenarios { anonymous, as_user, kill, Reply, start }
-import ./scenes { open_course, with_server }
+import server/scenarios { anonymous, as_user, Reply }
+import ./scenes { open_course, restart_after_kill, with_server }
 
 with scenarios
 
@@ -29,8 +29,7 @@ test "logging out ends that session alone, also after a restart" {
     expect first.post("/logout", "").status() == 204
     expect first.get("/courses").status() == 401 and second.get("/courses").status() == 200
 
-    kill()
-    start([])
+    restart_after_kill()
     expect first.get("/courses").status() == 401 and second.get("/courses").status() == 200
   })
 }

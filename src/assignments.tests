@@ -1,5 +1,7 @@
-import server/scenarios { kill, start }
-import ./scenes { assignment_body, open_course, sign_up, usual_groups, with_server }
+import server/scenarios
+import ./scenes {
+  assignment_body, open_course, restart_after_kill, sign_up, usual_groups, with_server,
+}
 
 with scenarios
 
@@ -7,8 +9,7 @@ test "students see an assignment's groups, but no scripts or hidden tests" {
   with_server(() => {
     class = open_course("cs1")
     (ann, homework) = (class.add("ann"), class.assign())
-    kill()
-    start([])
+    restart_after_kill()
 
     shown = ann.get(homework)
     expect shown.json_at("groups.1")

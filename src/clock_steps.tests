@@ -1,22 +1,16 @@
 // Grading goes on when the server's clock is set back.
 import json
 import random
-import server/scenarios {
-  DiskFault, kill, main_host, move_clock, set_disk_fault, start, TestClient, wait,
-}
+import server/scenarios { DiskFault, main_host, move_clock, set_disk_fault, TestClient, wait }
 import ./scenes {
-  claim_job, Claimed, hand_in, one_test, open_course, try_claim, two_groups, with_server,
+  claim_job, Claimed, hand_in, one_test, open_course, restart_after_kill, try_claim, two_groups,
+  with_server,
 }
 
 with scenarios
 
 fn break_down(runner: TestClient) {
   expect runner.post("{claim_job(runner).path}/report", `{"results":{}}`).status() == 204
-}
-
-fn restart() {
-  kill()
-  start([])
 }
 
 test "a pause, a retry and a silent runner's job don't wait for the clock to catch up" {
@@ -27,7 +21,7 @@ test "a pause, a retry and a silent runner's job don't wait for the clock to cat
     _ = hand_in(class.add("ann"), class.assign(groups: two_groups))
     break_down(runner)
     move_clock(-1h)
-    if restarts { restart() }
+    if restarts { restart_after_kill() }
     wait(2s)
     expect try_claim(runner) is none
     wait(18s)
@@ -169,7 +163,7 @@ test "however the clock is set back, no wait ends early or over five seconds lat
       if steps_at.has(second) {
         move_clock(-1s * rng.below([60, 60, 400, 100_000][rng.below(4)]))
         last_step = Clock.monotonic()
-        if rng.below(3) == 0 { restart() }
+        if rng.below(3) == 0 { restart_after_kill() }
       }
 
       for at, edit watch in watches {

@@ -1,11 +1,11 @@
 // Runners that break down.
 import json
 import tasks
-import server/scenarios { TestClient, consistently, kill, start, wait }
+import server/scenarios { TestClient, consistently, wait }
 import ./drafts
 import ./scenes {
-  Claimed, claim_job, Class, hand_in, one_test, open_course, run_all, try_claim, two_groups,
-  with_server,
+  claim_job, Claimed, Class, hand_in, one_test, open_course, restart_after_kill, run_all, try_claim,
+  two_groups, with_server,
 }
 import ./state { Assignment }
 import ./submissions { add_submission }
@@ -21,8 +21,7 @@ test "a silent runner's job goes to another, even after a restart, and its late 
     (ann, silent, good) = (class.add("ann"), class.add_runner("silent"), class.add_runner("good"))
     results = hand_in(ann, class.assign(groups: one_test))
     lost = claim_job(silent)
-    kill()
-    start([])
+    restart_after_kill()
     wait(290s)
     expect try_claim(good) is none
 
@@ -192,8 +191,7 @@ test "a key's limit covers hidden jobs and all assignments, and lasts until its 
     results = fill_the_line(class, secret)[..10].map(student => hand_in(student, shown))
     for _ in 0..16 { _ = claim_job(runner) }
     expect try_claim(runner) is none
-    kill()
-    start([])
+    restart_after_kill()
     expect try_claim(runner) is none
 
     wait(5m, jumps: 2)

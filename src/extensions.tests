@@ -1,23 +1,13 @@
 import json
 import random
 import tasks
-import server/scenarios {
-  DiskFault, set_disk_fault, kill, main_host, move_clock, power_loss, Reply, start, TestClient,
+import server/scenarios { DiskFault, set_disk_fault, main_host, TestClient }
+import ./scenes {
+  at, Class, open_course, outcome, restart_after_kill, restart_after_power_loss, run_all,
+  server_time, set_clock, sign_up, two_groups, with_server,
 }
-import ./scenes { Class, hand_in, open_course, run_all, sign_up, two_groups, with_server }
 
 with scenarios
-
-// A time on the day that every scene starts, such as "14:00:00".
-fn at(time: Str) -> Moment { json.decode<Moment>("\"2027-03-01T{time}Z\"") }
-
-fn server_time() -> Moment { main_host().run_function(() => Clock.now()).round_down(1ms) }
-
-// The server's clock stands still between these calls, partway through that millisecond.
-fn set_clock(time: Str) {
-  move_clock(at(time) - server_time())
-  expect server_time() == at(time)
-}
 
 // Three students, and an assignment that's due at 12:00:00.
 data Day {
@@ -38,11 +28,6 @@ fn with_day(scene: fn(Day)) {
     main_host().set_clock_speed(0)
     scene(Day { class, homework, runner, ann, bob, cy })
   })
-}
-
-// The status, with the code if it's a conflict.
-fn outcome(reply: Reply) -> Text {
-  if reply.status() == 409 { "409 {reply.text_at("error")}" } else { "{reply.status()}" }
 }
 
 fn until(time: Str) -> Text { json.object().put("deadline", at(time)).finish() }
@@ -138,17 +123,18 @@ test "an extension is an instructor's to give, to a student, for later than the 
 
     stranger = sign_up("dee")
     for name in ["cs1-prof", "dee", "nobody"] {
-      expect day.extend(name, "14:00:00") == "404" and day.extend(name, "11:00:00") == "404"
-      expect day.withdraw(name) == "404"
+      expect day.extend(name, "14:00:00") == "404 not_found"
+        and day.extend(name, "11:00:00") == "404 not_found"
+      expect day.withdraw(name) == "404 not_found"
     }
 
-    expect day.withdraw("bob") == "404"
+    expect day.withdraw("bob") == "404 not_found"
     for (caller, status) in [(day.ann, 403), (stranger, 404)] {
       expect caller.get(path).status() == status and caller.delete("{path}/ann").status() == status
       expect caller.put("{path}/ann", until("14:00:00")).status() == status
     }
 
-    expect day.withdraw("ann") == "204" and day.withdraw("ann") == "404"
+    expect day.withdraw("ann") == "204" and day.withdraw("ann") == "404 not_found"
   })
 }
 
@@ -234,7 +220,7 @@ test "a plain release waits until every student's time is over" {
     set_clock("13:00:00")
     expect day.submit(day.ann) == "409 closed" and day.release() == "[]"
     expect day.extend("ann", "11:00:00") == "409 released" and day.withdraw("bob") == "409 released"
-    expect day.extend("cs1-prof", "14:00:00") == "404"
+    expect day.extend("cs1-prof", "14:00:00") == "404 not_found"
   })
 }
 
@@ -347,8 +333,7 @@ test "a release can hold back the students whose time isn't over, until a later 
     expect day.move_deadline("14:00:00") == "409 released"
     expect day.extend("ann", "14:30:00") == "200"
 
-    kill()
-    start([])
+    restart_after_kill()
     set_clock("15:00:00")
     expect day.marks() == "ann 15.00 final, bob 15.00 final released, cy 15.00: open"
     expect not day.has_results(day.ann)
@@ -414,7 +399,7 @@ test "a release whose body can't be read releases nothing" {
   with_day(day => {
     set_clock("13:00:00")
     for bad in [`{"hold_back":"yes"}`, `{"holdback":true}`, "true", "\{"] {
-      expect day.release(bad) == "400"
+      expect day.release(bad).starts_with("400 ")
       expect day.ann.post("{day.homework}/release", bad).status() == 403
     }
 
@@ -478,7 +463,7 @@ fn Walk.withdraw(edit self, who: Size) {
   if pupil.is_released {
     expect reply == "409 released"
   } else {
-    expect reply == if pupil.extension.take() is none { "404" } else { "204" }
+    expect reply == if pupil.extension.take() is none { "404 not_found" } else { "204" }
   }
 }
 
@@ -547,8 +532,7 @@ test "deadlines, final marks and releases agree with a plain model" (seed: u64) 
         }
         11..=13 => walk.move_deadline("{hour}:00:00")
         14 => {
-          power_loss()
-          start([])
+          restart_after_power_loss()
           walk.now = server_time()
         }
         15..=17 if step >= 20 => walk.release(holds_back: rng.below(3) > 0)

@@ -1,9 +1,7 @@
 import random
 import tasks
-import server/scenarios {
-  becomes_true, DiskFault, main_host, move_clock, power_loss, set_disk_fault, start, wait,
-}
-import ./scenes { hand_in, open_course, run_all, with_server }
+import server/scenarios { becomes_true, DiskFault, main_host, move_clock, set_disk_fault, wait }
+import ./scenes { hand_in, open_course, restart_after_power_loss, run_all, with_server }
 
 with scenarios
 
@@ -198,10 +196,7 @@ test "once marks are final, only moving the deadline lets a submission in" (seed
           move_clock(if is_past { -1h } else { 1h })
           is_past = not is_past
         }
-        3 => {
-          power_loss()
-          start([])
-        }
+        3 => { restart_after_power_loss() }
         4 => _ = class.fix(homework, "adds", "version {step}")
         5 => class.set_deadline(homework, "{deadline}")
         6 => {

@@ -1,10 +1,13 @@
 import json
 import tasks
 import server/scenarios {
-  anonymous, as_user, power_loss, start, checkpoint, count_files_containing, main_host, move_clock,
-  Reply, TestClient,
+  anonymous, as_user, power_loss, start, checkpoint, count_files_containing, main_host, Reply,
+  TestClient,
 }
-import ./scenes { Class, hand_in, open_course, sign_up, with_server }
+import ./scenes {
+  at, Class, hand_in, open_course, outcome, restart_after_power_loss, set_clock, sign_up,
+  with_server,
+}
 
 with scenarios
 
@@ -45,15 +48,6 @@ fn is_signed_in(client: TestClient) -> Bool {
   status == 200
 }
 
-// A time in the month that every scene starts, such as "02T12:00:00".
-fn at(day_and_time: Str) -> Moment { json.decode<Moment>("\"2027-03-{day_and_time}Z\"") }
-
-// The server's clock then stands still, partway through that millisecond.
-fn set_clock(day_and_time: Str) {
-  main_host().set_clock_speed(0)
-  move_clock(at(day_and_time) - main_host().run_function(() => Clock.now()).round_down(1ms))
-}
-
 // ## Getting a code
 
 test "only an instructor gets a code, and only for a student of the course" {
@@ -73,8 +67,8 @@ test "only an instructor gets a code, and only for a student of the course" {
 
 test "a code is for 24 hours, and making one leaves the password and sessions alone" {
   with_school(school => {
-    set_clock("01T12:00:00")
-    expect ask(school.prof, "ann").json_at("expires_at") == json.encode(at("02T12:00:00"))
+    set_clock("12:00:00")
+    expect ask(school.prof, "ann").json_at("expires_at") == json.encode(at("12:00:00", day: 2))
     expect is_signed_in(school.ann) and logs_in("ann", "ann password")
   })
 }
@@ -101,19 +95,8 @@ fn send_reset(name: Str, code: Str, password: Str = newer) -> Reply {
   anonymous().post("/reset", body.finish())
 }
 
-// The status, with the code if it's a refusal.
-fn outcome(reply: Reply) -> Text {
-  if reply.status() < 400 { return "{reply.status()}" }
-  "{reply.status()} {reply.text_at("error")}"
-}
-
 fn try_reset(name: Str, code: Str, password: Str = newer) -> Text {
   outcome(send_reset(name, code, password))
-}
-
-fn restart() {
-  power_loss()
-  start([])
 }
 
 test "a reset ends the old password and sessions, and keeps the student's work" {
@@ -129,7 +112,7 @@ test "a reset ends the old password and sessions, and keeps the student's work" 
     other_session = scenes.log_in("ann")
     expect is_signed_in(school.ann) and is_signed_in(other_session)
     expect try_reset("ann", code) == "204"
-    if each(false, true) { restart() }
+    if each(false, true) { restart_after_power_loss() }
 
     expect not is_signed_in(school.ann) and not is_signed_in(other_session)
     expect not logs_in("ann", "ann password")
@@ -214,17 +197,17 @@ test "a password is refused just as signing up refuses it, and the code still wo
 
 test "a code survives a restart, and expires after 24 hours" {
   with_school(school => {
-    set_clock("01T12:00:00")
+    set_clock("12:00:00")
     (for_ann, for_bob) = (ask(school.prof, "ann"), ask(school.prof, "bob"))
     for reply in [for_ann, for_bob] {
-      expect reply.json_at("expires_at") == json.encode(at("02T12:00:00"))
+      expect reply.json_at("expires_at") == json.encode(at("12:00:00", day: 2))
     }
 
     main_host().set_clock_speed(100)
-    restart()
-    set_clock(each("02T11:59:59", "02T11:59:59.999"))
+    restart_after_power_loss()
+    set_clock(each("11:59:59", "11:59:59.999"), day: 2)
     expect try_reset("ann", for_ann.text_at("code")) == "204"
-    set_clock(each("02T12:00:00", "02T12:00:01"))
+    set_clock(each("12:00:00", "12:00:01"), day: 2)
     expect try_reset("bob", for_bob.text_at("code")) == "403 bad_code"
   })
 }
@@ -389,7 +372,7 @@ test "the admin gives back an account that has work in two courses, whatever the
       for role in ["instructor", "none", "student"] { set_role(school.class, name, role) }
     }
 
-    restart()
+    restart_after_power_loss()
     expect try_reset("dan", code) == "204" and try_reset("dan", code) == "403 bad_code"
     expect not is_signed_in(dan) and not logs_in("dan", "dan password")
     expect as_user("dan")
@@ -401,7 +384,7 @@ test "the admin gives back an account that has work in two courses, whatever the
 
 test "the admin's code is for 24 hours, is shown once, and ends or is ended by an instructor's" {
   with_school(school => {
-    set_clock("01T12:00:00")
+    set_clock("12:00:00")
     (first, second) = (get_code(school.prof, "ann"), get_admins_code("ann"))
     expect try_reset("ann", first) == "403 bad_code"
     third = get_code(school.prof, "ann")
@@ -411,8 +394,8 @@ test "the admin's code is for 24 hours, is shown once, and ends or is ended by a
     (made, repeat) =
       (repeating.post("/people/bob/reset", ""), repeating.post("/people/bob/reset", ""))
     expect repeat.status() == 409 and not repeat.contains(made.text_at("code"))
-    expect made.json_at("expires_at") == json.encode(at("02T12:00:00"))
-    set_clock("02T12:00:00")
+    expect made.json_at("expires_at") == json.encode(at("12:00:00", day: 2))
+    set_clock("12:00:00", day: 2)
     expect try_reset("bob", made.text_at("code")) == "403 bad_code"
   })
 }
@@ -433,7 +416,7 @@ test "using a code ends the keys and codes that the account made, and nobody els
     code = get_admins_code("cs1-prof")
     expect try_reset("cs1-prof", code, "short") == "400 bad_password" and key_works(profs_key)
     expect try_reset("cs1-prof", code) == "204"
-    if each(false, true) { restart() }
+    if each(false, true) { restart_after_power_loss() }
 
     expect not is_signed_in(school.prof) and not key_works(profs_key)
     expect try_reset("bob", for_bob) == "403 bad_code"
@@ -475,7 +458,7 @@ test "of two resets at once with one code, just one sets the password" {
       expect logs_in("ann", newer) == (first == "204")
         and logs_in("ann", rival) == (second == "204")
       expect not logs_in("ann", "ann password")
-      restart()
+      restart_after_power_loss()
     }
   })
 }

@@ -1,11 +1,48 @@
 // What the scenario tests share. They run the real server on a simulated network, disk and clock.
 import json
-import server/scenarios { Reply, TestClient, anonymous, as_user }
+import server/scenarios {
+  anonymous, as_user, kill, main_host, move_clock, power_loss, Reply, start, TestClient,
+}
 import ./main
+
+// ## The server and its clock
 
 pub fn with_server(scene: fn()) {
   scenarios.run(main.main, settings: ["ADMIN_NAME=root", "ADMIN_PASSWORD=root password"], scene)
 }
+
+pub fn restart_after_kill() {
+  kill()
+  start([])
+}
+
+// Unlike a kill, this loses whatever wasn't synced.
+pub fn restart_after_power_loss() {
+  power_loss()
+  start([])
+}
+
+// A time such as "14:00:00". Every scene starts on day 1.
+pub fn at(time: Str, day: Int = 1) -> Moment {
+  json.decode<Moment>("\"2027-03-{day.zero_pad(2)}T{time}Z\"")
+}
+
+pub fn server_time() -> Moment { main_host().run_function(() => Clock.now()).round_down(1ms) }
+
+// The server's clock then stands still, partway through that millisecond.
+pub fn set_clock(time: Str, day: Int = 1) {
+  main_host().set_clock_speed(0)
+  move_clock(at(time, day) - server_time())
+  expect server_time() == at(time, day)
+}
+
+// The status, with the code if it's a refusal.
+pub fn outcome(reply: Reply) -> Text {
+  if reply.status() < 400 { return "{reply.status()}" }
+  "{reply.status()} {reply.text_at("error")}"
+}
+
+// ## People and courses
 
 pub fn sign_up(name: Str) -> TestClient {
   as_user(name).with_login(anonymous().post("/join", "name={name}&password={name}+password", :form))
@@ -33,6 +70,8 @@ pub fn Class.add(self, name: Str, role: Str = "student") -> TestClient {
   expect @instructor.put("{@path}/people/{name}", body).status() == 200
   client
 }
+
+// ## Assignments
 
 // "style" stands alone, and "speed" needs "basics". Two of the tests are hidden.
 pub const usual_groups = """
@@ -77,6 +116,8 @@ pub fn hand_in(student: TestClient, homework: Str) -> Text {
   number = student.post("{homework}/submissions", body).int_at("number")
   "{homework}/submissions/{student.name}/{number}"
 }
+
+// ## Runners
 
 pub fn Class.add_runner(self, label: Str = "runner") -> TestClient {
   body = json.object().put("label", label).put("password", "{@instructor.name} password")
@@ -125,6 +166,8 @@ pub fn run_all(runner: TestClient, failing: [Str] = []) -> List<Text> {
 
   done
 }
+
+// ## Corrections
 
 // Gives one test a new script.
 pub fn Class.fix(self, homework: Str, name: Str, script: Str = "fixed") -> Reply {

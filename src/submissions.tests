@@ -1,7 +1,7 @@
 import json
 import tasks
-import server/scenarios { power_loss, start, wait }
-import ./scenes { hand_in, open_course, with_server }
+import server/scenarios { wait }
+import ./scenes { hand_in, open_course, restart_after_power_loss, with_server }
 import ./state { Allowance, Assignment }
 import ./suite { Suite }
 
@@ -12,8 +12,7 @@ test "a submission survives a power loss, and the latest one counts" {
     class = open_course("cs1")
     (ann, homework) = (class.add("ann"), class.assign())
     (first, second) = (hand_in(ann, homework), hand_in(ann, homework))
-    power_loss()
-    start([])
+    restart_after_power_loss()
 
     expect ann.get("{first}/source").text_at("source") == "by ann"
     expect ann.get(first).json_at("counts") == "false"

@@ -2,10 +2,10 @@
 // crashes on the real server, and compares it after each step with the plain model in model.tests.
 import json
 import random
-import server/scenarios { kill, start, TestClient, wait }
+import server/scenarios { TestClient, wait }
 import ./edits { Case, cases, edit_at_random, first_groups, Points }
 import ./model { Attempt, Homework, Model, View, Work }
-import ./scenes { Class, Claimed, open_course, try_claim, with_server }
+import ./scenes { Claimed, Class, open_course, restart_after_kill, try_claim, with_server }
 
 // `still_wanted` leaves out the tests that have been corrected since it was claimed.
 data Running {
@@ -262,10 +262,7 @@ test "the server agrees with a plain model" (seed: u64) with scenarios {
         11..=14 => term.report(breaks_down: true)
         15 | 16 => wait(7s)
         17 => term.go_quiet()
-        18 => {
-          kill()
-          start([])
-        }
+        18 => { restart_after_kill() }
         19..=21 if step >= 60 => term.close(term.some_homework())
         19..=38 => _ = term.claim_job()
         39 | 40 => term.extend()
