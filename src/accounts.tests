@@ -57,8 +57,7 @@ test "whoever can sign up can be enrolled, read their work and be given a course
       }
 
       (person, in_path) = (as_user("person{at}").with_login(joined), name.percent_encode())
-      enrolled = class.instructor.put("{class.path}/people/{in_path}", `{"role":"student"}`)
-      expect enrolled.status() == 200
+      class.enroll(name)
       expect person.post("{homework}/submissions", `{"source":""}`).status() == 201
       expect person.get("{homework}/submissions/{in_path}/1").status() == 200
 

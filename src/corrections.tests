@@ -1,22 +1,14 @@
 import json
 import tasks
-import server/scenarios { TestClient }
+import server/scenarios
 import ./scenes {
-  claim_job, Class, hand_in, open_course, run_all, try_claim, two_groups, with_server,
+  claim_job, Class, Graded, hand_in, open_course, run_all, try_claim, two_groups, with_server,
 }
 
 with scenarios
 
-// Ann has submitted twice, and both have been graded.
-data Graded { class: Class, runner: TestClient, homework: Text }
-
-fn graded(failing: [Str] = []) -> Graded {
-  class = open_course("cs1")
-  (ann, runner, homework) = (class.add("ann"), class.add_runner(), class.assign())
-  for _ in 0..2 { _ = hand_in(ann, homework) }
-  _ = run_all(runner, failing)
-  Graded { class, runner, homework }
-}
+// Her first submission has been replaced, so no correction should rerun it.
+const ann_twice = ["ann", "ann"]
 
 fn Graded.mark(self) -> Text {
   @class.instructor.get("{@homework}/marks").json_at("marks.0.mark")
@@ -24,7 +16,7 @@ fn Graded.mark(self) -> Text {
 
 test "a fix reruns that test alone, and the mark waits for it" {
   with_server(() => {
-    scene = graded()
+    scene = Graded(ann_twice)
     expect scene.class.fix(scene.homework, "adds").body == `{"revision":2,"changed_tests":["adds"]}`
     expect scene.mark() == "null"
     expect run_all(scene.runner) == ["by ann: adds"] and scene.mark() == "30.75"
@@ -33,7 +25,7 @@ test "a fix reruns that test alone, and the mark waits for it" {
 
 test "a fix that lets a prerequisite pass runs the groups that were skipped" {
   with_server(() => {
-    scene = graded(failing: ["adds"])
+    scene = Graded(ann_twice, failing: ["adds"])
     _ = scene.class.fix(scene.homework, "small")
     expect run_all(scene.runner).is_empty() and scene.mark() == "0.25"
 
@@ -45,7 +37,7 @@ test "a fix that lets a prerequisite pass runs the groups that were skipped" {
 
 test "points, prerequisites and hiding change with no rerun" {
   with_server(() => {
-    scene = graded(failing: ["secret-large"])
+    scene = Graded(ann_twice, failing: ["secret-large"])
     _ = scene.class.rewrite(scene.homework, "10.00", "12")
     expect scene.mark() == "12.25"
     _ = scene.class.rewrite(scene.homework, `0.25,"requires":[]`, `0.25,"requires":["speed"]`)
@@ -56,7 +48,7 @@ test "points, prerequisites and hiding change with no rerun" {
 
 test "a fix that changes nothing isn't a correction" {
   with_server(() => {
-    scene = graded()
+    scene = Graded(ann_twice)
     expect scene.class.fix(scene.homework, "adds", "run adds").int_at("revision") == 1
     expect scene.class.rewrite(scene.homework, "adds", "adds").int_at("revision") == 1
     expect try_claim(scene.runner) is none
@@ -77,7 +69,7 @@ test "a fixed script can have 65,536 bytes" {
 
 test "new feedback goes ahead of an earlier regrade" {
   with_server(() => {
-    scene = graded()
+    scene = Graded(ann_twice)
     _ = scene.class.fix(scene.homework, "lint")
     _ = hand_in(scene.class.add("bo"), scene.homework)
     expect run_all(scene.runner)[..3] == ["by bo: adds lint", "by bo: small", "by ann: lint"]

@@ -25,7 +25,7 @@ test "only an instructor sees or changes the roster" {
     expect stranger.put("{class.path}/people/bo", `{"role":"student"}`).status() == 404
     expect class.instructor.get("{class.path}/people").text_at("people.0.name") == "ann"
 
-    expect class.instructor.delete("{class.path}/people/ann").status() == 204
+    class.remove("ann")
     expect ann.get("/courses").int_at("courses.size") == 0
   })
 }

@@ -49,15 +49,6 @@ fn Day.extensions(self) -> List<(Text, Moment)> {
   json.decode_strict<Extensions>(body).extensions.map(each => (each.student, each.deadline))
 }
 
-fn Day.enroll(self, name: Str, role: Str = "student") {
-  body = json.object().put("role", role).finish()
-  expect @class.instructor.put("{@class.path}/people/{name}", body).status() == 200
-}
-
-fn Day.remove(self, name: Str) {
-  expect @class.instructor.delete("{@class.path}/people/{name}").status() == 204
-}
-
 // Every test passes, and is run at once.
 fn Day.submit(self, student: TestClient) -> Text {
   reply = student.post("{@homework}/submissions", `{"source":""}`)
@@ -158,13 +149,13 @@ test "a student who is removed or made an instructor loses their extensions in t
     other_class = open_course("cs2")
     second = Day { ..day, homework: day.class.assign("second") }
     elsewhere = Day { ..day, class: other_class, homework: other_class.assign() }
-    elsewhere.enroll("ann")
+    elsewhere.class.enroll("ann")
     for one in [day, second, elsewhere] { expect one.extend("ann", "14:00:00") == "200" }
     expect day.extend("bob", "13:00:00") == "200"
 
-    day.enroll("bob")
-    if is_removed { day.remove("ann") } else { day.enroll("ann", "instructor") }
-    day.enroll("ann")
+    day.class.enroll("bob")
+    if is_removed { day.class.remove("ann") } else { day.class.enroll("ann", "instructor") }
+    day.class.enroll("ann")
     expect day.extensions() == [("bob", at("13:00:00"))] and second.extensions() == []
     expect elsewhere.extensions() == [("ann", at("14:00:00"))]
   })
@@ -278,8 +269,8 @@ test "a final mark outlasts every change that leaves the student's own deadline 
 
     expect day.move_deadline("14:00:00") == "200" and day.submit(day.ann) == "409 closed"
     expect day.withdraw("ann") == "204" and day.submit(day.ann) == "409 closed"
-    day.remove("ann")
-    day.enroll("ann")
+    day.class.remove("ann")
+    day.class.enroll("ann")
     expect day.submit(day.ann) == "409 closed" and day.submit(day.bob) == "201"
   })
 }
@@ -363,8 +354,8 @@ fn with_ann_held_back(scene: fn(Day)) {
 
 test "a student stays held back when they're removed and put back, and a newcomer never is" {
   with_ann_held_back(day => {
-    day.remove("ann")
-    day.enroll("ann")
+    day.class.remove("ann")
+    day.class.enroll("ann")
     expect day.extensions() == [] and day.deadline_of(day.ann) == at("12:00:00")
     expect day.submit(day.ann) == "409 closed" and not day.has_results(day.ann)
     expect day.extend("ann", "14:00:00") == "200" and day.submit(day.ann) == "201"
@@ -378,9 +369,9 @@ test "a student stays held back when they're removed and put back, and a newcome
 
 test "a later release reaches a student who is off the roster" {
   with_ann_held_back(day => {
-    day.remove("ann")
+    day.class.remove("ann")
     expect day.release() == "[]"
-    day.enroll("ann")
+    day.class.enroll("ann")
     expect day.has_results(day.ann) and day.extend("ann", "14:00:00") == "409 released"
   })
 }
@@ -514,7 +505,7 @@ test "deadlines, final marks and releases agree with a plain model" (seed: u64) 
   var rng = random.new(seed)
   with_day(day => {
     var walk = Walk { day, pupils: [Pupil { client: day.ann }, Pupil { client: day.bob }] }
-    day.remove("cy")
+    day.class.remove("cy")
     set_clock("11:00:00")
     for pupil in walk.pupils { expect day.submit(pupil.client) == "201" }
     for step in 0..40 {
@@ -526,8 +517,13 @@ test "deadlines, final marks and releases agree with a plain model" (seed: u64) 
         9 => walk.withdraw(who)
         10 => {
           name = walk.pupils[who].client.name
-          if rng.below(2) == 0 { day.remove(name) } else { day.enroll(name, "instructor") }
-          day.enroll(name)
+          if rng.below(2) == 0 {
+            day.class.remove(name)
+          } else {
+            day.class.enroll(name, "instructor")
+          }
+
+          day.class.enroll(name)
           walk.pupils[who].extension = none
         }
         11..=13 => walk.move_deadline("{hour}:00:00")

@@ -97,7 +97,7 @@ test "before release, a student can't tell what happened to a hidden test" {
     ann = sign_up("ann")
     seen = [("cs1", "passed"), ("cs2", other_verdict)].map(((name, verdict)) => {
       class = open_course(name)
-      expect class.instructor.put("{class.path}/people/ann", `{"role":"student"}`).status() == 200
+      class.enroll("ann")
       (runner, other_runner, homework) =
         (class.add_runner(), class.add_runner("other"), class.assign())
       _ = hand_in(ann, homework)

@@ -1,18 +1,7 @@
-import server/scenarios { Reply, TestClient }
-import ./scenes { claim_job, Class, hand_in, open_course, run_all, with_server }
+import server/scenarios { Reply }
+import ./scenes { claim_job, Graded, hand_in, run_all, with_server }
 
 with scenarios
-
-// Ann and Bo both have full marks.
-data Graded { class: Class, ann: TestClient, runner: TestClient, homework: Text }
-
-fn graded() -> Graded {
-  class = open_course("cs1")
-  (ann, runner, homework) = (class.add("ann"), class.add_runner(), class.assign())
-  for student in [ann, class.add("bo")] { _ = hand_in(student, homework) }
-  _ = run_all(runner)
-  Graded { class, ann, runner, homework }
-}
 
 fn Graded.effects(self, revision: Int) -> Reply {
   @class.instructor.get("{@homework}/corrections/{revision}")
@@ -20,7 +9,7 @@ fn Graded.effects(self, revision: Int) -> Reply {
 
 test "a correction lists the students whose marks changed, and those still to be regraded" {
   with_server(() => {
-    scene = graded()
+    scene = Graded(["ann", "bo"])
     _ = scene.class.fix(scene.homework, "secret-large")
     expect scene.effects(2).json_at("pending") == `["ann","bo"]`
 
@@ -36,14 +25,14 @@ test "a correction lists the students whose marks changed, and those still to be
 
     listed = scene.class.instructor.get("{scene.homework}/corrections")
     expect listed.json_at("corrections.0.changed_tests") == `["secret-large"]`
-    expect scene.ann.get("{scene.homework}/corrections/2").status() == 403
+    expect scene.students["ann"].get("{scene.homework}/corrections/2").status() == 403
     expect scene.effects(1).status() == 404
   })
 }
 
 test "a change of points is listed at once, and only under its own correction" {
   with_server(() => {
-    scene = graded()
+    scene = Graded(["ann", "bo"])
     _ = scene.class.fix(scene.homework, "lint")
     _ = run_all(scene.runner)
     _ = scene.class.rewrite(scene.homework, "0.25", "1")
@@ -55,7 +44,7 @@ test "a change of points is listed at once, and only under its own correction" {
 
 test "a change that spans two corrections is listed under both" {
   with_server(() => {
-    scene = graded()
+    scene = Graded(["ann", "bo"])
     for name in ["lint", "small"] { _ = scene.class.fix(scene.homework, name) }
     _ = run_all(scene.runner, failing: ["lint"])
     for revision in [2, 3] {
@@ -67,9 +56,9 @@ test "a change that spans two corrections is listed under both" {
 
 test "a new submission's mark isn't put down to a correction" {
   with_server(() => {
-    scene = graded()
+    scene = Graded(["ann", "bo"])
     _ = scene.class.fix(scene.homework, "lint")
-    _ = hand_in(scene.ann, scene.homework)
+    _ = hand_in(scene.students["ann"], scene.homework)
     _ = run_all(scene.runner, failing: ["adds"])
     expect scene.effects(2).json_at("changed") == "[]"
       and scene.effects(2).json_at("pending") == "[]"

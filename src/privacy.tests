@@ -28,11 +28,7 @@ data World {
 
 fn World.new(course: Str, students: List<TestClient>, seed: u64, secret_seed: u64) -> World {
   class = open_course(course)
-  for student in students {
-    expect class.instructor.put("{class.path}/people/{student.name}", `{"role":"student"}`).status()
-      == 200
-  }
-
+  for student in students { class.enroll(student.name) }
   homework = class.assign(groups: json.encode(first_groups()))
   class.set_deadline(homework, "2028-01-01T00:00:00Z")
   World {

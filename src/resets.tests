@@ -182,7 +182,7 @@ test "a password is refused just as signing up refuses it, and the code still wo
     odd = "with\u{0} a NUL, \"quotes\" and e\u{301} "
     account = json.object().put("name", name).put("password", odd).finish()
     expect anonymous().post("/join", account).status() == 200
-    set_role(school.class, name.percent_encode(), "student")
+    school.class.enroll(name, "student")
     code = get_code(school.prof, name)
     for index, field in fields {
       refused = anonymous().post("/reset", "\{\"name\":\"{name}\",\"code\":\"{code}\"{field}}")
@@ -222,23 +222,16 @@ test "a newer code ends the last, but a refused request for one doesn't" {
 
 // ## Changes to the roster
 
-// Removes them if the role is "none".
-fn set_role(class: Class, name: Str, role: Str) {
-  path = "{class.path}/people/{name}"
-  if role == "none" {
-    expect class.instructor.delete(path).status() == 204
-  } else {
-    expect class.instructor.put(path, json.object().put("role", role).finish()).status() == 200
-  }
-}
-
 test "a code ends for good when its student or its maker loses their role" {
   with_school(school => {
     _ = school.class.add("cy")
     (for_ann, for_bob) = (get_code(school.prof, "ann"), get_code(school.tutor, "bob"))
     for_cy = get_code(school.prof, "cy")
-    for role in [each("none", "instructor"), "student"] { set_role(school.class, "ann", role) }
-    for role in [each("student", "none"), "instructor"] { set_role(school.class, "tutor", role) }
+    class = school.class
+    if each(true, false) { class.remove("ann") } else { class.enroll("ann", "instructor") }
+    class.enroll("ann", "student")
+    if each(true, false) { class.remove("tutor") } else { class.enroll("tutor", "student") }
+    class.enroll("tutor", "instructor")
 
     expect try_reset("ann", for_ann) == "403 bad_code" and logs_in("ann", "ann password")
     expect try_reset("bob", for_bob) == "403 bad_code" and logs_in("bob", "bob password")
@@ -249,14 +242,15 @@ test "a code ends for good when its student or its maker loses their role" {
 test "a code outlasts being given the same role, a refused removal and changes in another course" {
   with_school(school => {
     code = get_code(school.prof, "ann")
-    set_role(school.class, "ann", "student")
-    set_role(school.class, "cs1-prof", "instructor")
-    set_role(school.class, "tutor", "none")
+    school.class.enroll("ann", "student")
+    school.class.enroll("cs1-prof", "instructor")
+    school.class.remove("tutor")
     expect school.prof.delete("/courses/cs1/people/cs1-prof").status() == 409
 
     other = open_course("cs2")
     for name in ["ann", "cs1-prof"] {
-      for role in ["student", "instructor", "none"] { set_role(other, name, role) }
+      for role in ["student", "instructor"] { other.enroll(name, role) }
+      other.remove(name)
     }
 
     expect try_reset("ann", code) == "204"
@@ -269,7 +263,7 @@ test "enrolling the admin or another course's instructor doesn't hand over their
   with_school(school => {
     _ = open_course("cs2")
     for name in ["root", "cs2-prof"] {
-      set_role(school.class, name, "student")
+      school.class.enroll(name, "student")
       expect outcome(ask(school.prof, name)) == "403 used_elsewhere"
     }
   })
@@ -278,7 +272,7 @@ test "enrolling the admin or another course's instructor doesn't hand over their
 test "enrolling another course's student doesn't hand over their account" {
   with_school(school => {
     (for_bob, art) = (get_code(school.prof, "bob"), open_course("art"))
-    for name in ["ann", "bob"] { set_role(art, name, "student") }
+    for name in ["ann", "bob"] { art.enroll(name, "student") }
     for outsider in [art.instructor, art.add("eve2", "instructor")] {
       expect outcome(ask(outsider, "ann", "art")) == "403 used_elsewhere"
     }
@@ -289,7 +283,7 @@ test "enrolling another course's student doesn't hand over their account" {
       expect is_signed_in(client) and logs_in(client.name, "{client.name} password")
     }
 
-    set_role(art, "ann", "none")
+    art.remove("ann")
     expect outcome(ask(school.prof, "ann")) == "201"
   })
 }
@@ -299,14 +293,14 @@ test "a code never opens another course to its maker, even if it was made first"
     other = open_course("cs2")
     homework = other.assign()
     code = get_code(school.prof, "ann")
-    set_role(other, "ann", "student")
+    other.enroll("ann", "student")
     match each("submits", "submits and leaves", "teaches", "is a classmate") {
-      "teaches" => set_role(other, "ann", "instructor")
-      "is a classmate" => set_role(other, "cs1-prof", "student")
+      "teaches" => other.enroll("ann", "instructor")
+      "is a classmate" => other.enroll("cs1-prof", "student")
       "submits" => _ = hand_in(school.ann, homework)
       else => {
         _ = hand_in(school.ann, homework)
-        set_role(other, "ann", "none")
+        other.remove("ann")
       }
     }
 
@@ -315,7 +309,7 @@ test "a code never opens another course to its maker, even if it was made first"
     expect is_signed_in(school.ann) and logs_in("ann", "ann password")
 
     // There's nothing to keep from someone who instructs both.
-    set_role(other, "tutor", "instructor")
+    other.enroll("tutor", "instructor")
     expect try_reset("ann", get_code(school.tutor, "ann")) == "204"
   })
 }
@@ -323,11 +317,11 @@ test "a code never opens another course to its maker, even if it was made first"
 test "someone who instructs both of a student's courses gets a code in either, and the newer works" {
   with_school(school => {
     other = open_course("cs2")
-    set_role(other, "ann", "student")
-    set_role(other, "cs1-prof", "instructor")
+    other.enroll("ann", "student")
+    other.enroll("cs1-prof", "instructor")
     (first, second) = (get_code(school.prof, "ann"), get_code(school.prof, "ann", "cs2"))
     expect try_reset("ann", first) == "403 bad_code"
-    set_role(school.class, "ann", "none")
+    school.class.remove("ann")
     expect try_reset("ann", second) == "204"
   })
 }
@@ -364,12 +358,14 @@ test "only the admin gets a code outside a course, and for any account but an ad
 test "the admin gives back an account that has work in two courses, whatever the rosters say" {
   with_school(school => {
     (dan, art) = (school.class.add("dan"), open_course("art"))
-    set_role(art, "dan", "student")
+    art.enroll("dan", "student")
     (work, _) = (hand_in(dan, school.class.assign()), hand_in(dan, art.assign()))
     code = get_admins_code("dan")
-    set_role(art, "dan", "instructor")
+    art.enroll("dan", "instructor")
     for name in ["dan", "root"] {
-      for role in ["instructor", "none", "student"] { set_role(school.class, name, role) }
+      school.class.enroll(name, "instructor")
+      school.class.remove(name)
+      school.class.enroll(name, "student")
     }
 
     restart_after_power_loss()
@@ -430,7 +426,7 @@ test "an instructor's code ends them too, in every course" {
   with_school(school => {
     made = ["art", "law"].map(name => {
       other = open_course(name)
-      for each in ["ann", "cs1-prof"] { set_role(other, each, "instructor") }
+      for each in ["ann", "cs1-prof"] { other.enroll(each, "instructor") }
       student = other.add("{name}-student").name
       key = Class { ..other, instructor: school.ann }.add_runner()
       (key, student, get_code(school.ann, student, name))
@@ -480,13 +476,10 @@ test "a code that's made as its maker is removed doesn't outlast them" {
   with_school(school => {
     (made, _) = simulate(
       only: [],
-      () => tasks.all(
-        () => ask(school.tutor, "ann"),
-        () => set_role(school.class, "tutor", "none"),
-      ),
+      () => tasks.all(() => ask(school.tutor, "ann"), () => school.class.remove("tutor")),
     )
 
-    set_role(school.class, "tutor", "instructor")
+    school.class.enroll("tutor", "instructor")
     expect made.status() is 201 | 404
     if made.status() == 201 {
       expect try_reset("ann", made.text_at("code")) == "403 bad_code"

@@ -36,12 +36,7 @@ test "an instructor's keys end when they're removed or made a student" {
     expect assistant.post(path, `{"label":"laptop"}`).status() == 201
     expect class.instructor.post(path, `{"label":"lab"}`).status() == 201
 
-    if each(true, false) {
-      expect class.instructor.delete("{class.path}/people/ta").status() == 204
-    } else {
-      expect class.instructor.put("{class.path}/people/ta", `{"role":"student"}`).status() == 200
-    }
-
+    if each(true, false) { class.remove("ta") } else { class.enroll("ta", "student") }
     left = class.instructor.get(path)
     expect left.int_at("runners.size") == 1 and left.text_at("runners.0.label") == "lab"
   })

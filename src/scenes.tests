@@ -63,11 +63,20 @@ pub fn open_course(name: Str) -> Class {
   Class { path: "/courses/{name}", instructor }
 }
 
-// Signs someone up, and puts them on the roster.
+// Puts someone on the roster, or changes their role.
+pub fn Class.enroll(self, name: Str, role: Str = "student") {
+  body = json.object().put("role", role).finish()
+  expect @instructor.put("{@path}/people/{name.percent_encode()}", body).status() == 200
+}
+
+pub fn Class.remove(self, name: Str) {
+  expect @instructor.delete("{@path}/people/{name.percent_encode()}").status() == 204
+}
+
+// Signs someone up, and enrolls them.
 pub fn Class.add(self, name: Str, role: Str = "student") -> TestClient {
   client = sign_up(name)
-  body = json.object().put("role", role).finish()
-  expect @instructor.put("{@path}/people/{name}", body).status() == 200
+  @enroll(name, role)
   client
 }
 
@@ -183,4 +192,26 @@ pub fn Class.rewrite(self, homework: Str, from: Str, to: Str) -> Reply {
   reply = @instructor.put("{homework}/groups", current.replace(from, to))
   expect reply.status() == 200
   reply
+}
+
+// A course whose submissions have all been graded.
+pub data Graded {
+  class: Class,
+  students: Map<Text, TestClient>,
+  runner: TestClient,
+  homework: Text,
+}
+
+// Each student submits once for each time that they're named.
+pub fn Graded.new(senders: [Str], failing: [Str] = []) -> Graded {
+  class = open_course("cs1")
+  (runner, homework) = (class.add_runner(), class.assign())
+  var students = Map<Text, TestClient>()
+  for name in senders {
+    if not students.has(name) { students[name] = class.add(name) }
+    _ = hand_in(students[name], homework)
+  }
+
+  _ = run_all(runner, failing)
+  Graded { class, students, runner, homework }
 }
