@@ -7,48 +7,23 @@ import http.client
 import json
 import os
 import resource
-import socket
-import subprocess
 import sys
 import tempfile
-import threading
 import time
-from concurrent.futures import ThreadPoolExecutor
 from datetime import datetime, timezone
+
+sys.path.insert(0, os.path.join(os.path.dirname(__file__), "..", "test"))
+from harness import PASSWORD, PORT, call, fresh_call, join, running_server, together
 
 PROGRAM = os.path.abspath(sys.argv[1])
 STUDENTS = int(sys.argv[2]) if len(sys.argv) > 2 else 1999
 PER_GROUP = int(sys.argv[3]) if len(sys.argv) > 3 else 5
 GROUPS = 100
-PASSWORD = "a long password"
 COURSE = "/courses/cs1"
 HOMEWORK = COURSE + "/assignments/hw"
 
-with socket.socket() as probe:
-    probe.bind(("127.0.0.1", 0))
-    PORT = probe.getsockname()[1]
-
-local = threading.local()
-
 # Every student is connected at once.
 resource.setrlimit(resource.RLIMIT_NOFILE, (resource.getrlimit(resource.RLIMIT_NOFILE)[1],) * 2)
-
-
-def call(token, method, path, body=None, source=None, status=None):
-    if source or not hasattr(local, "connection"):
-        local.connection = http.client.HTTPConnection("127.0.0.1", PORT, source_address=source)
-    headers = {"content-type": "application/json"}
-    if token:
-        headers["authorization"] = "Bearer " + token
-    local.connection.request(method, path, body and json.dumps(body), headers)
-    reply = local.connection.getresponse()
-    text = reply.read()
-    assert reply.status == status if status else reply.status < 300, (method, path, reply.status, text)
-    return json.loads(text) if text else None
-
-
-def fresh_call(*arguments):
-    return call(*arguments, source=("127.0.0.1", 0))
 
 
 def timed(what, work):
@@ -56,17 +31,6 @@ def timed(what, work):
     result = work()
     print(f"{time.monotonic() - began:8.2f} s  {what}", flush=True)
     return result
-
-
-def together(work, items):
-    with ThreadPoolExecutor(8) as pool:
-        return list(pool.map(work, items))
-
-
-def join(name, number=0):
-    # Each address can only sign up so many accounts in an hour.
-    source = (f"127.0.0.{1 + number % 20}", 0)
-    return call(None, "POST", "/join", {"name": name, "password": PASSWORD}, source)["token"]
 
 
 def groups(script):
@@ -287,16 +251,7 @@ def reset_everyone(prof, tokens):
     fresh_call(None, "POST", "/login", {"name": "s0", "password": newer})
 
 
-with tempfile.TemporaryDirectory() as folder, open(folder + "/log", "w") as log:
-    settings = {"PORT": str(PORT), "ADMIN_NAME": "root", "ADMIN_PASSWORD": PASSWORD}
-    server = subprocess.Popen(
-        [PROGRAM], cwd=folder, env={**os.environ, **settings}, stdout=subprocess.PIPE, stderr=log
-    )
-    try:
-        server.stdout.readline()
-        rush()
-        with open(f"/proc/{server.pid}/status") as status:
-            print(*(line for line in status if line.startswith("VmHWM")), end="")
-    finally:
-        server.terminate()
-        server.wait()
+with tempfile.TemporaryDirectory() as folder, running_server(PROGRAM, folder) as server:
+    rush()
+    with open(f"/proc/{server.pid}/status") as status:
+        print(*(line for line in status if line.startswith("VmHWM")), end="")

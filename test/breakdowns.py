@@ -1,49 +1,14 @@
 #!/usr/bin/env python3
 """Lists the breakdowns of a full course, on the built program, when every job has broken down."""
-import http.client
-import json
 import os
-import subprocess
-import threading
 import time
-from concurrent.futures import ThreadPoolExecutor
 
-PORT = int(os.environ["PORT"])
+from harness import PASSWORD, call, fresh_call, join, running_server, together
+
 STUDENTS = 1999
 JOBS = STUDENTS * 6  # the visible tests of five submissions, and the hidden ones of the last
-PASSWORD = "a long password"
 COURSE = "/courses/cs1"
 OUTPUT = "\0" * 4096  # JSON takes six bytes to write each of these.
-
-local = threading.local()
-
-
-def call(token, method, path, body=None, source=None):
-    if source or not hasattr(local, "connection"):
-        local.connection = http.client.HTTPConnection("127.0.0.1", PORT, source_address=source)
-    headers = {"content-type": "application/json"}
-    if token:
-        headers["authorization"] = "Bearer " + token
-    local.connection.request(method, path, body and json.dumps(body), headers)
-    reply = local.connection.getresponse()
-    text = reply.read()
-    assert reply.status < 300, (method, path, reply.status, text)
-    return json.loads(text) if text else None
-
-
-def fresh_call(*arguments):
-    return call(*arguments, source=("127.0.0.1", 0))
-
-
-def together(work, items):
-    with ThreadPoolExecutor(8) as pool:
-        return list(pool.map(work, items))
-
-
-def join(name, number=0):
-    # Each address can only sign up so many accounts in an hour.
-    source = (f"127.0.0.{1 + number % 20}", 0)
-    return call(None, "POST", "/join", {"name": name, "password": PASSWORD}, source)["token"]
 
 
 def open_course():
@@ -120,15 +85,8 @@ def retry_with_largest_suite(homework):
     fresh_call(prof, "PUT", f"{homework.path}/tests/{names[1]}", {"script": "fixed"})
 
 
-with open("log", "w") as log:
-    settings = {**os.environ, "ADMIN_NAME": "root", "ADMIN_PASSWORD": PASSWORD}
-    server = subprocess.Popen([os.environ["PROGRAM"]], env=settings, stdout=subprocess.PIPE, stderr=log)
-    try:
-        server.stdout.readline()
-        prof, students, keys = open_course()
-        hw = Assignment("hw", ["adds"], "secret")
-        list_many(hw)
-        retry_with_largest_suite(hw)
-    finally:
-        server.terminate()
-        server.wait()
+with running_server(os.environ["PROGRAM"], "."):
+    prof, students, keys = open_course()
+    hw = Assignment("hw", ["adds"], "secret")
+    list_many(hw)
+    retry_with_largest_suite(hw)
