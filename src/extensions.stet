@@ -81,6 +81,9 @@ fn unreleased_student(state: State, tx: Tx, id: AssignmentId, name: Str) -> (Tex
 // For someone who stops being a student of the course.
 pub fn end_all(edit state: State, course: Str, account: Str) {
   claim state.endings_last(old state)
+  claim every key: (AssignmentId, Text) {
+    key.0.course == course or state.allowances.row(key) == (old state).allowances.row(key)
+  }
 
   for (id, _) in state.allowances.all_with_key(it => it.student, (course, account)).keys() {
     invariant state.endings_last(old state)
