@@ -293,9 +293,9 @@ These are proved:
 - No route releases results to a student whose time isn't over, takes a release back, or saves a
   submission of theirs after it.
 - A release reaches every student whose time is over, and gets `still_open` just as described above.
-- Until then, what a student is told when they read submissions doesn't depend on hidden results or
-  outputs, marks, the queue or other students' work. That includes `progress`, which groups are
-  listed, and refusals.
+- Until results are released to a student, what they're told when they read submissions doesn't
+  depend on hidden results or outputs, marks, the queue or other students' work. That includes
+  `progress`, which groups are listed, and refusals.
 - Nothing that happens to a hidden job changes those replies, or whose visible tests go next\*.
 
 It's only tested that this holds over many steps and corrections, and that the other routes tell
